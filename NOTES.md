@@ -1,0 +1,22 @@
+# Notes
+
+## Open questions about the spec
+- **Two of its rules can disagree.** An average is rounded at the requested scale, and it lies
+  between the window's lowest and highest price. If every trade is at 100.25, then at one decimal
+  place no number does both. The engine keeps both rules, and answers `outside_prices` in place of
+  100.2. That can only happen at a scale coarser than the prices' own. Would the desk rather have
+  100.2?
+- **Does a price from before the window count in the time-weighted average?** Here it doesn't,
+  since it could pull the average outside the window's prices. So the weighting starts at the
+  oldest trade that's still inside, and not at the window's edge.
+
+## Rules that must always hold
+1. **The sums never drift.** After any adds and evictions, each window's sums equal a fresh recount
+   of exactly the trades that are still inside it.
+2. **An average is never rounded wrongly.** It's the exact quotient, rounded once, half to even, at
+   the scale that was asked for.
+3. **An average is never below the window's lowest price, or above its highest.**
+4. **A trade stamped earlier than the last accepted one is refused.**
+5. **No trade is lost silently.** A full ring is reported, and never grows or overwrites. A refused
+   trade changes nothing, and a good trade that has room is never refused.
+6. **Adding a trade or asking for an average never allocates or frees.**

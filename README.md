@@ -1,0 +1,2 @@
+# vwap
+Exact volume- and time-weighted average prices over sliding windows, as a library for C++.
