@@ -1,0 +1,48 @@
+// A queue in a fixed number of slots, which never touches the heap once it's made.
+
+pub type Ring<T: Plain> { slots: List<T>, start: Size, pub readonly size: Size }
+  where start < slots.size and size <= slots.size
+
+// `filler` is what the slots hold before their first use.
+pub fn Ring.new(capacity: Int, filler: T) -> Ring<T> {
+  require capacity >= 1
+
+  Ring { slots: List.filled(capacity, filler), start: 0, size: 0 }
+}
+
+pub fn Ring.capacity(self) -> Size { @slots.size }
+
+// Position 0 is the oldest item.
+pub fn Ring.at(self, position: Int) -> T {
+  require 0 <= position < @size
+
+  @slots[@slot_of(position)]
+}
+
+pub fn Ring.push(edit self, item: T) {
+  require @size < @capacity()
+
+  @slots[@slot_of(@size)] = item
+  @size += 1
+}
+
+pub fn Ring.drop_oldest(edit self, count: Int) {
+  require 0 <= count <= @size
+
+  @start = @slot_of(count)
+  @size -= count
+}
+
+pub fn Ring.drop_newest(edit self, count: Int) {
+  require 0 <= count <= @size
+
+  @size -= count
+}
+
+// This subtracts, since `%` would cost a division.
+fn Ring.slot_of(self, position: Size) -> Size {
+  require position <= @slots.size
+
+  slot = @start + position
+  if slot < @slots.size { slot } else { slot - @slots.size }
+}
