@@ -1,0 +1,75 @@
+const second = 1_000_000_000
+const int_max = Int.max_value()
+const int_min = Int.min_value()
+
+fn trade_at(seconds: Int, price: Int, size: Int = 1) -> Trade {
+  Trade { time: seconds * second, price, size }
+}
+
+fn engine_with(accepted: [Trade], capacity: Int = 8) -> Engine {
+  var engine = Engine.new(capacity)
+  for trade in accepted { engine.add(trade) }
+  engine
+}
+
+test "each window sums its own trades" {
+  engine = engine_with([trade_at(0, 100, 2), trade_at(250, 110, 3), trade_at(280, -5, 4)])
+  expect engine.sums(:one_minute) == Sums { count: 2, volume: 7, notional: 310 }
+  expect engine.sums(:five_minutes) == Sums { count: 3, volume: 9, notional: 510 }
+}
+
+test "a trade leaves a window when it's exactly as old as the window is long" {
+  (window, seconds) = each((Window.one_minute, 60), (Window.five_minutes, 300))
+  var engine = engine_with([trade_at(0, 100)])
+  engine.advance(seconds * second - 1)
+  expect engine.sums(window).count == 1
+  engine.advance(seconds * second)
+  expect engine.sums(window) == Sums { count: 0, volume: 0, notional: 0 }
+}
+
+test "a trade may share the last one's time, but not come before it" {
+  var engine = engine_with([trade_at(5, 100), trade_at(5, 101)])
+  expect engine.add(Trade { time: 5 * second - 1, price: 100, size: 1 }) fails :out_of_order
+
+  // The last trade still counts once it has been evicted.
+  engine.advance(1000 * second)
+  expect engine.add(trade_at(4, 100)) fails :out_of_order
+}
+
+test "a trade that's behind the clock joins the windows that it's still inside" {
+  var engine = engine_with([])
+  engine.advance(400 * second)
+  for seconds in [100, 340, 341] { engine.add(trade_at(seconds, seconds)) }
+  expect engine.sums(:one_minute).notional == 341
+  expect engine.sums(:five_minutes).notional == 340 + 341
+}
+
+test "a full ring refuses a trade until one ages out" {
+  var engine = engine_with([trade_at(0, 100), trade_at(1, 200)], capacity: 2)
+  expect engine.add(trade_at(299, 400)) fails :ring_full
+  expect engine.sums(:one_minute).notional == 300
+  engine.add(trade_at(300, 400))
+  expect engine.sums(:five_minutes).notional == 600
+}
+
+test "a size has to be positive" {
+  var engine = engine_with([])
+  expect engine.add(trade_at(0, 100, each(0, -1, int_min))) fails :bad_size
+}
+
+test "the largest volume is summed exactly, and one unit more is refused" {
+  price = each(int_min, int_max)
+  var engine = engine_with([trade_at(0, price, int_max - 1), trade_at(1, price)])
+  expect engine.sums(:one_minute).notional == i128(price) * int_max
+  expect engine.add(trade_at(299, price)) fails :volume_overflow
+  expect engine.add(trade_at(300, price, int_max)) fails :volume_overflow
+  expect engine.sums(:five_minutes).count == 2
+  engine.add(trade_at(300, price, int_max - 1))
+}
+
+test "any two times can follow each other" {
+  engine = engine_with([int_min, int_max].map(time => Trade { time, price: 7, size: 1 }))
+  expect engine.sums(:five_minutes).count == 1
+}
+
+test "an engine needs at least one slot" { expect Engine.new(each(0, -1)) fails :bad_capacity }
