@@ -38,7 +38,7 @@ pub type Engine {
 // allocates.
 export fn Engine.new(capacity: Int) -> Engine fails BadSetup {
   if capacity < 1 { fail :bad_capacity }
-  Engine { ring: Ring.new(capacity, Trade { time: 0, price: 0, size: 0 }) }
+  Engine { ring: Ring.new(capacity, Trade { time: -1, price: -1, size: -1 }) }
 }
 
 // Moves the clock up to the trade's time, and adds the trade to each window that it's inside. A

@@ -3,7 +3,8 @@
 pub type Ring<T: Plain> { slots: List<T>, start: Size, pub readonly size: Size }
   where start < slots.size and size <= slots.size
 
-// `filler` is what the slots hold before their first use.
+// `filler` is what the slots hold before their first use. If it's all zeros, the memory is only
+// reserved, and `push` pays for a page fault each time that it reaches a new page.
 pub fn Ring.new(capacity: Int, filler: T) -> Ring<T> {
   require capacity >= 1
 

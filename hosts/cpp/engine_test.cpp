@@ -1,0 +1,146 @@
+// Tests the built library from C++, at the sizes that a desk would use.
+#include <sys/resource.h>
+
+#include <algorithm>
+#include <cstdio>
+#include <cstdlib>
+#include <deque>
+#include <random>
+
+#include "vwap_engine.hpp"
+
+using vwap::Engine;
+using vwap::Refusal;
+using vwap::Trade;
+using vwap::Window;
+
+#define EXPECT(condition)                                                   \
+  do {                                                                      \
+    if (!(condition)) {                                                     \
+      std::fprintf(stderr, "line %d: expected %s\n", __LINE__, #condition); \
+      std::exit(1);                                                         \
+    }                                                                       \
+  } while (false)
+
+// The linker's --wrap sends the library's heap calls through these.
+static long heap_calls = 0;
+
+#define COUNT_CALLS(Result, name, parameters, arguments) \
+  extern "C" Result __real_##name parameters;            \
+  extern "C" Result __wrap_##name parameters {           \
+    heap_calls++;                                        \
+    return __real_##name arguments;                      \
+  }
+
+COUNT_CALLS(void *, malloc, (size_t size), (size))
+COUNT_CALLS(void *, calloc, (size_t count, size_t size), (count, size))
+COUNT_CALLS(void *, realloc, (void *block, size_t size), (block, size))
+COUNT_CALLS(void, free, (void *block), (block))
+
+namespace {
+
+constexpr int64_t second = 1'000'000'000;
+
+long page_faults() {
+  rusage usage;
+  getrusage(RUSAGE_SELF, &usage);
+  return usage.ru_minflt;
+}
+
+template <class Error>
+bool setup_throws(int64_t capacity) {
+  try {
+    Engine engine(capacity);
+  } catch (const Error &) {
+    return true;
+  }
+  return false;
+}
+
+void a_bad_setup_throws() {
+  EXPECT(setup_throws<std::invalid_argument>(0));
+  EXPECT(setup_throws<std::bad_alloc>(int64_t{1} << 47));
+  EXPECT(setup_throws<std::bad_alloc>(INT64_MAX));
+}
+
+void each_refusal_is_reported() {
+  Engine engine(2);
+  EXPECT(!engine.add({.time = 5, .price = INT64_MIN, .size = INT64_MAX - 1}));
+  EXPECT(engine.add({.time = 5, .price = 1, .size = 0}) == Refusal::bad_size);
+  EXPECT(engine.add({.time = 4, .price = 1, .size = 1}) == Refusal::out_of_order);
+  EXPECT(engine.add({.time = 5, .price = 1, .size = 2}) == Refusal::volume_overflow);
+  EXPECT(!engine.add({.time = 5, .price = INT64_MIN, .size = 1}));
+  EXPECT(engine.add({.time = 5, .price = 1, .size = 1}) == Refusal::ring_full);
+  EXPECT(engine.sums(Window::one_minute).notional == __int128{INT64_MIN} * INT64_MAX);
+}
+
+void expect_recount(const Engine &engine, Window window, const std::deque<Trade> &recent,
+                    int64_t now) {
+  int64_t span = (window == Window::one_minute ? 60 : 300) * second;
+  vwap::Sums recount = {};
+  for (const Trade &trade : recent) {
+    if (now - trade.time >= span) continue;
+    recount.count++;
+    recount.volume += trade.size;
+    recount.notional += __int128{trade.price} * trade.size;
+  }
+
+  vwap::Sums sums = engine.sums(window);
+  EXPECT(sums.count == recount.count);
+  EXPECT(sums.volume == recount.volume);
+  EXPECT(sums.notional == recount.notional);
+}
+
+// About 17 million trades, whose products each need more than 64 bits.
+void a_full_day_leaves_the_sums_exact() {
+  constexpr int64_t midnight = 1'799'280'000 * second;
+  Engine engine(100'000);
+  std::deque<Trade> recent;
+  std::mt19937_64 random(1);
+  Trade trade = {.time = midnight, .price = 65'000'00000000, .size = 0};
+  for (long count = 1; trade.time < midnight + 86'400 * second; count++) {
+    bool is_after_a_halt = count % 2'000'000 == 0;
+    trade.time += is_after_a_halt ? random() % (400 * second) : random() % 10'000'000;
+    trade.price += int64_t(random() % 2'000'001) - 1'000'000;
+    trade.size = 1 + random() % 1'000'00000000;
+    EXPECT(!engine.add(trade));
+
+    recent.push_back(trade);
+    if (recent.size() > 100'000) recent.pop_front();
+    if (count % 20'000 > 1) continue;
+    expect_recount(engine, Window::one_minute, recent, trade.time);
+    expect_recount(engine, Window::five_minutes, recent, trade.time);
+  }
+
+  engine.advance(trade.time + 300 * second);
+  expect_recount(engine, Window::five_minutes, {}, trade.time);
+}
+
+void a_burst_touches_no_new_memory() {
+  constexpr int64_t capacity = 1'000'000;
+  long calls_before_setup = heap_calls;
+  Engine engine(capacity);
+  EXPECT(heap_calls > calls_before_setup);  // This shows that the calls are being counted.
+
+  long calls = heap_calls, faults = page_faults();
+  for (int64_t time = 0; time < capacity; time++) {
+    EXPECT(!engine.add({.time = time, .price = time, .size = 1}));
+  }
+  EXPECT(engine.add({.time = capacity, .price = 1, .size = 1}) == Refusal::ring_full);
+  EXPECT(!engine.add({.time = 600 * second, .price = 1, .size = 1}));
+  EXPECT(engine.sums(Window::five_minutes).count == 1);
+  EXPECT(heap_calls == calls);
+
+  // Slots that start-up had only reserved would fault thousands of times here.
+  EXPECT(page_faults() - faults < 100);
+}
+
+}  // namespace
+
+int main() {
+  a_burst_touches_no_new_memory();
+  a_bad_setup_throws();
+  each_refusal_is_reported();
+  a_full_day_leaves_the_sums_exact();
+  std::puts("engine_test passed");
+}

@@ -1,0 +1,75 @@
+// A C++ owner for the library's engine. The types and the rules of each call are in vwap.h.
+#pragma once
+
+#include <cstdint>
+#include <new>
+#include <optional>
+#include <stdexcept>
+
+#include "vwap.h"
+
+// vwap.h hides its types, and a class can't be more visible than its fields.
+namespace vwap __attribute__((visibility("hidden"))) {
+
+enum class Window : vwap_Window {
+  one_minute = vwap_Window_one_minute,
+  five_minutes = vwap_Window_five_minutes,
+};
+
+enum class Refusal : vwap_Refusal {
+  bad_size = vwap_Refusal_bad_size,
+  out_of_order = vwap_Refusal_out_of_order,
+  ring_full = vwap_Refusal_ring_full,
+  volume_overflow = vwap_Refusal_volume_overflow,
+};
+
+using Trade = vwap_Trade;
+
+struct Sums {
+  int64_t count;
+  int64_t volume;
+  __int128 notional;
+};
+
+// One instrument's engine. It has no lock, so no other thread may use it during `add` or `advance`.
+class Engine {
+ public:
+  // Throws std::invalid_argument for a bad setting, and std::bad_alloc if the slots don't fit.
+  explicit Engine(int64_t capacity) {
+    vwap_EngineOrBadSetup made;
+    if (vwap_TRY(nullptr, made = vwap_Engine_new(capacity)) != vwap_RETURNED) {
+      throw std::bad_alloc();
+    }
+    if (made.kind == vwap_EngineOrBadSetup_failed) {
+      throw std::invalid_argument("the capacity has to be at least 1");
+    }
+    engine_ = made.ok;
+  }
+
+  ~Engine() { vwap_drop_Engine(&engine_); }
+  Engine(const Engine &) = delete;
+  Engine &operator=(const Engine &) = delete;
+
+  // Returns why the trade was refused, or nothing if it was accepted.
+  [[nodiscard]] std::optional<Refusal> add(const Trade &trade) noexcept {
+    vwap_NothingOrRefusal added = vwap_Engine_add(&engine_, &trade);
+    if (added.kind == vwap_NothingOrRefusal_ok) return std::nullopt;
+    return Refusal{added.failed};
+  }
+
+  void advance(int64_t now) noexcept { vwap_Engine_advance(&engine_, now); }
+
+  Sums sums(Window window) const noexcept {
+    vwap_Sums sums = vwap_Engine_sums(&engine_, vwap_Window(window));
+    return {sums.count, sums.volume, to_int128(sums.notional)};
+  }
+
+ private:
+  static __int128 to_int128(vwap_I128 halves) {
+    return static_cast<__int128>(static_cast<unsigned __int128>(halves.high) << 64 | halves.low);
+  }
+
+  vwap_Engine engine_;
+};
+
+}  // namespace vwap
