@@ -1,7 +1,7 @@
 // Runs the engine beside a plain model, which keeps every trade and recounts for each answer. It
 // takes only types from the engine's code.
 
-import ./vwap { Engine, Refusal, Sums, Trade, Window }
+import ./vwap { Engine, PriceRange, Refusal, Sums, Trade, Window }
 
 const second = 1_000_000_000
 
@@ -17,6 +17,11 @@ fn Model.sums(self, window: Window) -> Sums {
   var notional: i128 = 0
   for trade in inside { notional += i128(trade.price) * trade.size }
   Sums { count: inside.size, volume: inside.sum(trade => trade.size), notional }
+}
+
+fn Model.price_range(self, window: Window) -> PriceRange? {
+  prices = @inside(window).map(trade => trade.price)
+  PriceRange { lowest: try prices.min(), highest: try prices.max() }
 }
 
 fn Model.add(edit self, trade: Trade) fails Refusal {
@@ -74,6 +79,9 @@ test "the engine agrees with the model" (capacity: Capacity, start: Int, steps: 
       }
     }
 
-    for window in Window.all { expect engine.sums(window) == model.sums(window) }
+    for window in Window.all {
+      expect engine.sums(window) == model.sums(window)
+      expect engine.price_range(window) == model.price_range(window)
+    }
   }
 }

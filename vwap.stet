@@ -1,5 +1,6 @@
 // Exact average prices of one instrument, over the last minute and the last five minutes.
 
+import ./engine/extreme { Extreme }
 import ./engine/ring { Ring }
 import ./engine/tally { Tally }
 import ./engine/trade as trades { is_expired }
@@ -14,6 +15,8 @@ pub table Window | span: Int {
 
 // A window's exact sums. `notional` is the sum of price times size.
 pub data Sums { count: Int, volume: Int, notional: i128 }
+
+pub data PriceRange { lowest: Int, highest: Int }
 
 pub type BadSetup = bad_capacity
 
@@ -32,13 +35,19 @@ pub type Engine {
   ring: Ring<Trade>,  // These are the trades of the long window.
   short: Tally = Tally.empty(),
   long: Tally = Tally.empty(),
+  lowest: Extreme,
+  highest: Extreme,
 }
 
 // Makes an engine with room for `capacity` trades in any five minutes. This is the only call that
 // allocates.
 export fn Engine.new(capacity: Int) -> Engine fails BadSetup {
   if capacity < 1 { fail :bad_capacity }
-  Engine { ring: Ring.new(capacity, Trade { time: -1, price: -1, size: -1 }) }
+  Engine {
+    ring: Ring.new(capacity, Trade { time: -1, price: -1, size: -1 }),
+    lowest: Extreme.new(:lowest, capacity),
+    highest: Extreme.new(:highest, capacity),
+  }
 }
 
 // Moves the clock up to the trade's time, and adds the trade to each window that it's inside. A
@@ -62,6 +71,8 @@ export fn Engine.add(edit self, trade: Trade) fails Refusal {
   if is_expired(trade.time, Window.five_minutes.span, now) { return }
   if not is_expired(trade.time, Window.one_minute.span, now) { @short.add(trade) }
   @long.add(trade)
+  @lowest.add(trade)
+  @highest.add(trade)
   @ring.push(trade)
 }
 
@@ -71,12 +82,22 @@ export fn Engine.advance(edit self, now: Int) {
   @now = max(@now, now)
   @short.evict(@ring, Window.one_minute.span, @now)
   @long.evict(@ring, Window.five_minutes.span, @now)
+  @lowest.evict(Window.five_minutes.span, @now)
+  @highest.evict(Window.five_minutes.span, @now)
   @ring.drop_oldest(@ring.size - @long.count)
 }
 
 export fn Engine.sums(self, window: Window) -> Sums {
   tally = @tally(window)
   Sums { count: tally.count, volume: tally.volume, notional: tally.notional }
+}
+
+// The lowest and the highest price in a window, or none if it's empty.
+export fn Engine.price_range(self, window: Window) -> PriceRange? {
+  PriceRange {
+    lowest: try @lowest.price(window.span, @now),
+    highest: try @highest.price(window.span, @now),
+  }
 }
 
 fn Engine.tally(self, window: Window) -> read Tally {

@@ -72,4 +72,13 @@ test "any two times can follow each other" {
   expect engine.sums(:five_minutes).count == 1
 }
 
+test "a window's price range follows the trades that leave it" {
+  var engine = engine_with([trade_at(0, 90), trade_at(10, 120), trade_at(20, 95), trade_at(70, 99)])
+  expect engine.price_range(:one_minute) == PriceRange { lowest: 95, highest: 99 }
+  expect engine.price_range(:five_minutes) == PriceRange { lowest: 90, highest: 120 }
+  engine.advance(300 * second)
+  expect engine.price_range(:one_minute) is none
+  expect engine.price_range(:five_minutes) == PriceRange { lowest: 95, highest: 120 }
+}
+
 test "an engine needs at least one slot" { expect Engine.new(each(0, -1)) fails :bad_capacity }

@@ -78,17 +78,25 @@ void expect_recount(const Engine &engine, Window window, const std::deque<Trade>
                     int64_t now) {
   int64_t span = (window == Window::one_minute ? 60 : 300) * second;
   vwap::Sums recount = {};
+  int64_t lowest = INT64_MAX, highest = INT64_MIN;
   for (const Trade &trade : recent) {
     if (now - trade.time >= span) continue;
     recount.count++;
     recount.volume += trade.size;
     recount.notional += __int128{trade.price} * trade.size;
+    lowest = std::min(lowest, trade.price);
+    highest = std::max(highest, trade.price);
   }
 
   vwap::Sums sums = engine.sums(window);
   EXPECT(sums.count == recount.count);
   EXPECT(sums.volume == recount.volume);
   EXPECT(sums.notional == recount.notional);
+
+  std::optional<vwap::PriceRange> range = engine.price_range(window);
+  EXPECT(range.has_value() == (recount.count > 0));
+  if (!range) return;
+  EXPECT(range->lowest == lowest && range->highest == highest);
 }
 
 // About 17 million trades, whose products each need more than 64 bits.

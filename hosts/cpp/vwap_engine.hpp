@@ -24,6 +24,7 @@ enum class Refusal : vwap_Refusal {
 };
 
 using Trade = vwap_Trade;
+using PriceRange = vwap_PriceRange;
 
 struct Sums {
   int64_t count;
@@ -62,6 +63,12 @@ class Engine {
   Sums sums(Window window) const noexcept {
     vwap_Sums sums = vwap_Engine_sums(&engine_, vwap_Window(window));
     return {sums.count, sums.volume, to_int128(sums.notional)};
+  }
+
+  std::optional<PriceRange> price_range(Window window) const noexcept {
+    vwap_PriceRangeOrNone range = vwap_Engine_price_range(&engine_, vwap_Window(window));
+    if (!range.is_some) return std::nullopt;
+    return range.value;
   }
 
  private:
