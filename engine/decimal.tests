@@ -1,0 +1,54 @@
+import big { Integer }
+
+const int_max = Int.max_value()
+const int_min = Int.min_value()
+
+test quotient {
+  // Ties go to the even neighbor, on both sides of zero.
+  5, 2, 0, 0     => some(2)
+  7, 2, 0, 0     => some(4)
+  -5, 2, 0, 0    => some(-2)
+  -7, 2, 0, 0    => some(-4)
+  -1, 2, 0, 0    => some(0)
+  10025, 1, 2, 1 => some(1002)
+  10035, 1, 2, 1 => some(1004)
+
+  // 1.49 would become 2 if it were rounded to 1.5 first.
+  149, 10, 1, 0  => some(1)
+  2, 3, 0, 18    => some(666_666_666_666_666_667)
+  10, 1, 0, 18   => none
+}
+
+test "an answer may be the very largest or smallest Int" {
+  expect quotient(i128(int_max) * int_max, int_max, 4, 4) == int_max
+  expect quotient(i128(int_min) * int_max, int_max, 4, 4) == int_min
+  expect quotient(i128(int_min) * int_max, int_max, 18, 0) == -9
+  expect quotient(i128(int_max) * int_max, int_max, 0, 18) is none
+
+  // Half a unit beyond each of them, the even neighbor fits on only one side.
+  expect quotient(i128(int_max) * 2 + 1, 2, 0, 0) is none
+  expect quotient(i128(int_min) * 2 - 1, 2, 0, 0) == int_min
+}
+
+type Weight = Int where it >= 1
+
+test "a quotient agrees with big integers" (
+  a: Int,
+  b: Int,
+  weight: Weight,
+  from: Scale,
+  to: Scale,
+) {
+  ten = Integer.from_int(10)
+  numerator = Integer.from_int(a).mul_int(b).mul(ten.pow(to))
+  exact = numerator.div_rounded(ten.pow(from).mul_int(weight), :half_even)
+  expect quotient(i128(a) * b, weight, from, to) == exact?.to_int()
+}
+
+test is_at_most {
+  1002, 1, 10020, 2       => true
+  10021, 2, 1002, 1       => false
+  -10021, 2, -1002, 1     => true
+  int_max, 18, int_max, 0 => true
+  int_min, 18, int_min, 0 => false
+}
