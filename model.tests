@@ -1,11 +1,12 @@
 // Runs the engine beside a plain model, which keeps every trade and recounts for each answer. It
 // takes only types from the engine's code.
 
-import ./vwap { Engine, PriceRange, Refusal, Sums, Trade, Window }
+import big { Integer }
+import ./vwap { Engine, NoAverage, PriceRange, Refusal, Setup, Sums, Trade, Window }
 
 const second = 1_000_000_000
 
-type Model { capacity: Int, now: Int, accepted: List<Trade> = [] }
+type Model { capacity: Int, price_scale: Size, now: Int, accepted: List<Trade> = [] }
 
 fn Model.inside(self, window: Window) -> List<Trade> {
   seconds = if window == :one_minute { 60 } else { 300 }
@@ -22,6 +23,32 @@ fn Model.sums(self, window: Window) -> Sums {
 fn Model.price_range(self, window: Window) -> PriceRange? {
   prices = @inside(window).map(trade => trade.price)
   PriceRange { lowest: try prices.min(), highest: try prices.max() }
+}
+
+data Weighted { price: Int, weight: Int }
+
+fn Model.by_volume(self, window: Window) -> List<Weighted> {
+  @inside(window).map(trade => Weighted { price: trade.price, weight: trade.size })
+}
+
+fn shifted(number: Int, places: Size) -> Integer {
+  Integer.from_int(number).mul(Integer.from_int(10).pow(places))
+}
+
+fn Model.average(self, prices: [Weighted], scale: Int) -> Int fails NoAverage {
+  if not 0 <= scale <= 18 { fail :bad_scale }
+  if prices.is_empty() { fail :empty_window }
+
+  var total = Integer.from_int(0), weight = Integer.from_int(0)
+  for each in prices {
+    total = total.add(shifted(each.price, scale).mul_int(each.weight))
+    weight = weight.add(shifted(each.weight, @price_scale))
+  }
+
+  average = total.div_rounded(weight, :half_even)?.to_int() else fail :too_large
+  orders = prices.map(each => shifted(average, @price_scale).compare(shifted(each.price, scale)))
+  if orders.all(order => order < 0) or orders.all(order => order > 0) { fail :outside_prices }
+  average
 }
 
 fn Model.add(edit self, trade: Trade) fails Refusal {
@@ -52,6 +79,7 @@ table Gap      | nanoseconds: Int {
 
 type Small = Int where 1 <= it <= 30
 type Step = usual(Gap, Small, Small) | unusual(Gap, Int, Int) | advance(Gap)
+type Places = Int where 0 <= it <= 18
 type Capacity = Int where 1 <= it <= 12
 
 fn add_to_both(edit engine: Engine, edit model: Model, trade: Trade) {
@@ -65,8 +93,27 @@ fn add_to_both(edit engine: Engine, edit model: Model, trade: Trade) {
   expect engine.add(trade) succeeds
 }
 
-test "the engine agrees with the model" (capacity: Capacity, start: Int, steps: List<Step>) {
-  var engine = Engine.new(capacity), model = Model { capacity, now: Int.min_value() }, time = start
+type Answer = average(Int) | withheld(NoAverage)
+
+fn answer(average: fn() -> Int fails NoAverage) -> Answer {
+  :average(average() catch reason { return :withheld(reason) })
+}
+
+fn expect_same_answers(engine: Engine, model: Model, window: Window, scale: Int) {
+  expect engine.sums(window) == model.sums(window)
+  expect engine.price_range(window) == model.price_range(window)
+  expect answer(() => engine.vwap(window, scale))
+    == answer(() => model.average(model.by_volume(window), scale))
+}
+
+// Each step is checked at the scales around the prices' own, and at `scale`.
+type Case { capacity: Capacity, price_scale: Places, scale: Places, start: Int, steps: List<Step> }
+
+test "the engine agrees with the model" (case: Case) {
+  Case { capacity, price_scale, scale, start, steps } = case
+  var engine = Engine.new(Setup { capacity, price_scale })
+  var model = Model { capacity, price_scale, now: Int.min_value() }
+  var time = start
   for step in steps {
     (:usual(gap, _, _) | :unusual(gap, _, _) | :advance(gap)) = step
     time = time.saturating_add(gap.nanoseconds)
@@ -80,8 +127,9 @@ test "the engine agrees with the model" (capacity: Capacity, start: Int, steps: 
     }
 
     for window in Window.all {
-      expect engine.sums(window) == model.sums(window)
-      expect engine.price_range(window) == model.price_range(window)
+      for asked in [price_scale - 1, price_scale, price_scale + 1, scale] {
+        expect_same_answers(engine, model, window, asked)
+      }
     }
   }
 }

@@ -1,5 +1,6 @@
 // Exact average prices of one instrument, over the last minute and the last five minutes.
 
+import ./engine/decimal { Scale }
 import ./engine/extreme { Extreme }
 import ./engine/ring { Ring }
 import ./engine/tally { Tally }
@@ -18,7 +19,11 @@ pub data Sums { count: Int, volume: Int, notional: i128 }
 
 pub data PriceRange { lowest: Int, highest: Int }
 
-pub type BadSetup = bad_capacity
+// `capacity` is the most trades that any five minutes may have, from 1 up. `price_scale` is how
+// many decimal places a price has, from 0 to 18. The scale of sizes cancels out of an average.
+pub data Setup { capacity: Int, price_scale: Int }
+
+pub type BadSetup = bad_capacity | bad_scale
 
 // Why a trade was refused:
 // - `bad_size`: its size is zero or negative.
@@ -27,9 +32,19 @@ pub type BadSetup = bad_capacity
 // - `volume_overflow`: it would take the volume of five minutes past 2^63 - 1.
 pub type Refusal = bad_size | out_of_order | ring_full | volume_overflow
 
+// Why there's no average:
+// - `bad_scale`: the scale isn't from 0 to 18.
+// - `empty_window`: the window has no trades.
+// - `too_large`: the average doesn't fit in 64 bits at this scale.
+// - `outside_prices`: at this scale, the average rounds to below the window's lowest price or above
+//   its highest.
+// At the prices' own scale, only `empty_window` can happen.
+pub type NoAverage = bad_scale | empty_window | too_large | outside_prices
+
 // The recent trades of one instrument. Its clock is the latest time that `add` has accepted or
 // `advance` has been given, and both windows end there.
 pub type Engine {
+  price_scale: Scale,
   now: Int = Int.min_value(),
   last_trade_time: Int = Int.min_value(),
   ring: Ring<Trade>,  // These are the trades of the long window.
@@ -39,11 +54,12 @@ pub type Engine {
   highest: Extreme,
 }
 
-// Makes an engine with room for `capacity` trades in any five minutes. This is the only call that
-// allocates.
-export fn Engine.new(capacity: Int) -> Engine fails BadSetup {
+// This is the only call that allocates.
+export fn Engine.new(setup: Setup) -> Engine fails BadSetup {
+  capacity = setup.capacity
   if capacity < 1 { fail :bad_capacity }
   Engine {
+    price_scale: Scale.of(setup.price_scale) else fail :bad_scale,
     ring: Ring.new(capacity, Trade { time: -1, price: -1, size: -1 }),
     lowest: Extreme.new(:lowest, capacity),
     highest: Extreme.new(:highest, capacity),
@@ -87,6 +103,14 @@ export fn Engine.advance(edit self, now: Int) {
   @ring.drop_oldest(@ring.size - @long.count)
 }
 
+// The volume-weighted average price, rounded half to even at `scale` decimal places.
+export fn Engine.vwap(self, window: Window, scale: Int) -> Int fails NoAverage {
+  places = Scale.of(scale) else fail :bad_scale
+  tally = @tally(window)
+  if tally.count == 0 { fail :empty_window }
+  @average(window, tally.notional, tally.volume, places)
+}
+
 export fn Engine.sums(self, window: Window) -> Sums {
   tally = @tally(window)
   Sums { count: tally.count, volume: tally.volume, notional: tally.notional }
@@ -98,6 +122,20 @@ export fn Engine.price_range(self, window: Window) -> PriceRange? {
     lowest: try @lowest.price(window.span, @now),
     highest: try @highest.price(window.span, @now),
   }
+}
+
+// Rounds `total / weight`, which is a weighted average of the window's prices.
+fn Engine.average(self, window: Window, total: i128, weight: Int, scale: Scale) -> Int
+    fails NoAverage {
+  average = decimal.quotient(total, weight, @price_scale, scale) else fail :too_large
+
+  // Rounding can't pass a price that the scale can express, so only a coarser one needs a test.
+  if scale >= @price_scale { return average }
+  range = @price_range(window) else panic("a window with an average has trades")
+  is_inside = decimal.is_at_most(range.lowest, @price_scale, average, scale)
+    and decimal.is_at_most(average, scale, range.highest, @price_scale)
+  if not is_inside { fail :outside_prices }
+  average
 }
 
 fn Engine.tally(self, window: Window) -> read Tally {

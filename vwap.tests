@@ -6,8 +6,9 @@ fn trade_at(seconds: Int, price: Int, size: Int = 1) -> Trade {
   Trade { time: seconds * second, price, size }
 }
 
+// Its prices are in cents.
 fn engine_with(accepted: [Trade], capacity: Int = 8) -> Engine {
-  var engine = Engine.new(capacity)
+  var engine = Engine.new(Setup { capacity, price_scale: 2 })
   for trade in accepted { engine.add(trade) }
   engine
 }
@@ -81,4 +82,38 @@ test "a window's price range follows the trades that leave it" {
   expect engine.price_range(:five_minutes) == PriceRange { lowest: 95, highest: 120 }
 }
 
-test "an engine needs at least one slot" { expect Engine.new(each(0, -1)) fails :bad_capacity }
+test "the volume-weighted average is given at the scale that's asked for" {
+  engine = engine_with([trade_at(0, 100_00, 1), trade_at(90, 101_00, 2)])
+  expect engine.vwap(:five_minutes, 0) == 101
+  expect engine.vwap(:five_minutes, 2) == 100_67
+  expect engine.vwap(:five_minutes, 6) == 100_666667
+  expect engine.vwap(:one_minute, 2) == 101_00
+}
+
+test "an average that's halfway goes to the even neighbor" {
+  (price, even) = each((100, 100), (101, 102), (-101, -100), (-102, -102))
+  expect engine_with([trade_at(0, price), trade_at(0, price + 1)]).vwap(:one_minute, 2) == even
+}
+
+test "an average is withheld if rounding would take it outside the window's prices" {
+  expect engine_with([trade_at(0, each(100_25, 100_35))]).vwap(:one_minute, 1) fails :outside_prices
+  expect engine_with([trade_at(0, 100_20)]).vwap(:one_minute, 1) == 100_2
+
+  // Only the long window has a price as low as 100.2.
+  engine = engine_with([trade_at(0, 100_20), trade_at(60, 100_24)])
+  expect engine.vwap(:five_minutes, 1) == 100_2
+  expect engine.vwap(:one_minute, 1) fails :outside_prices
+}
+
+test "an average that can't be given says why" {
+  expect engine_with([]).vwap(:one_minute, 2) fails :empty_window
+  engine = engine_with([trade_at(0, int_max, int_max)])
+  expect engine.vwap(:one_minute, each(-1, 19)) fails :bad_scale
+  expect engine.vwap(:one_minute, 3) fails :too_large
+  expect engine.vwap(:one_minute, 2) == int_max
+}
+
+test "a bad setup is refused" {
+  expect Engine.new(Setup { capacity: each(0, -1), price_scale: 2 }) fails :bad_capacity
+  expect Engine.new(Setup { capacity: 1, price_scale: each(-1, 19) }) fails :bad_scale
+}

@@ -9,7 +9,9 @@
 
 #include "vwap_engine.hpp"
 
+using vwap::Average;
 using vwap::Engine;
+using vwap::NoAverage;
 using vwap::Refusal;
 using vwap::Trade;
 using vwap::Window;
@@ -48,9 +50,9 @@ long page_faults() {
 }
 
 template <class Error>
-bool setup_throws(int64_t capacity) {
+bool setup_throws(const vwap::Setup &setup) {
   try {
-    Engine engine(capacity);
+    Engine engine(setup);
   } catch (const Error &) {
     return true;
   }
@@ -58,13 +60,14 @@ bool setup_throws(int64_t capacity) {
 }
 
 void a_bad_setup_throws() {
-  EXPECT(setup_throws<std::invalid_argument>(0));
-  EXPECT(setup_throws<std::bad_alloc>(int64_t{1} << 47));
-  EXPECT(setup_throws<std::bad_alloc>(INT64_MAX));
+  EXPECT(setup_throws<std::invalid_argument>({.capacity = 0, .price_scale = 2}));
+  EXPECT(setup_throws<std::invalid_argument>({.capacity = 1, .price_scale = 19}));
+  EXPECT(setup_throws<std::bad_alloc>({.capacity = int64_t{1} << 47, .price_scale = 2}));
+  EXPECT(setup_throws<std::bad_alloc>({.capacity = INT64_MAX, .price_scale = 2}));
 }
 
 void each_refusal_is_reported() {
-  Engine engine(2);
+  Engine engine({.capacity = 2, .price_scale = 2});
   EXPECT(!engine.add({.time = 5, .price = INT64_MIN, .size = INT64_MAX - 1}));
   EXPECT(engine.add({.time = 5, .price = 1, .size = 0}) == Refusal::bad_size);
   EXPECT(engine.add({.time = 4, .price = 1, .size = 1}) == Refusal::out_of_order);
@@ -72,6 +75,24 @@ void each_refusal_is_reported() {
   EXPECT(!engine.add({.time = 5, .price = INT64_MIN, .size = 1}));
   EXPECT(engine.add({.time = 5, .price = 1, .size = 1}) == Refusal::ring_full);
   EXPECT(engine.sums(Window::one_minute).notional == __int128{INT64_MIN} * INT64_MAX);
+}
+
+void each_missing_average_is_explained() {
+  Engine engine({.capacity = 1, .price_scale = 2});
+  EXPECT(engine.vwap(Window::one_minute, 2) == Average{NoAverage::empty_window});
+  EXPECT(!engine.add({.time = 0, .price = -37'63, .size = 1}));
+  EXPECT(engine.vwap(Window::one_minute, 3) == Average{-37'630});
+  EXPECT(engine.vwap(Window::one_minute, 19) == Average{NoAverage::bad_scale});
+  EXPECT(engine.vwap(Window::one_minute, 18) == Average{NoAverage::too_large});
+  EXPECT(engine.vwap(Window::one_minute, 1) == Average{NoAverage::outside_prices});
+}
+
+// This multiplies back, so that it shares no division with the library.
+bool is_rounded(Average average, __int128 total, __int128 weight) {
+  if (!std::holds_alternative<int64_t>(average)) return false;
+  int64_t units = std::get<int64_t>(average);
+  __int128 miss = 2 * (units * weight - total);
+  return units % 2 == 0 ? -weight <= miss && miss <= weight : -weight < miss && miss < weight;
 }
 
 void expect_recount(const Engine &engine, Window window, const std::deque<Trade> &recent,
@@ -97,12 +118,14 @@ void expect_recount(const Engine &engine, Window window, const std::deque<Trade>
   EXPECT(range.has_value() == (recount.count > 0));
   if (!range) return;
   EXPECT(range->lowest == lowest && range->highest == highest);
+  EXPECT(is_rounded(engine.vwap(window, 8), recount.notional, recount.volume));
+  EXPECT(is_rounded(engine.vwap(window, 12), recount.notional * 10'000, recount.volume));
 }
 
 // About 17 million trades, whose products each need more than 64 bits.
 void a_full_day_leaves_the_sums_exact() {
   constexpr int64_t midnight = 1'799'280'000 * second;
-  Engine engine(100'000);
+  Engine engine({.capacity = 100'000, .price_scale = 8});
   std::deque<Trade> recent;
   std::mt19937_64 random(1);
   Trade trade = {.time = midnight, .price = 65'000'00000000, .size = 0};
@@ -127,12 +150,13 @@ void a_full_day_leaves_the_sums_exact() {
 void a_burst_touches_no_new_memory() {
   constexpr int64_t capacity = 1'000'000;
   long calls_before_setup = heap_calls;
-  Engine engine(capacity);
+  Engine engine({.capacity = capacity, .price_scale = 2});
   EXPECT(heap_calls > calls_before_setup);  // This shows that the calls are being counted.
 
   long calls = heap_calls, faults = page_faults();
   for (int64_t time = 0; time < capacity; time++) {
     EXPECT(!engine.add({.time = time, .price = time, .size = 1}));
+    EXPECT(is_rounded(engine.vwap(Window::one_minute, 0), time, 200));
   }
   EXPECT(engine.add({.time = capacity, .price = 1, .size = 1}) == Refusal::ring_full);
   EXPECT(!engine.add({.time = 600 * second, .price = 1, .size = 1}));
@@ -149,6 +173,7 @@ int main() {
   a_burst_touches_no_new_memory();
   a_bad_setup_throws();
   each_refusal_is_reported();
+  each_missing_average_is_explained();
   a_full_day_leaves_the_sums_exact();
   std::puts("engine_test passed");
 }

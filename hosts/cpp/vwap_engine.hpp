@@ -5,6 +5,7 @@
 #include <new>
 #include <optional>
 #include <stdexcept>
+#include <variant>
 
 #include "vwap.h"
 
@@ -23,8 +24,19 @@ enum class Refusal : vwap_Refusal {
   volume_overflow = vwap_Refusal_volume_overflow,
 };
 
+enum class NoAverage : vwap_NoAverage {
+  bad_scale = vwap_NoAverage_bad_scale,
+  empty_window = vwap_NoAverage_empty_window,
+  too_large = vwap_NoAverage_too_large,
+  outside_prices = vwap_NoAverage_outside_prices,
+};
+
+using Setup = vwap_Setup;
 using Trade = vwap_Trade;
 using PriceRange = vwap_PriceRange;
+
+// A price in units of the scale that was asked for, or the reason that there's none.
+using Average = std::variant<int64_t, NoAverage>;
 
 struct Sums {
   int64_t count;
@@ -36,13 +48,15 @@ struct Sums {
 class Engine {
  public:
   // Throws std::invalid_argument for a bad setting, and std::bad_alloc if the slots don't fit.
-  explicit Engine(int64_t capacity) {
+  explicit Engine(const Setup &setup) {
     vwap_EngineOrBadSetup made;
-    if (vwap_TRY(nullptr, made = vwap_Engine_new(capacity)) != vwap_RETURNED) {
+    if (vwap_TRY(nullptr, made = vwap_Engine_new(&setup)) != vwap_RETURNED) {
       throw std::bad_alloc();
     }
     if (made.kind == vwap_EngineOrBadSetup_failed) {
-      throw std::invalid_argument("the capacity has to be at least 1");
+      throw std::invalid_argument(made.failed == vwap_BadSetup_bad_capacity
+                                      ? "the capacity has to be at least 1"
+                                      : "the price scale has to be from 0 to 18");
     }
     engine_ = made.ok;
   }
@@ -60,6 +74,10 @@ class Engine {
 
   void advance(int64_t now) noexcept { vwap_Engine_advance(&engine_, now); }
 
+  Average vwap(Window window, int64_t scale) const noexcept {
+    return to_average(vwap_Engine_vwap(&engine_, vwap_Window(window), scale));
+  }
+
   Sums sums(Window window) const noexcept {
     vwap_Sums sums = vwap_Engine_sums(&engine_, vwap_Window(window));
     return {sums.count, sums.volume, to_int128(sums.notional)};
@@ -72,6 +90,11 @@ class Engine {
   }
 
  private:
+  static Average to_average(vwap_IntOrNoAverage answer) {
+    if (answer.kind == vwap_IntOrNoAverage_ok) return answer.ok;
+    return NoAverage{answer.failed};
+  }
+
   static __int128 to_int128(vwap_I128 halves) {
     return static_cast<__int128>(static_cast<unsigned __int128>(halves.high) << 64 | halves.low);
   }
