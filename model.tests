@@ -31,6 +31,21 @@ fn Model.by_volume(self, window: Window) -> List<Weighted> {
   @inside(window).map(trade => Weighted { price: trade.price, weight: trade.size })
 }
 
+fn Model.by_time(self, window: Window) -> List<Weighted> {
+  inside = @inside(window)
+  var prices = List<Weighted>()
+  for at, trade in inside {
+    until = inside.get(at + 1)?.time else @now
+    prices.push(Weighted { price: trade.price, weight: until - trade.time })
+  }
+
+  if not prices.is_empty() and prices.all(each => each.weight == 0) {
+    prices[prices.size - 1].weight = 1
+  }
+
+  prices
+}
+
 fn shifted(number: Int, places: Size) -> Integer {
   Integer.from_int(number).mul(Integer.from_int(10).pow(places))
 }
@@ -104,6 +119,8 @@ fn expect_same_answers(engine: Engine, model: Model, window: Window, scale: Int)
   expect engine.price_range(window) == model.price_range(window)
   expect answer(() => engine.vwap(window, scale))
     == answer(() => model.average(model.by_volume(window), scale))
+  expect answer(() => engine.twap(window, scale))
+    == answer(() => model.average(model.by_time(window), scale))
 }
 
 // Each step is checked at the scales around the prices' own, and at `scale`.

@@ -3,7 +3,7 @@
 import ./engine/decimal { Scale }
 import ./engine/extreme { Extreme }
 import ./engine/ring { Ring }
-import ./engine/tally { Tally }
+import ./engine/tally { Ratio, Tally }
 import ./engine/trade as trades { is_expired }
 
 pub type Trade = trades.Trade
@@ -85,8 +85,8 @@ export fn Engine.add(edit self, trade: Trade) fails Refusal {
 
   // After an `advance`, a trade can be in order and yet arrive too late for a window.
   if is_expired(trade.time, Window.five_minutes.span, now) { return }
-  if not is_expired(trade.time, Window.one_minute.span, now) { @short.add(trade) }
-  @long.add(trade)
+  if not is_expired(trade.time, Window.one_minute.span, now) { @short.add(@ring, trade) }
+  @long.add(@ring, trade)
   @lowest.add(trade)
   @highest.add(trade)
   @ring.push(trade)
@@ -108,7 +108,16 @@ export fn Engine.vwap(self, window: Window, scale: Int) -> Int fails NoAverage {
   places = Scale.of(scale) else fail :bad_scale
   tally = @tally(window)
   if tally.count == 0 { fail :empty_window }
-  @average(window, tally.notional, tally.volume, places)
+  @average(window, tally.by_volume(), places)
+}
+
+// The time-weighted average price, rounded half to even at `scale` decimal places. Each price in
+// the window counts from its trade until the next one, and the newest until the engine's clock.
+export fn Engine.twap(self, window: Window, scale: Int) -> Int fails NoAverage {
+  places = Scale.of(scale) else fail :bad_scale
+  tally = @tally(window)
+  if tally.count == 0 { fail :empty_window }
+  @average(window, tally.by_time(@ring, @now), places)
 }
 
 export fn Engine.sums(self, window: Window) -> Sums {
@@ -124,10 +133,9 @@ export fn Engine.price_range(self, window: Window) -> PriceRange? {
   }
 }
 
-// Rounds `total / weight`, which is a weighted average of the window's prices.
-fn Engine.average(self, window: Window, total: i128, weight: Int, scale: Scale) -> Int
-    fails NoAverage {
-  average = decimal.quotient(total, weight, @price_scale, scale) else fail :too_large
+// Rounds a weighted average of the window's prices.
+fn Engine.average(self, window: Window, exact: Ratio, scale: Scale) -> Int fails NoAverage {
+  average = decimal.quotient(exact.total, exact.weight, @price_scale, scale) else fail :too_large
 
   // Rounding can't pass a price that the scale can express, so only a coarser one needs a test.
   if scale >= @price_scale { return average }

@@ -90,6 +90,28 @@ test "the volume-weighted average is given at the scale that's asked for" {
   expect engine.vwap(:one_minute, 2) == 101_00
 }
 
+test "a price counts for as long as it stood, whatever the trade's size" {
+  var engine = engine_with([trade_at(0, 100_00, 500), trade_at(30, 104_00)])
+  expect engine.twap(:one_minute, 2) == 100_00
+  engine.advance(40 * second)
+  expect engine.twap(:one_minute, 2) == 101_00
+
+  // Once the first trade has left a window, its price has no weight there.
+  engine.advance(60 * second)
+  expect engine.twap(:one_minute, 2) == 104_00
+  expect engine.twap(:five_minutes, 2) == 102_00
+}
+
+test "until any time has passed, the time-weighted average is the newest price" {
+  expect engine_with([trade_at(7, 100_00), trade_at(7, 103_00)]).twap(:one_minute, 2) == 103_00
+}
+
+test "the most extreme prices are weighted by time exactly" {
+  var engine = engine_with([trade_at(0, int_min), trade_at(100, int_max)])
+  engine.advance(200 * second)
+  expect engine.twap(:five_minutes, 3) == -5
+}
+
 test "an average that's halfway goes to the even neighbor" {
   (price, even) = each((100, 100), (101, 102), (-101, -100), (-102, -102))
   expect engine_with([trade_at(0, price), trade_at(0, price + 1)]).vwap(:one_minute, 2) == even

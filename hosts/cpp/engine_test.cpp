@@ -6,6 +6,7 @@
 #include <cstdlib>
 #include <deque>
 #include <random>
+#include <ranges>
 
 #include "vwap_engine.hpp"
 
@@ -100,8 +101,12 @@ void expect_recount(const Engine &engine, Window window, const std::deque<Trade>
   int64_t span = (window == Window::one_minute ? 60 : 300) * second;
   vwap::Sums recount = {};
   int64_t lowest = INT64_MAX, highest = INT64_MIN;
-  for (const Trade &trade : recent) {
+  __int128 price_time = 0;
+  int64_t since = now;
+  for (const Trade &trade : recent | std::views::reverse) {
     if (now - trade.time >= span) continue;
+    price_time += __int128{trade.price} * (since - trade.time);
+    since = trade.time;
     recount.count++;
     recount.volume += trade.size;
     recount.notional += __int128{trade.price} * trade.size;
@@ -120,6 +125,7 @@ void expect_recount(const Engine &engine, Window window, const std::deque<Trade>
   EXPECT(range->lowest == lowest && range->highest == highest);
   EXPECT(is_rounded(engine.vwap(window, 8), recount.notional, recount.volume));
   EXPECT(is_rounded(engine.vwap(window, 12), recount.notional * 10'000, recount.volume));
+  if (since < now) EXPECT(is_rounded(engine.twap(window, 8), price_time, now - since));
 }
 
 // About 17 million trades, whose products each need more than 64 bits.
@@ -157,6 +163,7 @@ void a_burst_touches_no_new_memory() {
   for (int64_t time = 0; time < capacity; time++) {
     EXPECT(!engine.add({.time = time, .price = time, .size = 1}));
     EXPECT(is_rounded(engine.vwap(Window::one_minute, 0), time, 200));
+    EXPECT(std::holds_alternative<int64_t>(engine.twap(Window::five_minutes, 4)));
   }
   EXPECT(engine.add({.time = capacity, .price = 1, .size = 1}) == Refusal::ring_full);
   EXPECT(!engine.add({.time = 600 * second, .price = 1, .size = 1}));

@@ -78,6 +78,10 @@ class Engine {
     return to_average(vwap_Engine_vwap(&engine_, vwap_Window(window), scale));
   }
 
+  Average twap(Window window, int64_t scale) const noexcept {
+    return to_average(vwap_Engine_twap(&engine_, vwap_Window(window), scale));
+  }
+
   Sums sums(Window window) const noexcept {
     vwap_Sums sums = vwap_Engine_sums(&engine_, vwap_Window(window));
     return {sums.count, sums.volume, to_int128(sums.notional)};
