@@ -15,3 +15,5 @@ compile() {
 
 compile engine_test -Wl,--wrap=malloc,--wrap=calloc,--wrap=realloc,--wrap=free
 $out/engine_test
+
+compile bench  # It takes too long to run here, but it has to keep building.

@@ -1,0 +1,72 @@
+// Times the engine on a day of 86 million trades, and on its slowest single call.
+#include <chrono>
+#include <cstdio>
+#include <cstdlib>
+
+#include "vwap_engine.hpp"
+
+using vwap::Engine;
+using vwap::Trade;
+using vwap::Window;
+
+namespace {
+
+constexpr int64_t second = 1'000'000'000;
+constexpr vwap::Setup setup = {.capacity = 1'000'000, .price_scale = 8};
+
+template <class Work>
+double nanoseconds_for(Work work) {
+  auto start = std::chrono::steady_clock::now();
+  work();
+  return std::chrono::duration<double, std::nano>(std::chrono::steady_clock::now() - start).count();
+}
+
+// Trades come a millisecond apart on average. The price moves by up to two cents, at random.
+template <class Query>
+void time_a_day(const char *name, Query query) {
+  Engine engine(setup);
+  Trade trade = {.time = 0, .price = 65'000'00000000, .size = 0};
+  uint64_t random = 1, checksum = 0;
+  long count = 0;
+  double elapsed = nanoseconds_for([&] {
+    for (; trade.time < 86'400 * second; count++) {
+      random = random * 6364136223846793005 + 1442695040888963407;
+      trade.time += (random >> 40) % 2'000'000;
+      trade.price += (int64_t((random >> 24) % 5) - 2) * 1'000'000;
+      trade.size = 1 + (random >> 34);
+      if (engine.add(trade)) std::abort();
+      checksum += query(engine);
+    }
+  });
+  std::printf("%-48s %6.1f ns a trade (checksum %lx)\n", name, elapsed / count, checksum);
+}
+
+uint64_t all_averages(const Engine &engine, int64_t scale) {
+  uint64_t checksum = 0;
+  for (Window window : {Window::one_minute, Window::five_minutes}) {
+    checksum += std::get<int64_t>(engine.vwap(window, scale));
+    checksum += std::get<int64_t>(engine.twap(window, scale));
+  }
+  return checksum;
+}
+
+// Prices that only rise all stay in line to be the lowest, which leaves the most to evict.
+void time_a_full_eviction() {
+  Engine engine(setup);
+  for (int64_t time = 0; time < setup.capacity; time++) {
+    if (engine.add({.time = time, .price = time, .size = 1})) std::abort();
+  }
+  double elapsed = nanoseconds_for([&] { engine.advance(600 * second); });
+  std::printf("%-48s %6.1f ms\n", "evicting a million trades in one call", elapsed / 1e6);
+}
+
+}  // namespace
+
+int main() {
+  time_a_day("add", [](const Engine &) { return 0; });
+  time_a_day("add, and four averages at the prices' scale",
+             [](const Engine &engine) { return all_averages(engine, 8); });
+  time_a_day("add, and four averages at a coarser scale",
+             [](const Engine &engine) { return all_averages(engine, 2); });
+  time_a_full_eviction();
+}
