@@ -4,15 +4,10 @@ import ./engine/decimal { Scale }
 import ./engine/extreme { Extreme }
 import ./engine/ring { Ring }
 import ./engine/tally { Ratio, Tally }
-import ./engine/trade as trades { is_expired }
+import ./engine/trade as trades
 
 pub type Trade = trades.Trade
-
-// A window holds the trades that are less than its span old. Spans are in nanoseconds.
-pub table Window | span: Int {
-  one_minute     | 60_000_000_000
-  five_minutes   | 300_000_000_000
-}
+pub type Window = trades.Window
 
 // A window's exact sums. `notional` is the sum of price times size.
 pub data Sums { count: Int, volume: Int, notional: i128 }
@@ -75,7 +70,7 @@ export fn Engine.add(edit self, trade: Trade) fails Refusal {
   // The trades that this one ages out make room for it. They leave a copy, until it's accepted.
   now = max(@now, trade.time)
   var long = @long
-  long.evict(@ring, Window.five_minutes.span, now)
+  long.evict(@ring, :five_minutes, now)
   if long.count == @ring.capacity() { fail :ring_full }
   if trade.size > Int.max_value() - long.volume { fail :volume_overflow }
 
@@ -84,11 +79,11 @@ export fn Engine.add(edit self, trade: Trade) fails Refusal {
   @last_trade_time = trade.time
 
   // After an `advance`, a trade can be in order and yet arrive too late for a window.
-  if is_expired(trade.time, Window.five_minutes.span, now) { return }
-  if not is_expired(trade.time, Window.one_minute.span, now) { @short.add(@ring, trade) }
+  if not Window.five_minutes.covers(trade.time, now) { return }
+  if Window.one_minute.covers(trade.time, now) { @short.add(@ring, trade) }
   @long.add(@ring, trade)
-  @lowest.add(trade)
-  @highest.add(trade)
+  @lowest.add(trade, now)
+  @highest.add(trade, now)
   @ring.push(trade)
 }
 
@@ -96,10 +91,10 @@ export fn Engine.add(edit self, trade: Trade) fails Refusal {
 // so an earlier time does nothing.
 export fn Engine.advance(edit self, now: Int) {
   @now = max(@now, now)
-  @short.evict(@ring, Window.one_minute.span, @now)
-  @long.evict(@ring, Window.five_minutes.span, @now)
-  @lowest.evict(Window.five_minutes.span, @now)
-  @highest.evict(Window.five_minutes.span, @now)
+  @short.evict(@ring, :one_minute, @now)
+  @long.evict(@ring, :five_minutes, @now)
+  @lowest.evict(@now)
+  @highest.evict(@now)
   @ring.drop_oldest(@ring.size - @long.count)
 }
 
@@ -127,10 +122,7 @@ export fn Engine.sums(self, window: Window) -> Sums {
 
 // The lowest and the highest price in a window, or none if it's empty.
 export fn Engine.price_range(self, window: Window) -> PriceRange? {
-  PriceRange {
-    lowest: try @lowest.price(window.span, @now),
-    highest: try @highest.price(window.span, @now),
-  }
+  PriceRange { lowest: try @lowest.price(window), highest: try @highest.price(window) }
 }
 
 // Rounds a weighted average of the window's prices.

@@ -1,15 +1,16 @@
-// The lowest or the highest price of a sliding window, kept in a monotonic queue.
+// The lowest or the highest price of both windows, kept in one monotonic queue.
 
 import ./ring { Ring }
-import ./trade { Trade, is_expired }
+import ./trade { Trade, Window }
 
 pub type Side = lowest | highest
 
 // A trade that beats every later one, so it's the extreme once those before it have aged out.
 data Candidate { time: Int, price: Int }
 
-// The candidates are oldest first, so each beats the next.
-pub type Extreme { side: Side, candidates: Ring<Candidate> }
+// The candidates are oldest first, so each beats the next. They're all in the long window, and the
+// short window has those from `short_start` on.
+pub type Extreme { side: Side, candidates: Ring<Candidate>, short_start: Size = 0 }
 
 pub fn Extreme.new(side: Side, capacity: Int) -> Extreme {
   require capacity >= 1
@@ -17,34 +18,40 @@ pub fn Extreme.new(side: Side, capacity: Int) -> Extreme {
   Extreme { side, candidates: Ring.new(capacity, Candidate { time: -1, price: -1 }) }
 }
 
-pub fn Extreme.add(edit self, trade: Trade) {
+// The trade has to be in the long window.
+pub inline fn Extreme.add(edit self, trade: Trade, now: Int) {
   var kept = @candidates.size
   while kept > 0 and not @side.beats(@candidates.at(kept - 1).price, trade.price) { kept -= 1 }
   @candidates.drop_newest(@candidates.size - kept)
   @candidates.push(Candidate { time: trade.time, price: trade.price })
-}
-
-// Forgets the trades that are at least `span` old.
-pub fn Extreme.evict(edit self, span: Int, now: Int) {
-  while @candidates.size > 0 and is_expired(@candidates.at(0).time, span, now) {
-    @candidates.drop_oldest(1)
+  @short_start = if Window.one_minute.covers(trade.time, now) {
+    min(@short_start, kept)
+  } else {
+    kept + 1
   }
 }
 
-// The extreme price of the trades that are less than `span` old, or none if there aren't any. One
-// queue serves windows of any span, up to the one that it's evicted by.
-pub fn Extreme.price(self, span: Int, now: Int) -> Int? {
-  var low: Size = 0, high = @candidates.size
-  while low < high {
-    middle = (low + high) / 2
-    if is_expired(@candidates.at(middle).time, span, now) {
-      low = middle + 1
-    } else {
-      high = middle
-    }
+pub inline fn Extreme.evict(edit self, now: Int) {
+  short_start = @first_inside(:one_minute, @short_start, now)
+  long_start = @first_inside(:five_minutes, 0, now)
+  @candidates.drop_oldest(long_start)
+  @short_start = short_start - long_start
+}
+
+// Returns none if the window is empty.
+pub fn Extreme.price(self, window: Window) -> Int? {
+  start = match window {
+    :one_minute => @short_start
+    :five_minutes => 0
   }
 
-  if low < @candidates.size { @candidates.at(low).price } else { none }
+  if start < @candidates.size { @candidates.at(start).price } else { none }
+}
+
+inline fn Extreme.first_inside(self, window: Window, from: Size, now: Int) -> Size {
+  var at = from
+  while at < @candidates.size and not window.covers(@candidates.at(at).time, now) { at += 1 }
+  at
 }
 
 fn Side.beats(self, price: Int, other: Int) -> Bool {

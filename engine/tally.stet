@@ -2,7 +2,7 @@
 // share.
 
 import ./ring { Ring }
-import ./trade { Trade, is_expired }
+import ./trade { Trade, Window }
 
 // The volume has to fit in an Int, and then no prices can take the notional past 2^126.
 // `price_time` sums each price times how long it stood, up to the newest trade.
@@ -23,11 +23,11 @@ pub fn Tally.add(edit self, ring: Ring<Trade>, trade: Trade) {
   @notional += i128(trade.price) * trade.size
 }
 
-// Subtracts the trades that are at least `span` old. The ring is left as it is.
-pub fn Tally.evict(edit self, ring: Ring<Trade>, span: Int, now: Int) {
+// Subtracts the trades that have left the window. The ring is left as it is.
+pub inline fn Tally.evict(edit self, ring: Ring<Trade>, window: Window, now: Int) {
   while @count > 0 {
     oldest = ring.at(ring.size - @count)
-    if not is_expired(oldest.time, span, now) { return }
+    if window.covers(oldest.time, now) { return }
     @count -= 1
     @volume -= oldest.size
     @notional -= i128(oldest.price) * oldest.size

@@ -1,8 +1,14 @@
-// A trade, and the rule for when it leaves a window.
+// A trade, and the rule for which windows it's inside.
 
 // `time` is in nanoseconds since any moment that the caller chooses. `price` and `size` count units
 // of their last decimal place, so at a scale of 4 a price of 101.25 is 1012500.
 pub data Trade { time: Int, price: Int, size: Int }
 
-// A trade leaves a window at the moment that it's `span` old. Only an i128 holds every age.
-pub fn is_expired(time: Int, span: Int, now: Int) -> Bool { i128(now) - time >= span }
+// A window holds the trades that are less than its span old. Spans are in nanoseconds.
+pub table Window | span: Int {
+  one_minute     | 60_000_000_000
+  five_minutes   | 300_000_000_000
+}
+
+// Only an i128 can hold the difference of any two times.
+pub fn Window.covers(self, time: Int, now: Int) -> Bool { i128(now) - time < @span }
