@@ -64,6 +64,10 @@ export fn Engine.new(setup: Setup) -> Engine fails BadSetup {
 // Moves the clock up to the trade's time, and adds the trade to each window that it's inside. A
 // trade that's refused changes nothing, not even the clock.
 export fn Engine.add(edit self, trade: Trade) fails Refusal {
+  claim never allocates
+  claim never frees
+  claim terminates
+
   if trade.size <= 0 { fail :bad_size }
   if trade.time < @last_trade_time { fail :out_of_order }
 
@@ -90,6 +94,10 @@ export fn Engine.add(edit self, trade: Trade) fails Refusal {
 // Moves the clock up to `now`, and evicts the trades that have aged out. The clock never goes back,
 // so an earlier time does nothing.
 export fn Engine.advance(edit self, now: Int) {
+  claim never allocates
+  claim never frees
+  claim terminates
+
   @now = max(@now, now)
   @short.evict(@ring, :one_minute, @now)
   @long.evict(@ring, :five_minutes, @now)
@@ -100,6 +108,10 @@ export fn Engine.advance(edit self, now: Int) {
 
 // The volume-weighted average price, rounded half to even at `scale` decimal places.
 export fn Engine.vwap(self, window: Window, scale: Int) -> Int fails NoAverage {
+  claim never allocates
+  claim never frees
+  claim terminates
+
   places = Scale.of(scale) else fail :bad_scale
   tally = @tally(window)
   if tally.count == 0 { fail :empty_window }
@@ -109,6 +121,10 @@ export fn Engine.vwap(self, window: Window, scale: Int) -> Int fails NoAverage {
 // The time-weighted average price, rounded half to even at `scale` decimal places. Each price in
 // the window counts from its trade until the next one, and the newest until the engine's clock.
 export fn Engine.twap(self, window: Window, scale: Int) -> Int fails NoAverage {
+  claim never allocates
+  claim never frees
+  claim terminates
+
   places = Scale.of(scale) else fail :bad_scale
   tally = @tally(window)
   if tally.count == 0 { fail :empty_window }
@@ -116,12 +132,20 @@ export fn Engine.twap(self, window: Window, scale: Int) -> Int fails NoAverage {
 }
 
 export fn Engine.sums(self, window: Window) -> Sums {
+  claim never allocates
+  claim never frees
+  claim terminates
+
   tally = @tally(window)
   Sums { count: tally.count, volume: tally.volume, notional: tally.notional }
 }
 
 // The lowest and the highest price in a window, or none if it's empty.
 export fn Engine.price_range(self, window: Window) -> PriceRange? {
+  claim never allocates
+  claim never frees
+  claim terminates
+
   PriceRange { lowest: try @lowest.price(window), highest: try @highest.price(window) }
 }
 
