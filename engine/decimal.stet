@@ -8,21 +8,59 @@ pub type Scale = Int where 0 <= it <= 18
 
 const powers_of_ten: [Int; 19] = arrays.filled_by(exponent => 10.pow(exponent))
 
+// `rounded` is the whole number nearest to `numerator / denominator`, or the even one in a tie.
+pub spec fn is_half_even(rounded: Int, numerator: Int, denominator: Int) -> Bool {
+  twice_the_error = 2 * (rounded * denominator - numerator)
+  if rounded % 2 == 0 {
+    -denominator <= twice_the_error <= denominator
+  } else {
+    -denominator < twice_the_error < denominator
+  }
+}
+
 // Takes `total / weight` from the scale `from` to the scale `to`, and rounds it once, half to even.
 // Returns none if the answer doesn't fit in an Int.
 pub fn quotient(total: i128, weight: Int, from: Scale, to: Scale) -> Int? {
   require total > i128.min_value(), weight >= 1
+  claim never panics
+  claim every rounded: Int {
+    (result == rounded) == is_half_even(rounded, total * pow10(to), weight * pow10(from))
+  }
 
   if to >= from {
-    divide(total, powers_of_ten[to - from], weight)
+    proof pow10_of_sum(to - from, from)
+    prove every rounded: Int {
+      is_half_even(rounded, total * pow10(to - from), weight)
+        == is_half_even(rounded, total * pow10(to), weight * pow10(from))
+    } by {
+      common_factor_cancels(rounded, total * pow10(to - from), weight, pow10(from))
+    }
+
+    divide(total, power_of_ten(to - from), weight)
   } else {
-    divide(total, 1, i128(weight) * powers_of_ten[from - to])
+    proof pow10_of_sum(from - to, to)
+    prove every rounded: Int {
+      is_half_even(rounded, total, weight * pow10(from - to))
+        == is_half_even(rounded, total * pow10(to), weight * pow10(from))
+    } by {
+      common_factor_cancels(rounded, total, weight * pow10(from - to), pow10(to))
+    }
+
+    divide(total, 1, i128(weight) * power_of_ten(from - to))
   }
 }
 
 // Compares two decimals exactly, whatever their scales.
 pub fn is_at_most(a: Int, a_scale: Scale, b: Int, b_scale: Scale) -> Bool {
-  i128(a) * powers_of_ten[b_scale] <= i128(b) * powers_of_ten[a_scale]
+  claim result == (a * pow10(b_scale) <= b * pow10(a_scale))
+
+  i128(a) * power_of_ten(b_scale) <= i128(b) * power_of_ten(a_scale)
+}
+
+fn power_of_ten(exponent: Scale) -> Int {
+  claim result == pow10(exponent) and 1 <= result <= 1_000_000_000_000_000_000 by { cases exponent }
+
+  powers_of_ten[exponent]
 }
 
 // Rounds `total * factor / divisor`. Half to even treats both signs alike, so this divides the
@@ -30,12 +68,42 @@ pub fn is_at_most(a: Int, a_scale: Scale, b: Int, b_scale: Scale) -> Bool {
 fn divide(total: i128, factor: Int, divisor: i128) -> Int? {
   require total > i128.min_value(), factor >= 1, 1 <= divisor < 1 << 126
 
+  // So a dividend that passes 128 bits means an answer that passes 64.
+  require factor == 1 or divisor <= Int.max_value()
+  claim never panics
+  claim every rounded: Int {
+    (result == rounded) == is_half_even(rounded, total * factor, divisor)
+  }
+
   dividend = try u128.wrap(total.abs()).checked_mul(u128.wrap(factor))
   (whole, rest) = dividend.divmod(u128.wrap(divisor)) else never
   if whole.high != 0 { return none }
 
   // The low bit breaks a tie, upward only from an odd number.
-  rounds_up = 2 * rest.wrap_to_i128() + whole.low % 2 > divisor
+  rounds_up = 2 * rest.wrap_to_i128() + (whole.low & 1) > divisor
   magnitude = i128(whole.low) + Int(rounds_up)
-  Int.of(if total < 0 { -magnitude } else { magnitude })
+  answer = if total < 0 { -magnitude } else { magnitude }
+  prove is_half_even(answer, total * factor, divisor)
+  prove every rounded: Int {
+    if is_half_even(rounded, total * factor, divisor) { rounded == answer }
+  } by {
+    rounding_is_unique(rounded, answer, total * factor, divisor)
+  }
+
+  Int.of(answer)
+}
+
+proof fn common_factor_cancels(rounded: Int, numerator: Int, denominator: Int, factor: Int) {
+  require factor >= 1
+  claim is_half_even(rounded, numerator, denominator)
+    == is_half_even(rounded, numerator * factor, denominator * factor)
+}
+
+proof fn rounding_is_unique(a: Int, b: Int, numerator: Int, denominator: Int) {
+  require denominator >= 1
+  claim if is_half_even(a, numerator, denominator) and is_half_even(b, numerator, denominator) {
+    a == b
+  }
+
+  cases a <= b - 2, a == b - 1, a == b + 1, a >= b + 2
 }
