@@ -98,10 +98,8 @@ type Places = Int where 0 <= it <= 18
 type Capacity = Int where 1 <= it <= 12
 
 fn add_to_both(edit engine: Engine, edit model: Model, trade: Trade) {
-  before = copy engine
   model.add(trade) catch refusal {
     expect engine.add(trade) fails refusal
-    expect engine == before
     return
   }
 

@@ -2,6 +2,7 @@
 
 import ./engine/decimal { Scale }
 import ./engine/extreme { Extreme }
+import ./engine/recount { inside, is_in_order, notional_of, volume_of }
 import ./engine/ring { Ring }
 import ./engine/tally { Ratio, Tally }
 import ./engine/trade as trades
@@ -47,10 +48,39 @@ pub type Engine {
   long: Tally = Tally.empty(),
   lowest: Extreme,
   highest: Extreme,
+  accepted: ProofOnly<List<Trade>> = proof_only([]),
+}
+  claim every trade in @accepted { trade.size >= 1 }
+  claim is_in_order(@accepted) and @last_trade_time <= @now
+  claim @last_trade_time == (@accepted.last()?.time else Int.min_value())
+  // Each window has exactly the accepted trades that are still inside it.
+  claim @short.trades == inside(@accepted, :one_minute, @now) and @short.is_end_of(@ring)
+  claim @long.trades == inside(@accepted, :five_minutes, @now) and @long.trades == @ring.items()
+  claim every method {
+    @price_scale == old @price_scale and @ring.capacity() == (old @ring).capacity()
+  }
+
+spec fn Engine.trades_in(self, window: Window) -> [Trade] { inside(@accepted, window, @now) }
+
+spec fn Engine.refusal_of(self, trade: Trade) -> Refusal? {
+  staying = inside(@accepted, :five_minutes, max(@now, trade.time))
+  if trade.size <= 0 { return :bad_size }
+  if @accepted.last() is some(last) and trade.time < last.time { return :out_of_order }
+  if staying.size + 1 > @ring.capacity() { return :ring_full }
+  if volume_of(staying) + trade.size > Int.max_value() { return :volume_overflow }
+  none
 }
 
 // This is the only call that allocates.
 export fn Engine.new(setup: Setup) -> Engine fails BadSetup {
+  claim succeeds == (setup.capacity >= 1 and 0 <= setup.price_scale <= 18)
+  claim if succeeds {
+    result.accepted == []
+      and result.now == Int.min_value()
+      and result.ring.capacity() == setup.capacity
+      and result.price_scale == setup.price_scale
+  }
+
   capacity = setup.capacity
   if capacity < 1 { fail :bad_capacity }
   Engine {
@@ -64,6 +94,12 @@ export fn Engine.new(setup: Setup) -> Engine fails BadSetup {
 // Moves the clock up to the trade's time, and adds the trade to each window that it's inside. A
 // trade that's refused changes nothing, not even the clock.
 export fn Engine.add(edit self, trade: Trade) fails Refusal {
+  spec refusal = (old self).refusal_of(trade)
+  claim if refusal is some(reason) { fails reason and identical(self, old self) }
+  claim if refusal is none {
+    succeeds and @accepted == old @accepted + [trade] and @now == max(old @now, trade.time)
+  }
+
   claim never allocates
   claim never frees
   claim terminates
@@ -71,16 +107,18 @@ export fn Engine.add(edit self, trade: Trade) fails Refusal {
   if trade.size <= 0 { fail :bad_size }
   if trade.time < @last_trade_time { fail :out_of_order }
 
-  // The trades that this one ages out make room for it. They leave a copy, until it's accepted.
+  // The trades that this one ages out make room for it. They only leave if it's accepted.
   now = max(@now, trade.time)
-  var long = @long
-  long.evict(@ring, :five_minutes, now)
+  long = @long_window_at(now)
   if long.count == @ring.capacity() { fail :ring_full }
   if trade.size > Int.max_value() - long.volume { fail :volume_overflow }
 
-  @long = long
-  @advance(now)
+  @move_clock(now, long)
   @last_trade_time = trade.time
+  proof recount.short_window_is_smaller(@accepted, now)
+  proof recount.inside_one_more(@accepted, trade, :one_minute, now)
+  proof recount.inside_one_more(@accepted, trade, :five_minutes, now)
+  @accepted = proof_only(@accepted + [trade])
 
   // After an `advance`, a trade can be in order and yet arrive too late for a window.
   if not Window.five_minutes.covers(trade.time, now) { return }
@@ -94,16 +132,38 @@ export fn Engine.add(edit self, trade: Trade) fails Refusal {
 // Moves the clock up to `now`, and evicts the trades that have aged out. The clock never goes back,
 // so an earlier time does nothing.
 export fn Engine.advance(edit self, now: Int) {
+  claim @now == max(old @now, now) and @accepted == old @accepted
   claim never allocates
   claim never frees
   claim terminates
 
-  @now = max(@now, now)
-  @short.evict(@ring, :one_minute, @now)
-  @long.evict(@ring, :five_minutes, @now)
-  @lowest.evict(@now)
-  @highest.evict(@now)
-  @ring.drop_oldest(@ring.size - @long.count)
+  if now > @now { @move_clock(now, @long_window_at(now)) }
+}
+
+// What the long window would hold once the clock had moved up to `now`.
+inline fn Engine.long_window_at(self, now: Int) -> Tally {
+  proved require now >= @now
+  claim result.trades == inside(@accepted, :five_minutes, now) and result.is_end_of(@ring)
+
+  var long = @long
+  long.evict(@ring, :five_minutes, now)
+  proof recount.inside_twice(@accepted, :five_minutes, @now, now)
+  long
+}
+
+inline fn Engine.move_clock(edit self, now: Int, long: Tally) {
+  proved require now >= @now
+  proved require long.trades == inside(@accepted, :five_minutes, now), long.is_end_of(@ring)
+  claim @now == now and @accepted == old @accepted
+
+  proof recount.inside_twice(@accepted, :one_minute, @now, now)
+  proof recount.short_window_is_smaller(@accepted, now)
+  @now = now
+  @long = long
+  @short.evict(@ring, :one_minute, now)
+  @lowest.evict(now)
+  @highest.evict(now)
+  @ring.drop_oldest(@ring.size - long.count)
 }
 
 // The volume-weighted average price, rounded half to even at `scale` decimal places.
@@ -132,6 +192,9 @@ export fn Engine.twap(self, window: Window, scale: Int) -> Int fails NoAverage {
 }
 
 export fn Engine.sums(self, window: Window) -> Sums {
+  spec recent = @trades_in(window)
+  claim result.count == recent.size
+  claim result.volume == volume_of(recent) and result.notional == notional_of(recent)
   claim never allocates
   claim never frees
   claim terminates
