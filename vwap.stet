@@ -2,7 +2,7 @@
 
 import ./engine/decimal { Scale }
 import ./engine/extreme { Extreme }
-import ./engine/recount { inside, is_in_order, notional_of, volume_of }
+import ./engine/recount { are_priced_within, inside, is_in_order, notional_of, volume_of }
 import ./engine/ring { Ring }
 import ./engine/tally { Ratio, Tally }
 import ./engine/trade as trades
@@ -56,6 +56,10 @@ pub type Engine {
   // Each window has exactly the accepted trades that are still inside it.
   claim @short.trades == inside(@accepted, :one_minute, @now) and @short.is_end_of(@ring)
   claim @long.trades == inside(@accepted, :five_minutes, @now) and @long.trades == @ring.items()
+  claim @lowest.side == :lowest and @highest.side == :highest
+  claim @lowest.trades == @long.trades and @highest.trades == @long.trades
+  claim @lowest.now == @now and @highest.now == @now
+  claim @lowest.capacity() == @ring.capacity() and @highest.capacity() == @ring.capacity()
   claim every method {
     @price_scale == old @price_scale and @ring.capacity() == (old @ring).capacity()
   }
@@ -157,6 +161,7 @@ inline fn Engine.move_clock(edit self, now: Int, long: Tally) {
   claim @now == now and @accepted == old @accepted
 
   proof recount.inside_twice(@accepted, :one_minute, @now, now)
+  proof recount.inside_twice(@accepted, :five_minutes, @now, now)
   proof recount.short_window_is_smaller(@accepted, now)
   @now = now
   @long = long
@@ -205,10 +210,20 @@ export fn Engine.sums(self, window: Window) -> Sums {
 
 // The lowest and the highest price in a window, or none if it's empty.
 export fn Engine.price_range(self, window: Window) -> PriceRange? {
+  spec recent = @trades_in(window)
+  claim (result is none) == (recent.size == 0)
+  claim if result is some(range) {
+    are_priced_within(recent, range.lowest, range.highest)
+      and (any trade in recent { trade.price == range.lowest })
+      and (any trade in recent { trade.price == range.highest })
+  }
+
   claim never allocates
   claim never frees
   claim terminates
 
+  proof recount.short_window_is_smaller(@accepted, @now)
+  proof recount.inside_twice(@accepted, :five_minutes, @now, @now)
   PriceRange { lowest: try @lowest.price(window), highest: try @highest.price(window) }
 }
 
