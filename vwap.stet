@@ -2,7 +2,7 @@
 
 import ./engine/decimal { Scale }
 import ./engine/extreme { Extreme }
-import ./engine/recount { are_priced_within, inside, is_in_order, notional_of, volume_of }
+import ./engine/recount { Fraction, are_priced_within, inside, is_in_order, notional_of, volume_of }
 import ./engine/ring { Ring }
 import ./engine/tally { Ratio, Tally }
 import ./engine/trade as trades
@@ -65,6 +65,17 @@ pub type Engine {
   }
 
 spec fn Engine.trades_in(self, window: Window) -> [Trade] { inside(@accepted, window, @now) }
+
+spec fn Engine.rounds_to(self, exact: Fraction, average: Int, scale: Int) -> Bool {
+  decimal.is_half_even(average, exact.total * pow10(scale), exact.weight * pow10(@price_scale))
+}
+
+// The window has a price that's no higher than `average`, and one that's no lower.
+spec fn Engine.is_among_prices(self, window: Window, average: Int, scale: Int) -> Bool {
+  recent = @trades_in(window)
+  (any trade in recent { trade.price * pow10(scale) <= average * pow10(@price_scale) })
+    and (any trade in recent { trade.price * pow10(scale) >= average * pow10(@price_scale) })
+}
 
 spec fn Engine.refusal_of(self, trade: Trade) -> Refusal? {
   staying = inside(@accepted, :five_minutes, max(@now, trade.time))
@@ -173,6 +184,22 @@ inline fn Engine.move_clock(edit self, now: Int, long: Tally) {
 
 // The volume-weighted average price, rounded half to even at `scale` decimal places.
 export fn Engine.vwap(self, window: Window, scale: Int) -> Int fails NoAverage {
+  spec recent = @trades_in(window)
+  claim if not 0 <= scale <= 18 {
+    fails :bad_scale
+  } else if recent.size == 0 {
+    fails :empty_window
+  } else {
+    every average: Int {
+      (succeeds and result == average)
+        == (@rounds_to(recount.volume_weighted(recent), average, scale)
+          and @is_among_prices(window, average, scale))
+    }
+  }
+
+  claim if succeeds { @is_among_prices(window, result, scale) }
+  claim if recent.size > 0 and scale == @price_scale { succeeds }
+  claim if fails :outside_prices { scale < @price_scale }
   claim never allocates
   claim never frees
   claim terminates
@@ -186,6 +213,22 @@ export fn Engine.vwap(self, window: Window, scale: Int) -> Int fails NoAverage {
 // The time-weighted average price, rounded half to even at `scale` decimal places. Each price in
 // the window counts from its trade until the next one, and the newest until the engine's clock.
 export fn Engine.twap(self, window: Window, scale: Int) -> Int fails NoAverage {
+  spec recent = @trades_in(window)
+  claim if not 0 <= scale <= 18 {
+    fails :bad_scale
+  } else if recent.size == 0 {
+    fails :empty_window
+  } else {
+    every average: Int {
+      (succeeds and result == average)
+        == (@rounds_to(recount.time_weighted(recent, @now), average, scale)
+          and @is_among_prices(window, average, scale))
+    }
+  }
+
+  claim if succeeds { @is_among_prices(window, result, scale) }
+  claim if recent.size > 0 and scale == @price_scale { succeeds }
+  claim if fails :outside_prices { scale < @price_scale }
   claim never allocates
   claim never frees
   claim terminates
@@ -229,6 +272,25 @@ export fn Engine.price_range(self, window: Window) -> PriceRange? {
 
 // Rounds a weighted average of the window's prices.
 fn Engine.average(self, window: Window, exact: Ratio, scale: Scale) -> Int fails NoAverage {
+  proved require @trades_in(window).size > 0, exact.total > i128.min_value()
+  proved require exact.fraction().is_average_of(@trades_in(window))
+  claim never panics
+  claim every average: Int {
+    (succeeds and result == average)
+      == (@rounds_to(exact.fraction(), average, scale) and @is_among_prices(window, average, scale))
+  }
+
+  claim if scale == @price_scale { succeeds }
+  claim succeeds or fails :too_large or (fails :outside_prices and scale < @price_scale)
+
+  spec bounds = @price_range(window) else PriceRange { lowest: 0, highest: 0 }
+  prove bounds.lowest * exact.weight <= exact.total <= bounds.highest * exact.weight
+  proof if scale >= @price_scale {
+    decimal.finer_scale_keeps_bounds(
+      exact.total, exact.weight, bounds.lowest, bounds.highest, @price_scale, scale,
+    )
+  }
+
   average = decimal.quotient(exact.total, exact.weight, @price_scale, scale) else fail :too_large
 
   // Rounding can't pass a price that the scale can express, so only a coarser one needs a test.

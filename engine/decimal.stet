@@ -27,6 +27,10 @@ pub fn quotient(total: i128, weight: Int, from: Scale, to: Scale) -> Int? {
     (result == rounded) == is_half_even(rounded, total * pow10(to), weight * pow10(from))
   }
 
+  claim if to == from and Int.min_value() * weight <= total <= Int.max_value() * weight {
+    result is not none
+  }
+
   if to >= from {
     proof pow10_of_sum(to - from, from)
     prove every rounded: Int {
@@ -75,6 +79,10 @@ fn divide(total: i128, factor: Int, divisor: i128) -> Int? {
     (result == rounded) == is_half_even(rounded, total * factor, divisor)
   }
 
+  claim if Int.min_value() * divisor <= total * factor <= Int.max_value() * divisor {
+    result is not none
+  }
+
   dividend = try u128.wrap(total.abs()).checked_mul(u128.wrap(factor))
   (whole, rest) = dividend.divmod(u128.wrap(divisor)) else never
   if whole.high != 0 { return none }
@@ -106,4 +114,42 @@ proof fn rounding_is_unique(a: Int, b: Int, numerator: Int, denominator: Int) {
   }
 
   cases a <= b - 2, a == b - 1, a == b + 1, a >= b + 2
+}
+
+// Rounding can't pass a number that the scale can express.
+pub proof fn finer_scale_keeps_bounds(
+  total: Int,
+  weight: Int,
+  low: Int,
+  high: Int,
+  from: Int,
+  to: Int,
+) {
+  require weight >= 1, low * weight <= total <= high * weight, 0 <= from <= to
+  claim every rounded: Int {
+    if is_half_even(rounded, total * pow10(to), weight * pow10(from)) {
+      low * pow10(to) <= rounded * pow10(from) <= high * pow10(to)
+    }
+  } by {
+    pow10_of_sum(to - from, from)
+    common_factor_cancels(rounded, total * pow10(to - from), weight, pow10(from))
+    rounding_keeps_bounds(
+      rounded,
+      total * pow10(to - from),
+      weight,
+      low * pow10(to - from),
+      high * pow10(to - from),
+    )
+  }
+}
+
+proof fn rounding_keeps_bounds(
+  rounded: Int,
+  numerator: Int,
+  denominator: Int,
+  low: Int,
+  high: Int,
+) {
+  require denominator >= 1, low * denominator <= numerator <= high * denominator
+  claim if is_half_even(rounded, numerator, denominator) { low <= rounded <= high }
 }

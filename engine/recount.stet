@@ -29,12 +29,37 @@ pub spec fn price_time_of(trades: [Trade], until: Int) -> Int {
   price_time_of(trades[..trades.size - 1], last.time) + last.price * (until - last.time)
 }
 
+// An average before it's divided, in units of the prices' scale.
+pub spec data Fraction { total: Int, weight: Int }
+
+pub spec fn volume_weighted(trades: [Trade]) -> Fraction {
+  Fraction { total: notional_of(trades), weight: volume_of(trades) }
+}
+
+pub spec fn time_weighted(trades: [Trade], now: Int) -> Fraction {
+  last = trades.last() else return Fraction { total: 0, weight: 0 }
+  if trades[0].time == now { return Fraction { total: last.price, weight: 1 } }
+  Fraction { total: price_time_of(trades, now), weight: now - trades[0].time }
+}
+
+pub spec fn Fraction.is_average_of(self, trades: [Trade]) -> Bool {
+  @weight >= 1 and every lowest: Int {
+    every highest: Int {
+      if are_priced_within(trades, lowest, highest) {
+        lowest * @weight <= @total <= highest * @weight
+      }
+    }
+  }
+}
+
 pub spec fn are_priced_within(trades: [Trade], lowest: Int, highest: Int) -> Bool {
   every trade in trades { lowest <= trade.price <= highest }
 }
 
 pub proof fn notional_is_within(trades: [Trade], lowest: Int, highest: Int) {
   require are_priced_within(trades, lowest, highest), every trade in trades { trade.size >= 1 }
+
+  about are_priced_within(trades, lowest, highest), notional_of(trades)
   claim lowest * volume_of(trades) <= notional_of(trades) <= highest * volume_of(trades)
   claim volume_of(trades) >= trades.size
 
@@ -47,6 +72,7 @@ pub proof fn price_time_is_within(trades: [Trade], until: Int, lowest: Int, high
   require trades.size > 0, is_in_order(trades), trades[trades.size - 1].time <= until
   require are_priced_within(trades, lowest, highest)
 
+  about are_priced_within(trades, lowest, highest), price_time_of(trades, until)
   spec elapsed = until - trades[0].time
   claim lowest * elapsed <= price_time_of(trades, until) <= highest * elapsed
 
@@ -105,4 +131,16 @@ pub proof fn short_window_is_smaller(trades: [Trade], now: Int) {
   }
 
   if trades.size > 0 { short_window_is_smaller(trades[..trades.size - 1], now) }
+}
+
+pub proof fn volume_weighted_is_average(trades: [Trade]) {
+  require trades.size > 0, every trade in trades { trade.size >= 1 }
+  claim volume_weighted(trades).is_average_of(trades)
+
+  notional_is_within(trades, Int.min_value(), Int.max_value())
+}
+
+pub proof fn time_weighted_is_average(trades: [Trade], now: Int) {
+  require trades.size > 0, is_in_order(trades), trades[trades.size - 1].time <= now
+  claim time_weighted(trades, now).is_average_of(trades)
 }

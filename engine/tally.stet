@@ -1,7 +1,7 @@
 // The running sums of one window. They cover the newest `count` trades of a ring that the windows
 // share.
 
-import ./recount { inside, is_in_order, is_inside, notional_of, price_time_of, volume_of }
+import ./recount { Fraction, inside, is_in_order, is_inside, notional_of, price_time_of, volume_of }
 import ./ring { Ring }
 import ./trade { Trade, Window }
 
@@ -108,11 +108,26 @@ inline fn Tally.drop_oldest(edit self, ring: Ring<Trade>) {
 // An average that hasn't been divided yet.
 pub data Ratio { total: i128, weight: Int }
 
-pub fn Tally.by_volume(self) -> Ratio { Ratio { total: @notional, weight: @volume } }
+pub spec fn Ratio.fraction(self) -> Fraction { Fraction { total: @total, weight: @weight } }
+
+pub fn Tally.by_volume(self) -> Ratio {
+  proved require @count > 0
+  claim result.fraction() == recount.volume_weighted(@trades)
+  claim result.fraction().is_average_of(@trades) and result.total > i128.min_value()
+
+  proof sums_fit(@trades)
+  proof recount.volume_weighted_is_average(@trades)
+  Ratio { total: @notional, weight: @volume }
+}
 
 pub fn Tally.by_time(self, ring: Ring<Trade>, now: Int) -> Ratio {
-  require 1 <= @count <= ring.size
+  proved require @count > 0, @is_end_of(ring), @is_recent(now)
+  claim never panics
+  claim result.fraction() == recount.time_weighted(@trades, now)
+  claim result.fraction().is_average_of(@trades) and result.total > i128.min_value()
 
+  proof recount.price_time_is_within(@trades, now, Int.min_value(), Int.max_value())
+  proof recount.time_weighted_is_average(@trades, now)
   oldest = ring.at(ring.size - @count)
   newest = ring.at(ring.size - 1)
 
