@@ -1,5 +1,8 @@
 // Exact average prices of one instrument, over the last minute and the last five minutes.
 
+// A panic would end the market-data handler.
+must not panic
+
 import ./engine/decimal { Scale }
 import ./engine/extreme { Extreme }
 import ./engine/recount { Fraction, are_priced_within, inside, is_in_order, notional_of, volume_of }
@@ -274,7 +277,6 @@ export fn Engine.price_range(self, window: Window) -> PriceRange? {
 fn Engine.average(self, window: Window, exact: Ratio, scale: Scale) -> Int fails NoAverage {
   proved require @trades_in(window).size > 0, exact.total > i128.min_value()
   proved require exact.fraction().is_average_of(@trades_in(window))
-  claim never panics
   claim every average: Int {
     (succeeds and result == average)
       == (@rounds_to(exact.fraction(), average, scale) and @is_among_prices(window, average, scale))

@@ -22,7 +22,6 @@ pub spec fn is_half_even(rounded: Int, numerator: Int, denominator: Int) -> Bool
 // Returns none if the answer doesn't fit in an Int.
 pub fn quotient(total: i128, weight: Int, from: Scale, to: Scale) -> Int? {
   require total > i128.min_value(), weight >= 1
-  claim never panics
   claim every rounded: Int {
     (result == rounded) == is_half_even(rounded, total * pow10(to), weight * pow10(from))
   }
@@ -74,7 +73,6 @@ fn divide(total: i128, factor: Int, divisor: i128) -> Int? {
 
   // So a dividend that passes 128 bits means an answer that passes 64.
   require factor == 1 or divisor <= Int.max_value()
-  claim never panics
   claim every rounded: Int {
     (result == rounded) == is_half_even(rounded, total * factor, divisor)
   }

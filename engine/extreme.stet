@@ -71,7 +71,6 @@ pub fn Extreme.new(side: Side, capacity: Int) -> Extreme {
 pub inline fn Extreme.add(edit self, trade: Trade, now: Int) {
   proved require now == @now, @trades.size < @capacity()
   proved require every earlier in @trades { earlier.time <= trade.time }
-  claim never panics
   claim @trades == old @trades + [trade] and @now == now
 
   spec before = @candidates.items()
@@ -97,7 +96,6 @@ pub inline fn Extreme.add(edit self, trade: Trade, now: Int) {
 
 pub inline fn Extreme.evict(edit self, now: Int) {
   proved require now >= @now
-  claim never panics
   claim @trades == inside(old @trades, :five_minutes, now) and @now == now
 
   short_start = @first_inside(:one_minute, @short_start, now)

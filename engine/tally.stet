@@ -51,7 +51,6 @@ pub fn Tally.empty() -> Tally {
 pub fn Tally.add(edit self, ring: Ring<Trade>, trade: Trade) {
   proved require @is_end_of(ring), @is_recent(trade.time), ring.size < ring.capacity()
   proved require 1 <= trade.size <= Int.max_value() - @volume
-  claim never panics
   claim @trades == old @trades + [trade]
 
   proof sums_fit(@trades)
@@ -66,7 +65,6 @@ pub fn Tally.add(edit self, ring: Ring<Trade>, trade: Trade) {
 // Subtracts the trades that have left the window. The ring is left as it is.
 pub inline fn Tally.evict(edit self, ring: Ring<Trade>, window: Window, now: Int) {
   proved require @is_end_of(ring)
-  claim never panics
   claim @trades == inside(old @trades, window, now)
   claim @is_end_of(ring) and @volume <= old @volume
 
@@ -85,7 +83,6 @@ pub inline fn Tally.evict(edit self, ring: Ring<Trade>, window: Window, now: Int
 
 inline fn Tally.drop_oldest(edit self, ring: Ring<Trade>) {
   proved require @is_end_of(ring), @count > 0
-  claim never panics
   claim @trades == (old @trades)[1..] and @volume <= old @volume
 
   proof sums_fit(@trades)
@@ -122,7 +119,6 @@ pub fn Tally.by_volume(self) -> Ratio {
 
 pub fn Tally.by_time(self, ring: Ring<Trade>, now: Int) -> Ratio {
   proved require @count > 0, @is_end_of(ring), @is_recent(now)
-  claim never panics
   claim result.fraction() == recount.time_weighted(@trades, now)
   claim result.fraction().is_average_of(@trades) and result.total > i128.min_value()
 
