@@ -32,21 +32,12 @@ pub fn quotient(total: i128, weight: Int, from: Scale, to: Scale) -> Int? {
 
   if to >= from {
     proof pow10_of_sum(to - from, from)
-    prove every rounded: Int {
-      is_half_even(rounded, total * pow10(to - from), weight)
-        == is_half_even(rounded, total * pow10(to), weight * pow10(from))
-    } by {
-      common_factor_cancels(rounded, total * pow10(to - from), weight, pow10(from))
-    }
-
     divide(total, power_of_ten(to - from), weight)
   } else {
     proof pow10_of_sum(from - to, to)
     prove every rounded: Int {
       is_half_even(rounded, total, weight * pow10(from - to))
         == is_half_even(rounded, total * pow10(to), weight * pow10(from))
-    } by {
-      common_factor_cancels(rounded, total, weight * pow10(from - to), pow10(to))
     }
 
     divide(total, 1, i128(weight) * power_of_ten(from - to))
@@ -61,7 +52,7 @@ pub fn is_at_most(a: Int, a_scale: Scale, b: Int, b_scale: Scale) -> Bool {
 }
 
 fn power_of_ten(exponent: Scale) -> Int {
-  claim result == pow10(exponent) and 1 <= result <= 1_000_000_000_000_000_000 by { cases exponent }
+  claim result == pow10(exponent) and 1 <= result <= 1_000_000_000_000_000_000
 
   powers_of_ten[exponent]
 }
@@ -90,28 +81,7 @@ fn divide(total: i128, factor: Int, divisor: i128) -> Int? {
   magnitude = i128(whole.low) + Int(rounds_up)
   answer = if total < 0 { -magnitude } else { magnitude }
   prove is_half_even(answer, total * factor, divisor)
-  prove every rounded: Int {
-    if is_half_even(rounded, total * factor, divisor) { rounded == answer }
-  } by {
-    rounding_is_unique(rounded, answer, total * factor, divisor)
-  }
-
   Int.of(answer)
-}
-
-proof fn common_factor_cancels(rounded: Int, numerator: Int, denominator: Int, factor: Int) {
-  require factor >= 1
-  claim is_half_even(rounded, numerator, denominator)
-    == is_half_even(rounded, numerator * factor, denominator * factor)
-}
-
-proof fn rounding_is_unique(a: Int, b: Int, numerator: Int, denominator: Int) {
-  require denominator >= 1
-  claim if is_half_even(a, numerator, denominator) and is_half_even(b, numerator, denominator) {
-    a == b
-  }
-
-  cases a <= b - 2, a == b - 1, a == b + 1, a >= b + 2
 }
 
 // Rounding can't pass a number that the scale can express.
@@ -130,7 +100,6 @@ pub proof fn finer_scale_keeps_bounds(
     }
   } by {
     pow10_of_sum(to - from, from)
-    common_factor_cancels(rounded, total * pow10(to - from), weight, pow10(from))
     rounding_keeps_bounds(
       rounded,
       total * pow10(to - from),

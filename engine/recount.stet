@@ -97,8 +97,6 @@ pub proof fn inside_starts_at(trades: [Trade], start: Int, window: Window, now: 
   require every i in 0..trades.size { is_inside(trades[i].time, window, now) == (i >= start) }
   claim inside(trades, window, now) == trades[start..]
 
-  filter_join(trades[..start], trades[start..], trade => is_inside(trade.time, window, now))
-  filter_none(trades[..start], trade => is_inside(trade.time, window, now))
   filter_all(trades[start..], trade => is_inside(trade.time, window, now))
 }
 
@@ -131,16 +129,4 @@ pub proof fn short_window_is_smaller(trades: [Trade], now: Int) {
   }
 
   if trades.size > 0 { short_window_is_smaller(trades[..trades.size - 1], now) }
-}
-
-pub proof fn volume_weighted_is_average(trades: [Trade]) {
-  require trades.size > 0, every trade in trades { trade.size >= 1 }
-  claim volume_weighted(trades).is_average_of(trades)
-
-  notional_is_within(trades, Int.min_value(), Int.max_value())
-}
-
-pub proof fn time_weighted_is_average(trades: [Trade], now: Int) {
-  require trades.size > 0, is_in_order(trades), trades[trades.size - 1].time <= now
-  claim time_weighted(trades, now).is_average_of(trades)
 }

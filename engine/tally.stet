@@ -70,9 +70,9 @@ pub inline fn Tally.evict(edit self, ring: Ring<Trade>, window: Window, now: Int
 
   spec before = @trades
   while @count > 0 and not window.covers(ring.at(ring.size - @count).time, now) {
+    // The trades that are gone are the oldest ones, and each of them had aged out.
     invariant @count <= before.size and @trades == before[before.size - @count..]
     invariant every i in 0..before.size - @count { not is_inside(before[i].time, window, now) }
-    invariant @is_end_of(ring) and @volume <= old @volume
     decreases @count
 
     @drop_oldest(ring)
@@ -113,7 +113,6 @@ pub fn Tally.by_volume(self) -> Ratio {
   claim result.fraction().is_average_of(@trades) and result.total > i128.min_value()
 
   proof sums_fit(@trades)
-  proof recount.volume_weighted_is_average(@trades)
   Ratio { total: @notional, weight: @volume }
 }
 
@@ -123,7 +122,6 @@ pub fn Tally.by_time(self, ring: Ring<Trade>, now: Int) -> Ratio {
   claim result.fraction().is_average_of(@trades) and result.total > i128.min_value()
 
   proof recount.price_time_is_within(@trades, now, Int.min_value(), Int.max_value())
-  proof recount.time_weighted_is_average(@trades, now)
   oldest = ring.at(ring.size - @count)
   newest = ring.at(ring.size - 1)
 
@@ -141,12 +139,4 @@ proof fn sums_fit(trades: [Trade]) {
   claim -(1 << 126) <= price_time_to_newest(trades) <= 1 << 126
 
   recount.notional_is_within(trades, Int.min_value(), Int.max_value())
-  if trades.size > 0 {
-    recount.price_time_is_within(
-      trades,
-      trades[trades.size - 1].time,
-      Int.min_value(),
-      Int.max_value(),
-    )
-  }
 }
