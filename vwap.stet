@@ -51,7 +51,7 @@ pub type Engine {
   long: Tally = Tally.empty(),
   lowest: Extreme,
   highest: Extreme,
-  accepted: ProofOnly<List<Trade>> = proof_only([]),
+  accepted: ProofOnly<List<Trade>> = proof_only([]),  // Only proofs keep this history.
 }
   claim every trade in @accepted { trade.size >= 1 }
   claim is_in_order(@accepted) and @last_trade_time <= @now
@@ -59,10 +59,12 @@ pub type Engine {
   // Each window has exactly the accepted trades that are still inside it.
   claim @short.trades == inside(@accepted, :one_minute, @now) and @short.is_end_of(@ring)
   claim @long.trades == inside(@accepted, :five_minutes, @now) and @long.trades == @ring.items()
+  // The extremes follow the same trades.
   claim @lowest.side == :lowest and @highest.side == :highest
   claim @lowest.trades == @long.trades and @highest.trades == @long.trades
   claim @lowest.now == @now and @highest.now == @now
   claim @lowest.capacity() == @ring.capacity() and @highest.capacity() == @ring.capacity()
+  // The ring never grows.
   claim every method {
     @price_scale == old @price_scale and @ring.capacity() == (old @ring).capacity()
   }
@@ -80,6 +82,7 @@ spec fn Engine.is_among_prices(self, window: Window, average: Int, scale: Int) -
     and (any trade in recent { trade.price * pow10(scale) >= average * pow10(@price_scale) })
 }
 
+// A trade is refused for the first of these reasons that applies, and for no other.
 spec fn Engine.refusal_of(self, trade: Trade) -> Refusal? {
   staying = inside(@accepted, :five_minutes, max(@now, trade.time))
   if trade.size <= 0 { return :bad_size }
@@ -101,6 +104,8 @@ export fn Engine.new(setup: Setup) -> Engine fails BadSetup {
 
   capacity = setup.capacity
   if capacity < 1 { fail :bad_capacity }
+
+  // The filler isn't zero, so that the slots' pages are touched now and not on the hot thread.
   Engine {
     price_scale: Scale.of(setup.price_scale) else fail :bad_scale,
     ring: Ring.new(capacity, Trade { time: -1, price: -1, size: -1 }),
@@ -200,9 +205,11 @@ export fn Engine.vwap(self, window: Window, scale: Int) -> Int fails NoAverage {
     }
   }
 
+  // Nobody is quoted a price beyond the window's, or left without one at the prices' own scale.
   claim if succeeds { @is_among_prices(window, result, scale) }
   claim if recent.size > 0 and scale == @price_scale { succeeds }
   claim if fails :outside_prices { scale < @price_scale }
+
   claim never allocates
   claim never frees
   claim terminates
@@ -229,9 +236,11 @@ export fn Engine.twap(self, window: Window, scale: Int) -> Int fails NoAverage {
     }
   }
 
+  // Nobody is quoted a price beyond the window's, or left without one at the prices' own scale.
   claim if succeeds { @is_among_prices(window, result, scale) }
   claim if recent.size > 0 and scale == @price_scale { succeeds }
   claim if fails :outside_prices { scale < @price_scale }
+
   claim never allocates
   claim never frees
   claim terminates
@@ -242,6 +251,7 @@ export fn Engine.twap(self, window: Window, scale: Int) -> Int fails NoAverage {
   @average(window, tally.by_time(@ring, @now), places)
 }
 
+// The running sums of a window, which always equal a recount of its trades.
 export fn Engine.sums(self, window: Window) -> Sums {
   spec recent = @trades_in(window)
   claim result.count == recent.size

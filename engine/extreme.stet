@@ -73,6 +73,7 @@ pub inline fn Extreme.add(edit self, trade: Trade, now: Int) {
   proved require every earlier in @trades { earlier.time <= trade.time }
   claim @trades == old @trades + [trade] and @now == now
 
+  // No two candidates share a price, so there are no more of them than trades, and a slot is free.
   spec before = @candidates.items()
   proof pigeonhole(before, candidate => candidate.price, @trades.map(earlier => earlier.price))
   var kept = @candidates.size
