@@ -16,4 +16,21 @@ compile() {
 compile engine_test -Wl,--wrap=malloc,--wrap=calloc,--wrap=realloc,--wrap=free
 $out/engine_test
 
+compile handler
+$out/handler ACME OIL < hosts/cpp/trades.txt > $out/averages.txt
+diff - $out/averages.txt <<END
+ACME  vwap1m 100.0000  twap1m 100.0000  vwap5m 100.0000  twap5m 100.0000
+OIL  vwap1m -0.5000  twap1m -0.5000  vwap5m -0.5000  twap5m -0.5000
+ACME  vwap1m 100.6667  twap1m 100.0000  vwap5m 100.6667  twap5m 100.0000
+ACME  refused: it's earlier than the last trade
+OIL  vwap1m -0.1250  twap1m -0.5000  vwap5m -0.1250  twap5m -0.5000
+ACME  vwap1m 101.5000  twap1m 101.0000  vwap5m 101.1250  twap5m 100.6000
+ACME  vwap1m 102.0000  twap1m 102.0000  vwap5m 101.7857  twap5m 102.2589
+END
+
+status=0
+echo "0 ACME 100.25 7" | $out/handler ACME 2> $out/error.txt || status=$?
+test $status = 1
+echo "line 1 isn't a trade" | diff - $out/error.txt
+
 compile bench  # It takes too long to run here, but it has to keep building.
