@@ -1,12 +1,11 @@
 // Turns an exact quotient into a fixed-point decimal.
 
-import arrays
 import u128
 
 // A number of decimal places. 10^18 is the largest power of ten that fits in an Int.
 pub type Scale = Int where 0 <= it <= 18
 
-const powers_of_ten: [Int; 19] = arrays.filled_by(exponent => 10.pow(exponent))
+const powers_of_ten: List<Int> = List.filled_by(19, exponent => 10.pow(exponent))
 
 // `rounded` is the whole number nearest to `numerator / denominator`, or the even one in a tie.
 pub spec fn is_half_even(rounded: Int, numerator: Int, denominator: Int) -> Bool {
