@@ -20,3 +20,18 @@
 5. **No trade is lost silently.** A full ring is reported, and never grows or overwrites. A refused
    trade changes nothing, and a good trade that has room is never refused.
 6. **Adding a trade or asking for an average never allocates or frees.**
+
+## Other rules
+- A trade leaves a window at the moment that it's exactly one minute, or five minutes, old.
+- Trades may share a timestamp. Of those, only the last has any weight by time.
+- If every trade in a window is stamped at the engine's clock, the time-weighted average is the
+  newest price.
+- The clock never goes back, so `advance` ignores an earlier time. A refused trade doesn't move it.
+- A trade that's in order but behind the clock is accepted, and joins only the windows that it's
+  still inside, which may be neither.
+- The engine believes any time that it's given. One far in the future evicts everything, and later
+  trades are then out of order, or too old if it came from `advance`. Only a new engine recovers.
+- The trades that a new one ages out make room for it, so they never cause `ring_full`.
+- After `ring_full` the averages go on without the refused trade. The engine keeps no record of it.
+- If several refusals apply, the first of `bad_size`, `out_of_order`, `ring_full` and
+  `volume_overflow` is given.
