@@ -33,4 +33,6 @@ echo "0 ACME 100.25 7" | $out/handler ACME 2> $out/error.txt || status=$?
 test $status = 1
 echo "line 1 isn't a trade" | diff - $out/error.txt
 
-compile bench  # It takes too long to run here, but it has to keep building.
+# These take too long to run here, but they have to keep building.
+compile bench
+compile session_bench
