@@ -284,7 +284,7 @@ export fn Engine.price_range(self, window: Window) -> PriceRange? {
 }
 
 // Rounds a weighted average of the window's prices.
-fn Engine.average(self, window: Window, exact: Ratio, scale: Scale) -> Int fails NoAverage {
+inline fn Engine.average(self, window: Window, exact: Ratio, scale: Scale) -> Int fails NoAverage {
   proved require @trades_in(window).size > 0, exact.total > i128.min_value()
   proved require exact.fraction().is_average_of(@trades_in(window))
   claim every average: Int {
@@ -301,6 +301,11 @@ fn Engine.average(self, window: Window, exact: Ratio, scale: Scale) -> Int fails
     decimal.finer_scale_keeps_bounds(
       exact.total, exact.weight, bounds.lowest, bounds.highest, @price_scale, scale,
     )
+  }
+
+  if u64.of(exact.total) is some(total)
+      and decimal.quick_quotient(total, exact.weight, @price_scale, scale) is some(quick) {
+    return quick
   }
 
   average = decimal.quotient(exact.total, exact.weight, @price_scale, scale) else fail :too_large
