@@ -2,6 +2,7 @@
 // takes only types from the engine's code.
 
 import big { Integer }
+import sim
 import ./vwap { Engine, NoAverage, PriceRange, Refusal, Setup, Sums, Trade, Window }
 
 const second = 1_000_000_000
@@ -144,6 +145,65 @@ test "the engine agrees with the model" (case: Case) {
     for window in Window.all {
       for asked in [price_scale - 1, price_scale, price_scale + 1, scale] {
         expect_same_answers(engine, model, window, asked)
+      }
+    }
+  }
+}
+
+// A stretch of trading in one manner. The engine may store and evict trades differently by how far
+// apart they are, how far the price moves and how large they are, so each has many magnitudes.
+data Manner { gap_bits: Int, move_bits: Int, size_bits: Int, odds_of_a_surprise: Int }
+
+fn any_manner() -> Manner {
+  Manner {
+    gap_bits: sim.one_of([0, 20, 26, 28, 30, 31, 33, 34, 36]),
+    move_bits: sim.one_of([0, 2, 7, 7, 11, 12, 13, 40]),
+    size_bits: sim.one_of([0, 5, 12, 12, 15, 16, 17, 24, 56]),
+    odds_of_a_surprise: sim.one_of([5, 50, 1000]),
+  }
+}
+
+// This favors the numbers beside 2^bits.
+fn any_up_to(bits: Int) -> Int {
+  if Sim.below(8) == 0 { (1 << bits) - 1 + Sim.below(3) } else { Sim.below(1 << bits) }
+}
+
+fn any_sign() -> Int { sim.one_of([-1, 1]) }
+
+const first_times = [
+  Int.min_value(),
+  -100 * second,
+  1_799_332_200 * second,
+  Int.max_value() - 900 * second,
+]
+
+const first_prices = [0, 100_0000, -37_6300, 1 << 25, -(1 << 25), 1 << 26, 1 << 43, Int.max_value()]
+
+test "the engine agrees with the model over hundreds of trades" (price_scale: Places) {
+  set_time_limit(120s)
+  capacity = sim.one_of([1, 9, 20, 56, 57, 120, 130, 200, 333])
+  var engine = Engine.new(Setup { capacity, price_scale })
+  var model = Model { capacity, price_scale, now: Int.min_value() }
+  var time = sim.one_of(first_times), price = sim.one_of(first_prices), usual = any_manner()
+  for _ in 0..500 {
+    if Sim.below(100) == 0 { usual = any_manner() }
+    manner = if Sim.below(usual.odds_of_a_surprise) == 0 { any_manner() } else { usual }
+    time = time.saturating_add(any_up_to(manner.gap_bits))
+    if Sim.below(20) == 0 {
+      now = time.saturating_add(any_up_to(sim.one_of([0, 0, 0, 30, 36, 38])))
+      engine.advance(now)
+      model.now = max(model.now, now)
+    } else {
+      price = price.saturating_add(any_sign() * any_up_to(manner.move_bits))
+      size = any_up_to(manner.size_bits) + 1
+      add_to_both(edit engine, edit model, Trade { time, price, size })
+    }
+
+    for window in Window.all {
+      expect engine.sums(window) == model.sums(window)
+      expect engine.price_range(window) == model.price_range(window)
+      if Sim.below(40) == 0 {
+        expect_same_answers(engine, model, window, price_scale + Sim.below(7) - 3)
       }
     }
   }

@@ -126,6 +126,14 @@ void expect_recount(const Engine &engine, Window window, const std::deque<Trade>
   EXPECT(is_rounded(engine.vwap(window, 8), recount.notional, recount.volume));
   EXPECT(is_rounded(engine.vwap(window, 12), recount.notional * 10'000, recount.volume));
   if (since < now) EXPECT(is_rounded(engine.twap(window, 8), price_time, now - since));
+
+  // At a coarser scale, the rounded average is given just if it's among the window's prices.
+  int64_t below = recount.notional / recount.volume / 1'000 - 1;
+  for (int64_t units = below; units <= below + 2; units++) {
+    if (!is_rounded(units, recount.notional, __int128{recount.volume} * 1'000)) continue;
+    bool is_among = lowest <= units * 1'000 && units * 1'000 <= highest;
+    EXPECT(engine.vwap(window, 5) == (is_among ? Average{units} : NoAverage::outside_prices));
+  }
 }
 
 // About 17 million trades, whose products each need more than 64 bits.
@@ -151,6 +159,39 @@ void a_full_day_leaves_the_sums_exact() {
 
   engine.advance(trade.time + 300 * second);
   expect_recount(engine, Window::five_minutes, {}, trade.time);
+}
+
+// Small prices and sizes, as in a stock, with bursts, lulls and a few outsized trades. Every call is
+// checked against a recount, in a ring that's often full.
+void a_stock_agrees_with_a_recount(int64_t capacity, int64_t price) {
+  Engine engine({.capacity = capacity, .price_scale = 8});
+  std::deque<Trade> recent;
+  std::mt19937_64 random(capacity);
+  int64_t now = 1'799'332'200 * second, longest_gap = 0;
+  for (long count = 0; count < 60'000; count++) {
+    if (count % (2 * capacity) == 0) longest_gap = (50 * second << random() % 7) / capacity;
+    bool is_outsized = random() % 200 == 0;
+    price += (int64_t(random() % 3) - 1) * (is_outsized ? random() % 10'000 : 100);
+    int64_t size = 1 + random() % (is_outsized ? 200'000 : 5'000);
+    Trade trade = {.time = now + int64_t(random() % longest_gap), .price = price, .size = size};
+
+    auto is_staying = [&](const Trade &old) { return trade.time - old.time < 300 * second; };
+    bool is_full = std::ranges::count_if(recent, is_staying) == capacity;
+    if (random() % 10 == 0) {
+      engine.advance(trade.time);
+    } else if (is_full) {
+      EXPECT(engine.add(trade) == Refusal::ring_full);
+      trade.time = now;
+    } else {
+      EXPECT(!engine.add(trade));
+      recent.push_back(trade);
+    }
+
+    now = trade.time;
+    while (!recent.empty() && !is_staying(recent.front())) recent.pop_front();
+    expect_recount(engine, Window::one_minute, recent, now);
+    expect_recount(engine, Window::five_minutes, recent, now);
+  }
 }
 
 void a_burst_touches_no_new_memory() {
@@ -182,5 +223,8 @@ int main() {
   each_refusal_is_reported();
   each_missing_average_is_explained();
   a_full_day_leaves_the_sums_exact();
+  for (int64_t capacity : {7, 56, 100, 1'016, 2'500}) {
+    for (int64_t price : {0, 250'0000, 1 << 25}) a_stock_agrees_with_a_recount(capacity, price);
+  }
   std::puts("engine_test passed");
 }
