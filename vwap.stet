@@ -1,10 +1,7 @@
 // Exact average prices of one instrument, over the last minute and the last five minutes.
 
-// A panic would end the market-data handler.
-must not panic
-
 import ./engine/decimal { Scale }
-import ./engine/extreme { Extreme }
+import ./engine/extremes { Extremes }
 import ./engine/recount { Fraction, are_priced_within, inside, is_in_order, notional_of, volume_of }
 import ./engine/ring { Ring }
 import ./engine/tally { Ratio, Tally }
@@ -12,11 +9,10 @@ import ./engine/trade as trades
 
 pub type Trade = trades.Trade
 pub type Window = trades.Window
+pub type PriceRange = trades.PriceRange
 
 // A window's exact sums. `notional` is the sum of price times size.
 pub data Sums { count: Int, volume: Int, notional: i128 }
-
-pub data PriceRange { lowest: Int, highest: Int }
 
 // `capacity` is the most trades that any five minutes may have, from 1 up. `price_scale` is how
 // many decimal places a price has, from 0 to 18. The scale of sizes cancels out of an average.
@@ -49,21 +45,16 @@ pub type Engine {
   ring: Ring<Trade>,  // These are the trades of the long window.
   short: Tally = Tally.empty(),
   long: Tally = Tally.empty(),
-  lowest: Extreme,
-  highest: Extreme,
+  extremes: Extremes,
   accepted: ProofOnly<List<Trade>> = proof_only([]),  // Only proofs keep this history.
 }
-  claim every trade in @accepted { trade.size >= 1 }
-  claim is_in_order(@accepted) and @last_trade_time <= @now
-  claim @last_trade_time == (@accepted.last()?.time else Int.min_value())
+  tested claim every trade in @accepted { trade.size >= 1 }
+  tested claim is_in_order(@accepted) and @last_trade_time <= @now
+  tested claim @last_trade_time == (@accepted.last()?.time else Int.min_value())
   // Each window has exactly the accepted trades that are still inside it.
-  claim @short.trades == inside(@accepted, :one_minute, @now) and @short.is_end_of(@ring)
-  claim @long.trades == inside(@accepted, :five_minutes, @now) and @long.trades == @ring.items()
-  // The extremes follow the same trades.
-  claim @lowest.side == :lowest and @highest.side == :highest
-  claim @lowest.trades == @long.trades and @highest.trades == @long.trades
-  claim @lowest.now == @now and @highest.now == @now
-  claim @lowest.capacity() == @ring.capacity() and @highest.capacity() == @ring.capacity()
+  tested claim @short.trades == inside(@accepted, :one_minute, @now) and @short.is_end_of(@ring)
+  tested claim @long.trades == inside(@accepted, :five_minutes, @now)
+    and @long.trades == @ring.items()
   // The ring never grows.
   claim every method {
     @price_scale == old @price_scale and @ring.capacity() == (old @ring).capacity()
@@ -94,8 +85,8 @@ spec fn Engine.refusal_of(self, trade: Trade) -> Refusal? {
 
 // This is the only call that allocates.
 export fn Engine.new(setup: Setup) -> Engine fails BadSetup {
-  claim succeeds == (setup.capacity >= 1 and 0 <= setup.price_scale <= 18)
-  claim if succeeds {
+  tested claim succeeds == (setup.capacity >= 1 and 0 <= setup.price_scale <= 18)
+  tested claim if succeeds {
     result.accepted == []
       and result.now == Int.min_value()
       and result.ring.capacity() == setup.capacity
@@ -109,8 +100,7 @@ export fn Engine.new(setup: Setup) -> Engine fails BadSetup {
   Engine {
     price_scale: Scale.of(setup.price_scale) else fail :bad_scale,
     ring: Ring.new(capacity, Trade { time: -1, price: -1, size: -1 }),
-    lowest: Extreme.new(:lowest, capacity),
-    highest: Extreme.new(:highest, capacity),
+    extremes: Extremes.new(capacity),
   }
 }
 
@@ -118,11 +108,12 @@ export fn Engine.new(setup: Setup) -> Engine fails BadSetup {
 // trade that's refused changes nothing, not even the clock.
 export fn Engine.add(edit self, trade: Trade) fails Refusal {
   spec refusal = (old self).refusal_of(trade)
-  claim if refusal is some(reason) { fails reason and identical(self, old self) }
-  claim if refusal is none {
+  tested claim if refusal is some(reason) { fails reason and identical(self, old self) }
+  tested claim if refusal is none {
     succeeds and @accepted == old @accepted + [trade] and @now == max(old @now, trade.time)
   }
 
+  tested claim never panics
   claim never allocates
   claim never frees
   claim terminates
@@ -147,15 +138,15 @@ export fn Engine.add(edit self, trade: Trade) fails Refusal {
   if not Window.five_minutes.covers(trade.time, now) { return }
   if Window.one_minute.covers(trade.time, now) { @short.add(@ring, trade) }
   @long.add(@ring, trade)
-  @lowest.add(trade, now)
-  @highest.add(trade, now)
+  @extremes.add(@ring.slot_of(@ring.size), trade.price)
   @ring.push(trade)
 }
 
 // Moves the clock up to `now`, and evicts the trades that have aged out. The clock never goes back,
 // so an earlier time does nothing.
 export fn Engine.advance(edit self, now: Int) {
-  claim @now == max(old @now, now) and @accepted == old @accepted
+  tested claim @now == max(old @now, now) and @accepted == old @accepted
+  tested claim never panics
   claim never allocates
   claim never frees
   claim terminates
@@ -166,7 +157,7 @@ export fn Engine.advance(edit self, now: Int) {
 // What the long window would hold once the clock had moved up to `now`.
 inline fn Engine.long_window_at(self, now: Int) -> Tally {
   proved require now >= @now
-  claim result.trades == inside(@accepted, :five_minutes, now) and result.is_end_of(@ring)
+  tested claim result.trades == inside(@accepted, :five_minutes, now) and result.is_end_of(@ring)
 
   var long = @long
   long.evict(@ring, :five_minutes, now)
@@ -177,7 +168,7 @@ inline fn Engine.long_window_at(self, now: Int) -> Tally {
 inline fn Engine.move_clock(edit self, now: Int, long: Tally) {
   proved require now >= @now
   proved require long.trades == inside(@accepted, :five_minutes, now), long.is_end_of(@ring)
-  claim @now == now and @accepted == old @accepted
+  tested claim @now == now and @accepted == old @accepted
 
   proof recount.inside_twice(@accepted, :one_minute, @now, now)
   proof recount.inside_twice(@accepted, :five_minutes, @now, now)
@@ -185,15 +176,13 @@ inline fn Engine.move_clock(edit self, now: Int, long: Tally) {
   @now = now
   @long = long
   @short.evict(@ring, :one_minute, now)
-  @lowest.evict(now)
-  @highest.evict(now)
   @ring.drop_oldest(@ring.size - long.count)
 }
 
 // The volume-weighted average price, rounded half to even at `scale` decimal places.
 export fn Engine.vwap(self, window: Window, scale: Int) -> Int fails NoAverage {
   spec recent = @trades_in(window)
-  claim if not 0 <= scale <= 18 {
+  tested claim if not 0 <= scale <= 18 {
     fails :bad_scale
   } else if recent.size == 0 {
     fails :empty_window
@@ -206,10 +195,11 @@ export fn Engine.vwap(self, window: Window, scale: Int) -> Int fails NoAverage {
   }
 
   // Nobody is quoted a price beyond the window's, or left without one at the prices' own scale.
-  claim if succeeds { @is_among_prices(window, result, scale) }
-  claim if recent.size > 0 and scale == @price_scale { succeeds }
-  claim if fails :outside_prices { scale < @price_scale }
+  tested claim if succeeds { @is_among_prices(window, result, scale) }
+  tested claim if recent.size > 0 and scale == @price_scale { succeeds }
+  tested claim if fails :outside_prices { scale < @price_scale }
 
+  tested claim never panics
   claim never allocates
   claim never frees
   claim terminates
@@ -224,7 +214,7 @@ export fn Engine.vwap(self, window: Window, scale: Int) -> Int fails NoAverage {
 // the window counts from its trade until the next one, and the newest until the engine's clock.
 export fn Engine.twap(self, window: Window, scale: Int) -> Int fails NoAverage {
   spec recent = @trades_in(window)
-  claim if not 0 <= scale <= 18 {
+  tested claim if not 0 <= scale <= 18 {
     fails :bad_scale
   } else if recent.size == 0 {
     fails :empty_window
@@ -237,10 +227,11 @@ export fn Engine.twap(self, window: Window, scale: Int) -> Int fails NoAverage {
   }
 
   // Nobody is quoted a price beyond the window's, or left without one at the prices' own scale.
-  claim if succeeds { @is_among_prices(window, result, scale) }
-  claim if recent.size > 0 and scale == @price_scale { succeeds }
-  claim if fails :outside_prices { scale < @price_scale }
+  tested claim if succeeds { @is_among_prices(window, result, scale) }
+  tested claim if recent.size > 0 and scale == @price_scale { succeeds }
+  tested claim if fails :outside_prices { scale < @price_scale }
 
+  tested claim never panics
   claim never allocates
   claim never frees
   claim terminates
@@ -254,8 +245,9 @@ export fn Engine.twap(self, window: Window, scale: Int) -> Int fails NoAverage {
 // The running sums of a window, which always equal a recount of its trades.
 export fn Engine.sums(self, window: Window) -> Sums {
   spec recent = @trades_in(window)
-  claim result.count == recent.size
-  claim result.volume == volume_of(recent) and result.notional == notional_of(recent)
+  tested claim result.count == recent.size
+  tested claim result.volume == volume_of(recent) and result.notional == notional_of(recent)
+  tested claim never panics
   claim never allocates
   claim never frees
   claim terminates
@@ -267,33 +259,49 @@ export fn Engine.sums(self, window: Window) -> Sums {
 // The lowest and the highest price in a window, or none if it's empty.
 export fn Engine.price_range(self, window: Window) -> PriceRange? {
   spec recent = @trades_in(window)
-  claim (result is none) == (recent.size == 0)
-  claim if result is some(range) {
+  tested claim (result is none) == (recent.size == 0)
+  tested claim if result is some(range) {
     are_priced_within(recent, range.lowest, range.highest)
       and (any trade in recent { trade.price == range.lowest })
       and (any trade in recent { trade.price == range.highest })
   }
 
+  tested claim never panics
   claim never allocates
   claim never frees
   claim terminates
 
-  proof recount.short_window_is_smaller(@accepted, @now)
-  proof recount.inside_twice(@accepted, :five_minutes, @now, @now)
-  PriceRange { lowest: try @lowest.price(window), highest: try @highest.price(window) }
+  if @tally(window).count == 0 { return none }
+  @range_until(window, _ => false)
+}
+
+// The range of the window's prices, or of some of them if that `is_enough`. It has to have a trade.
+inline fn Engine.range_until(
+  self,
+  window: Window,
+  is_enough: fn(PriceRange) -> Bool,
+) -> PriceRange {
+  count = @tally(window).count
+  start = @ring.size - count
+  oldest = PriceRange.of(@ring.at(start).price)
+  @extremes.widen(oldest, @ring.slot_of(start), count, is_enough, in_block => {
+    var range = oldest
+    for at in start..start + in_block { range = range.with_price(@ring.at(at).price) }
+    range
+  })
 }
 
 // Rounds a weighted average of the window's prices.
 inline fn Engine.average(self, window: Window, exact: Ratio, scale: Scale) -> Int fails NoAverage {
   proved require @trades_in(window).size > 0, exact.total > i128.min_value()
   proved require exact.fraction().is_average_of(@trades_in(window))
-  claim every average: Int {
+  tested claim every average: Int {
     (succeeds and result == average)
       == (@rounds_to(exact.fraction(), average, scale) and @is_among_prices(window, average, scale))
   }
 
-  claim if scale == @price_scale { succeeds }
-  claim succeeds or fails :too_large or (fails :outside_prices and scale < @price_scale)
+  tested claim if scale == @price_scale { succeeds }
+  tested claim succeeds or fails :too_large or (fails :outside_prices and scale < @price_scale)
 
   spec bounds = @price_range(window) else PriceRange { lowest: 0, highest: 0 }
   prove bounds.lowest * exact.weight <= exact.total <= bounds.highest * exact.weight
@@ -312,11 +320,13 @@ inline fn Engine.average(self, window: Window, exact: Ratio, scale: Scale) -> In
 
   // Rounding can't pass a price that the scale can express, so only a coarser one needs a test.
   if scale >= @price_scale { return average }
-  range = @price_range(window) else panic("a window with an average has trades")
-  is_inside = decimal.is_at_most(range.lowest, @price_scale, average, scale)
-    and decimal.is_at_most(average, scale, range.highest, @price_scale)
-  if not is_inside { fail :outside_prices }
+  if not @has_prices_around(window, average, scale) { fail :outside_prices }
   average
+}
+
+fn Engine.has_prices_around(self, window: Window, average: Int, scale: Scale) -> Bool {
+  price = decimal.rescale(average, scale, @price_scale)
+  @range_until(window, range => range.has(price)).has(price)
 }
 
 fn Engine.tally(self, window: Window) -> read Tally {

@@ -59,11 +59,12 @@ pub inline fn quick_quotient(total: u64, weight: Int, from: Scale, to: Scale) ->
   Int(whole + u64(2 * rest + (whole & 1) > divisor))
 }
 
-// Compares two decimals exactly, whatever their scales.
-pub fn is_at_most(a: Int, a_scale: Scale, b: Int, b_scale: Scale) -> Bool {
-  claim result == (a * pow10(b_scale) <= b * pow10(a_scale))
+// The same number, written with more decimal places.
+pub fn rescale(number: Int, from: Scale, to: Scale) -> i128 {
+  require from <= to
+  claim result == number * pow10(to - from)
 
-  i128(a) * power_of_ten(b_scale) <= i128(b) * power_of_ten(a_scale)
+  i128(number) * power_of_ten(to - from)
 }
 
 fn power_of_ten(exponent: Scale) -> Int {

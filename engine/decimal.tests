@@ -70,10 +70,9 @@ test "a quick quotient agrees with the general one" (
   expect quick == exact or (quick is none and not is_quick)
 }
 
-test is_at_most {
-  1002, 1, 10020, 2       => true
-  10021, 2, 1002, 1       => false
-  -10021, 2, -1002, 1     => true
-  int_max, 18, int_max, 0 => true
-  int_min, 18, int_min, 0 => false
+test rescale {
+  1002, 1, 2      => 10020
+  -1002, 1, 1     => -1002
+  int_max, 0, 18  => 9_223_372_036_854_775_807_000_000_000_000_000_000
+  int_min, 17, 18 => -92_233_720_368_547_758_080
 }

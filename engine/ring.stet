@@ -58,7 +58,7 @@ pub fn Ring.drop_newest(edit self, count: Int) {
 }
 
 // This subtracts, since `%` would cost a division.
-fn Ring.slot_of(self, position: Size) -> Size {
+pub fn Ring.slot_of(self, position: Size) -> Size {
   require position <= @slots.size
 
   slot = @start + position

@@ -1,4 +1,4 @@
-// A trade, and the rule for which windows it's inside.
+// A trade, the rule for which windows it's inside, and a range of prices.
 
 // `time` is in nanoseconds since any moment that the caller chooses. `price` and `size` count units
 // of their last decimal place, so at a scale of 4 a price of 101.25 is 1012500.
@@ -12,3 +12,15 @@ pub table Window | span: Int {
 
 // Only an i128 can hold the difference of any two times.
 pub fn Window.covers(self, time: Int, now: Int) -> Bool { i128(now) - time < @span }
+
+pub data PriceRange { lowest: Int, highest: Int }
+
+pub fn PriceRange.of(price: Int) -> PriceRange { PriceRange { lowest: price, highest: price } }
+
+pub fn PriceRange.with_price(self, price: Int) -> PriceRange { @join(PriceRange.of(price)) }
+
+pub fn PriceRange.join(self, other: PriceRange) -> PriceRange {
+  PriceRange { lowest: min(@lowest, other.lowest), highest: max(@highest, other.highest) }
+}
+
+pub fn PriceRange.has(self, price: i128) -> Bool { @lowest <= price <= @highest }

@@ -1,0 +1,89 @@
+// The lowest and the highest price in any run of a ring's slots. Trades are added far more often
+// than this is asked, so adding one only widens the range of its block of slots, and evicting one
+// does nothing.
+
+import hint
+import ./trade { PriceRange }
+
+const block_size = 64
+
+// Joining this to a range leaves that as it was.
+const no_prices = PriceRange { lowest: Int.max_value(), highest: Int.min_value() }
+
+// `open` covers the slots that have been written in the block that's being filled. `nodes` is a
+// binary tree over the blocks, and each node is written when its last block is finished.
+pub type Extremes { open: PriceRange = no_prices, slot_count: Size, nodes: List<PriceRange> }
+
+pub fn Extremes.new(slot_count: Size) -> Extremes {
+  Extremes { slot_count, nodes: List.filled(2 * slot_count.ceil_div(block_size), no_prices) }
+}
+
+// Call this for each slot in turn, as it's written.
+pub inline fn Extremes.add(edit self, slot: Size, price: Int) {
+  @open = @open.with_price(price)
+  if (slot + 1) % block_size == 0 or slot + 1 == @slot_count {
+    hint.cold_path()
+    @finish(slot / block_size)
+  }
+}
+
+fn Extremes.finish(edit self, block: Size) {
+  hint.no_inline()
+  end = block + 1
+  var range = replace(edit @open, no_prices), width = 1
+  @nodes[node_of(end, width)] = range
+  while end & width == 0 {
+    range = range.join(@nodes[node_of(end - width, width)])
+    width *= 2
+    @nodes[node_of(end, width)] = range
+  }
+
+  @nodes.prefetch(node_of(end + 2, 1))
+}
+
+// The node for the `width` blocks before the block `end`. The width is a power of two that divides
+// `end`. Nodes are in the tree's own order, so those that are written together are close together.
+fn node_of(end: Int, width: Int) -> Int { 2 * end - width - 1 }
+
+// Widens `known` by the prices of the newest `count` slots, which start at `first`, and stops early
+// if the range `is_enough`. Only part of the oldest block may be among them, so `range_of_first(n)`
+// has to read the prices of their first n.
+pub inline fn Extremes.widen(
+  self,
+  known: PriceRange,
+  first: Size,
+  count: Size,
+  is_enough: fn(PriceRange) -> Bool,
+  range_of_first: fn(Int) -> PriceRange,
+) -> PriceRange {
+  oldest = first / block_size
+  in_oldest = min((oldest + 1) * block_size, @slot_count) - first
+  if count < in_oldest { return known.join(range_of_first(count)) }
+
+  var range = known.join(@open), end = first + count
+  if end >= @slot_count {
+    range = @widen_by_blocks(range, 0, (end - @slot_count) / block_size, is_enough)
+    end = @slot_count.round_up(block_size)
+  }
+
+  range = @widen_by_blocks(range, oldest + 1, end / block_size, is_enough)
+  if is_enough(range) or range.join(@nodes[node_of(oldest + 1, 1)]) == range { return range }
+  range.join(range_of_first(in_oldest))
+}
+
+inline fn Extremes.widen_by_blocks(
+  self,
+  known: PriceRange,
+  from: Int,
+  to: Int,
+  is_enough: fn(PriceRange) -> Bool,
+) -> PriceRange {
+  var range = known, end = to
+  while end > from and not is_enough(range) {
+    width = 1 << min(end.trailing_zeros(), (end - from).bit_width() - 1)
+    range = range.join(@nodes[node_of(end, width)])
+    end -= width
+  }
+
+  range
+}
