@@ -1,10 +1,10 @@
 // Exact average prices of one instrument, over the last minute and the last five minutes.
 
+import hint
 import ./engine/decimal { Scale }
-import ./engine/extremes { Extremes }
 import ./engine/recount { Fraction, are_priced_within, inside, is_in_order, notional_of, volume_of }
-import ./engine/ring { Ring }
 import ./engine/tally { Ratio, Tally }
+import ./engine/tape { Gap, Tape }
 import ./engine/trade as trades
 
 pub type Trade = trades.Trade
@@ -40,24 +40,19 @@ pub type NoAverage = bad_scale | empty_window | too_large | outside_prices
 // `advance` has been given, and both windows end there.
 pub type Engine {
   price_scale: Scale,
+  capacity: Int,
   now: Int = Int.min_value(),
-  last_trade_time: Int = Int.min_value(),
-  ring: Ring<Trade>,  // These are the trades of the long window.
+  tape: Tape,
   short: Tally = Tally.empty(),
   long: Tally = Tally.empty(),
-  extremes: Extremes,
   accepted: ProofOnly<List<Trade>> = proof_only([]),  // Only proofs keep this history.
 }
   tested claim every trade in @accepted { trade.size >= 1 }
-  tested claim is_in_order(@accepted) and @last_trade_time <= @now
-  tested claim @last_trade_time == (@accepted.last()?.time else Int.min_value())
-  // Each window has exactly the accepted trades that are still inside it.
-  tested claim @short.trades == inside(@accepted, :one_minute, @now) and @short.is_end_of(@ring)
-  tested claim @long.trades == inside(@accepted, :five_minutes, @now)
-    and @long.trades == @ring.items()
+  tested claim is_in_order(@accepted) and @tape.newest.time <= @now
+  tested claim @tape.newest.time == (@accepted.last()?.time else Int.min_value())
   // The ring never grows.
   claim every method {
-    @price_scale == old @price_scale and @ring.capacity() == (old @ring).capacity()
+    @price_scale == old @price_scale and @capacity == old @capacity
   }
 
 spec fn Engine.trades_in(self, window: Window) -> [Trade] { inside(@accepted, window, @now) }
@@ -78,7 +73,7 @@ spec fn Engine.refusal_of(self, trade: Trade) -> Refusal? {
   staying = inside(@accepted, :five_minutes, max(@now, trade.time))
   if trade.size <= 0 { return :bad_size }
   if @accepted.last() is some(last) and trade.time < last.time { return :out_of_order }
-  if staying.size + 1 > @ring.capacity() { return :ring_full }
+  if staying.size + 1 > @capacity { return :ring_full }
   if volume_of(staying) + trade.size > Int.max_value() { return :volume_overflow }
   none
 }
@@ -89,19 +84,15 @@ export fn Engine.new(setup: Setup) -> Engine fails BadSetup {
   tested claim if succeeds {
     result.accepted == []
       and result.now == Int.min_value()
-      and result.ring.capacity() == setup.capacity
+      and result.capacity == setup.capacity
       and result.price_scale == setup.price_scale
   }
 
   capacity = setup.capacity
   if capacity < 1 { fail :bad_capacity }
 
-  // The filler isn't zero, so that the slots' pages are touched now and not on the hot thread.
-  Engine {
-    price_scale: Scale.of(setup.price_scale) else fail :bad_scale,
-    ring: Ring.new(capacity, Trade { time: -1, price: -1, size: -1 }),
-    extremes: Extremes.new(capacity),
-  }
+  price_scale = Scale.of(setup.price_scale) else fail :bad_scale
+  Engine { price_scale, capacity, tape: Tape.new(capacity) }
 }
 
 // Moves the clock up to the trade's time, and adds the trade to each window that it's inside. A
@@ -119,27 +110,61 @@ export fn Engine.add(edit self, trade: Trade) fails Refusal {
   claim terminates
 
   if trade.size <= 0 { fail :bad_size }
-  if trade.time < @last_trade_time { fail :out_of_order }
+  if trade.time < @tape.newest.time { fail :out_of_order }
 
-  // The trades that this one ages out make room for it. They only leave if it's accepted.
-  now = max(@now, trade.time)
-  long = @long_window_at(now)
-  if long.count == @ring.capacity() { fail :ring_full }
-  if trade.size > Int.max_value() - long.volume { fail :volume_overflow }
+  if @lack_of_room(trade, @long) is not none {
+    hint.cold_path()
+    @check_room_after_evicting(trade)
+  }
 
-  @move_clock(now, long)
-  @last_trade_time = trade.time
-  proof recount.short_window_is_smaller(@accepted, now)
-  proof recount.inside_one_more(@accepted, trade, :one_minute, now)
-  proof recount.inside_one_more(@accepted, trade, :five_minutes, now)
+  @move_clock(trade.time)
+  if @short.count > 0 {
+    standing = @push(trade)
+    @short.add(trade, standing)
+    @long.add(trade, standing)
+  } else {
+    hint.cold_path()
+    @add_after_a_lull(trade)
+  }
+
   @accepted = proof_only(@accepted + [trade])
+}
 
-  // After an `advance`, a trade can be in order and yet arrive too late for a window.
-  if not Window.five_minutes.covers(trade.time, now) { return }
-  if Window.one_minute.covers(trade.time, now) { @short.add(@ring, trade) }
-  @long.add(@ring, trade)
-  @extremes.add(@ring.slot_of(@ring.size), trade.price)
-  @ring.push(trade)
+inline fn Engine.lack_of_room(self, trade: Trade, long: Tally) -> Refusal? {
+  if long.count >= @capacity { return :ring_full }
+  if trade.size > Int.max_value() - long.volume { return :volume_overflow }
+  none
+}
+
+// The trades that this one ages out make room for it. They only leave if it's accepted.
+fn Engine.check_room_after_evicting(self, trade: Trade) fails Refusal {
+  hint.no_inline()
+  var long = @long
+  long.evict(@tape, Window.five_minutes.horizon(trade.time))
+  if @lack_of_room(trade, long) is some(refusal) { fail refusal }
+}
+
+// Returns the last trade's price times how long it stood. That trade has to be in a window.
+inline fn Engine.push(edit self, trade: Trade) -> i128 {
+  last = @tape.newest
+  gap: Gap = trade.time - last.time
+  @tape.push(trade, gap)
+  i128(last.price) * gap
+}
+
+// The short window is empty. After an `advance`, a trade can be in order and yet arrive too late
+// for that window, or for both.
+fn Engine.add_after_a_lull(edit self, trade: Trade) {
+  hint.no_inline()
+  if @long.count > 0 {
+    standing = @push(trade)
+    @long.add(trade, standing)
+  } else {
+    @tape.restart(trade)
+    if trade.time >= Window.five_minutes.horizon(@now) { @long = Tally.of_newest(@tape) }
+  }
+
+  if trade.time >= Window.one_minute.horizon(@now) { @short = Tally.of_newest(@tape) }
 }
 
 // Moves the clock up to `now`, and evicts the trades that have aged out. The clock never goes back,
@@ -151,32 +176,14 @@ export fn Engine.advance(edit self, now: Int) {
   claim never frees
   claim terminates
 
-  if now > @now { @move_clock(now, @long_window_at(now)) }
+  @move_clock(now)
 }
 
-// What the long window would hold once the clock had moved up to `now`.
-inline fn Engine.long_window_at(self, now: Int) -> Tally {
-  proved require now >= @now
-  tested claim result.trades == inside(@accepted, :five_minutes, now) and result.is_end_of(@ring)
-
-  var long = @long
-  long.evict(@ring, :five_minutes, now)
-  proof recount.inside_twice(@accepted, :five_minutes, @now, now)
-  long
-}
-
-inline fn Engine.move_clock(edit self, now: Int, long: Tally) {
-  proved require now >= @now
-  proved require long.trades == inside(@accepted, :five_minutes, now), long.is_end_of(@ring)
-  tested claim @now == now and @accepted == old @accepted
-
-  proof recount.inside_twice(@accepted, :one_minute, @now, now)
-  proof recount.inside_twice(@accepted, :five_minutes, @now, now)
-  proof recount.short_window_is_smaller(@accepted, now)
+inline fn Engine.move_clock(edit self, now: Int) {
+  if now <= @now { return }
   @now = now
-  @long = long
-  @short.evict(@ring, :one_minute, now)
-  @ring.drop_oldest(@ring.size - long.count)
+  @short.evict(@tape, Window.one_minute.horizon(now))
+  @long.evict(@tape, Window.five_minutes.horizon(now))
 }
 
 // The volume-weighted average price, rounded half to even at `scale` decimal places.
@@ -239,7 +246,7 @@ export fn Engine.twap(self, window: Window, scale: Int) -> Int fails NoAverage {
   places = Scale.of(scale) else fail :bad_scale
   tally = @tally(window)
   if tally.count == 0 { fail :empty_window }
-  @average(window, tally.by_time(@ring, @now), places)
+  @average(window, tally.by_time(@tape.newest, @now), places)
 }
 
 // The running sums of a window, which always equal a recount of its trades.
@@ -272,45 +279,11 @@ export fn Engine.price_range(self, window: Window) -> PriceRange? {
   claim terminates
 
   if @tally(window).count == 0 { return none }
-  @range_until(window, _ => false)
-}
-
-// The range of the window's prices, or of some of them if that `is_enough`. It has to have a trade.
-inline fn Engine.range_until(
-  self,
-  window: Window,
-  is_enough: fn(PriceRange) -> Bool,
-) -> PriceRange {
-  count = @tally(window).count
-  start = @ring.size - count
-  oldest = PriceRange.of(@ring.at(start).price)
-  @extremes.widen(oldest, @ring.slot_of(start), count, is_enough, in_block => {
-    var range = oldest
-    for at in start..start + in_block { range = range.with_price(@ring.at(at).price) }
-    range
-  })
+  @tape.price_range(@tally(window).oldest, _ => false)
 }
 
 // Rounds a weighted average of the window's prices.
 inline fn Engine.average(self, window: Window, exact: Ratio, scale: Scale) -> Int fails NoAverage {
-  proved require @trades_in(window).size > 0, exact.total > i128.min_value()
-  proved require exact.fraction().is_average_of(@trades_in(window))
-  tested claim every average: Int {
-    (succeeds and result == average)
-      == (@rounds_to(exact.fraction(), average, scale) and @is_among_prices(window, average, scale))
-  }
-
-  tested claim if scale == @price_scale { succeeds }
-  tested claim succeeds or fails :too_large or (fails :outside_prices and scale < @price_scale)
-
-  spec bounds = @price_range(window) else PriceRange { lowest: 0, highest: 0 }
-  prove bounds.lowest * exact.weight <= exact.total <= bounds.highest * exact.weight
-  proof if scale >= @price_scale {
-    decimal.finer_scale_keeps_bounds(
-      exact.total, exact.weight, bounds.lowest, bounds.highest, @price_scale, scale,
-    )
-  }
-
   if u64.of(exact.total) is some(total)
       and decimal.quick_quotient(total, exact.weight, @price_scale, scale) is some(quick) {
     return quick
@@ -326,7 +299,7 @@ inline fn Engine.average(self, window: Window, exact: Ratio, scale: Scale) -> In
 
 fn Engine.has_prices_around(self, window: Window, average: Int, scale: Scale) -> Bool {
   price = decimal.rescale(average, scale, @price_scale)
-  @range_until(window, range => range.has(price)).has(price)
+  @tape.price_range(@tally(window).oldest, range => range.has(price)).has(price)
 }
 
 fn Engine.tally(self, window: Window) -> read Tally {

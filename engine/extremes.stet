@@ -45,30 +45,30 @@ fn Extremes.finish(edit self, block: Size) {
 // `end`. Nodes are in the tree's own order, so those that are written together are close together.
 fn node_of(end: Int, width: Int) -> Int { 2 * end - width - 1 }
 
-// Widens `known` by the prices of the newest `count` slots, which start at `first`, and stops early
-// if the range `is_enough`. Only part of the oldest block may be among them, so `range_of_first(n)`
-// has to read the prices of their first n.
+// Widens `known` by the prices from the slot `first` around to `end`, which is the next to be
+// written, and stops early if the range `is_enough`. Only part of the oldest block may be among
+// them, so `range_of_first(n)` has to read the prices of their first n.
 pub inline fn Extremes.widen(
   self,
   known: PriceRange,
   first: Size,
-  count: Size,
+  end: Size,
   is_enough: fn(PriceRange) -> Bool,
   range_of_first: fn(Int) -> PriceRange,
 ) -> PriceRange {
   oldest = first / block_size
-  in_oldest = min((oldest + 1) * block_size, @slot_count) - first
-  if count < in_oldest { return known.join(range_of_first(count)) }
+  oldest_end = min((oldest + 1) * block_size, @slot_count)
+  if first <= end < oldest_end { return known.join(range_of_first(end - first)) }
 
-  var range = known.join(@open), end = first + count
-  if end >= @slot_count {
-    range = @widen_by_blocks(range, 0, (end - @slot_count) / block_size, is_enough)
-    end = @slot_count.round_up(block_size)
+  var range = known.join(@open), last = end / block_size
+  if end < first {
+    range = @widen_by_blocks(range, 0, last, is_enough)
+    last = @slot_count.ceil_div(block_size)
   }
 
-  range = @widen_by_blocks(range, oldest + 1, end / block_size, is_enough)
+  range = @widen_by_blocks(range, oldest + 1, last, is_enough)
   if is_enough(range) or range.join(@nodes[node_of(oldest + 1, 1)]) == range { return range }
-  range.join(range_of_first(in_oldest))
+  range.join(range_of_first(oldest_end - first))
 }
 
 inline fn Extremes.widen_by_blocks(

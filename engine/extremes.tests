@@ -15,10 +15,11 @@ test "the range of the newest slots is that of their prices" (step: u8) {
     extremes.add(prices.size % slot_count, price)
     prices.push(price)
 
-    most = min(written, slot_count)
-    recent = prices.last_items(sim.one_of([most, Sim.below(most)]))
+    most = min(written, slot_count - 1)
+    recent = prices.last_items(sim.one_of([most, Sim.below(most + 1)]))
     first = (written - recent.size) % slot_count
-    range = extremes.widen(no_prices, first, recent.size, _ => false, n => range_of(recent[..n]))
+    end = written % slot_count
+    range = extremes.widen(no_prices, first, end, _ => false, n => range_of(recent[..n]))
     expect range == range_of(recent)
   }
 }

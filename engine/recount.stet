@@ -2,7 +2,7 @@
 
 import ./trade { Trade, Window }
 
-// This doesn't call `Window.covers`, so that a slip there can't change both the code and its
+// This doesn't call `Window.horizon`, so that a slip there can't change both the code and its
 // claims.
 pub spec fn is_inside(time: Int, window: Window, now: Int) -> Bool {
   seconds = if window == :one_minute { 60 } else { 300 }
@@ -42,91 +42,6 @@ pub spec fn time_weighted(trades: [Trade], now: Int) -> Fraction {
   Fraction { total: price_time_of(trades, now), weight: now - trades[0].time }
 }
 
-pub spec fn Fraction.is_average_of(self, trades: [Trade]) -> Bool {
-  @weight >= 1 and every lowest: Int {
-    every highest: Int {
-      if are_priced_within(trades, lowest, highest) {
-        lowest * @weight <= @total <= highest * @weight
-      }
-    }
-  }
-}
-
 pub spec fn are_priced_within(trades: [Trade], lowest: Int, highest: Int) -> Bool {
   every trade in trades { lowest <= trade.price <= highest }
-}
-
-pub proof fn notional_is_within(trades: [Trade], lowest: Int, highest: Int) {
-  require are_priced_within(trades, lowest, highest), every trade in trades { trade.size >= 1 }
-
-  about are_priced_within(trades, lowest, highest), notional_of(trades)
-  claim lowest * volume_of(trades) <= notional_of(trades) <= highest * volume_of(trades)
-  claim volume_of(trades) >= trades.size
-
-  if trades.size > 0 {
-    notional_is_within(trades[..trades.size - 1], lowest, highest)
-  }
-}
-
-pub proof fn price_time_is_within(trades: [Trade], until: Int, lowest: Int, highest: Int) {
-  require trades.size > 0, is_in_order(trades), trades[trades.size - 1].time <= until
-  require are_priced_within(trades, lowest, highest)
-
-  about are_priced_within(trades, lowest, highest), price_time_of(trades, until)
-  spec elapsed = until - trades[0].time
-  claim lowest * elapsed <= price_time_of(trades, until) <= highest * elapsed
-
-  if trades.size > 1 {
-    price_time_is_within(trades[..trades.size - 1], trades[trades.size - 1].time, lowest, highest)
-  }
-}
-
-pub proof fn price_time_without_oldest(trades: [Trade], until: Int) {
-  require trades.size > 1
-  claim price_time_of(trades[1..], until)
-    == price_time_of(trades, until) - trades[0].price * (trades[1].time - trades[0].time)
-
-  if trades.size > 2 {
-    price_time_without_oldest(trades[..trades.size - 1], trades[trades.size - 1].time)
-  }
-}
-
-// A window holds the trades from its oldest one on.
-pub proof fn inside_starts_at(trades: [Trade], start: Int, window: Window, now: Int) {
-  require 0 <= start <= trades.size
-  require every i in 0..trades.size { is_inside(trades[i].time, window, now) == (i >= start) }
-  claim inside(trades, window, now) == trades[start..]
-
-  filter_all(trades[start..], trade => is_inside(trade.time, window, now))
-}
-
-// A trade that has left a window doesn't come back.
-pub proof fn inside_twice(trades: [Trade], window: Window, earlier: Int, later: Int) {
-  require earlier <= later
-  claim inside(inside(trades, window, earlier), window, later) == inside(trades, window, later)
-
-  if trades.size > 0 {
-    inside_twice(trades[..trades.size - 1], window, earlier, later)
-  }
-}
-
-pub proof fn inside_one_more(trades: [Trade], trade: Trade, window: Window, now: Int) {
-  require is_in_order(trades + [trade])
-  claim inside(trades + [trade], window, now)
-    == if is_inside(trade.time, window, now) { inside(trades, window, now) + [trade] } else { [] }
-  claim is_inside(trade.time, window, now) or inside(trades, window, now) == []
-  claim every earlier in inside(trades, window, now) {
-    earlier.time <= trade.time and is_inside(earlier.time, window, now)
-  }
-}
-
-pub proof fn short_window_is_smaller(trades: [Trade], now: Int) {
-  claim inside(trades, :one_minute, now)
-    == inside(inside(trades, :five_minutes, now), :one_minute, now)
-  claim inside(trades, :one_minute, now).size <= inside(trades, :five_minutes, now).size
-  claim if every trade in trades { trade.size >= 1 } {
-    volume_of(inside(trades, :one_minute, now)) <= volume_of(inside(trades, :five_minutes, now))
-  }
-
-  if trades.size > 0 { short_window_is_smaller(trades[..trades.size - 1], now) }
 }

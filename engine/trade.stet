@@ -10,8 +10,8 @@ pub table Window | span: Int {
   five_minutes   | 300_000_000_000
 }
 
-// Only an i128 can hold the difference of any two times.
-pub fn Window.covers(self, time: Int, now: Int) -> Bool { i128(now) - time < @span }
+// The earliest time that's inside the window at `now`. If that's before any Int, all are inside.
+pub inline fn Window.horizon(self, now: Int) -> Int { now.saturating_sub(@span - 1) }
 
 pub data PriceRange { lowest: Int, highest: Int }
 
