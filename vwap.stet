@@ -3,7 +3,8 @@
 import hint
 import ./engine/decimal { Scale }
 import ./engine/recount { Fraction, are_priced_within, inside, is_in_order, notional_of, volume_of }
-import ./engine/tally { Ratio, Tally }
+import ./engine/slider { Ratio, Slider, lookahead }
+import ./engine/tally { Tally }
 import ./engine/tape { Gap, Tape }
 import ./engine/trade as trades
 
@@ -43,8 +44,8 @@ pub type Engine {
   capacity: Int,
   now: Int = Int.min_value(),
   tape: Tape,
-  short: Tally = Tally.empty(),
-  long: Tally = Tally.empty(),
+  short: Slider = Slider.empty(),
+  long: Slider = Slider.empty(),
   accepted: ProofOnly<List<Trade>> = proof_only([]),  // Only proofs keep this history.
 }
   tested claim every trade in @accepted { trade.size >= 1 }
@@ -92,12 +93,15 @@ export fn Engine.new(setup: Setup) -> Engine fails BadSetup {
   if capacity < 1 { fail :bad_capacity }
 
   price_scale = Scale.of(setup.price_scale) else fail :bad_scale
-  Engine { price_scale, capacity, tape: Tape.new(capacity) }
+
+  // A slider still reads the slots of the trades that it has passed. A capacity that saturates here
+  // runs out of memory all the same.
+  Engine { price_scale, capacity, tape: Tape.new(capacity.saturating_add(lookahead)) }
 }
 
 // Moves the clock up to the trade's time, and adds the trade to each window that it's inside. A
 // trade that's refused changes nothing, not even the clock.
-export fn Engine.add(edit self, trade: Trade) fails Refusal {
+export simd fn Engine.add(edit self, trade: Trade) fails Refusal {
   spec refusal = (old self).refusal_of(trade)
   tested claim if refusal is some(reason) { fails reason and identical(self, old self) }
   tested claim if refusal is none {
@@ -112,13 +116,13 @@ export fn Engine.add(edit self, trade: Trade) fails Refusal {
   if trade.size <= 0 { fail :bad_size }
   if trade.time < @tape.newest.time { fail :out_of_order }
 
-  if @lack_of_room(trade, @long) is not none {
+  if @lack_of_room(trade, @long.tally) is not none {
     hint.cold_path()
     @check_room_after_evicting(trade)
   }
 
   @move_clock(trade.time)
-  if @short.count > 0 {
+  if not @short.is_empty() {
     standing = @push(trade)
     @short.add(trade, standing)
     @long.add(trade, standing)
@@ -139,8 +143,8 @@ inline fn Engine.lack_of_room(self, trade: Trade, long: Tally) -> Refusal? {
 // The trades that this one ages out make room for it. They only leave if it's accepted.
 fn Engine.check_room_after_evicting(self, trade: Trade) fails Refusal {
   hint.no_inline()
-  var long = @long
-  long.evict(@tape, Window.five_minutes.horizon(trade.time))
+  var long = @long.tally
+  long.evict(@tape, Window.five_minutes.horizon(max(@now, trade.time)))
   if @lack_of_room(trade, long) is some(refusal) { fail refusal }
 }
 
@@ -156,20 +160,20 @@ inline fn Engine.push(edit self, trade: Trade) -> i128 {
 // for that window, or for both.
 fn Engine.add_after_a_lull(edit self, trade: Trade) {
   hint.no_inline()
-  if @long.count > 0 {
+  if not @long.is_empty() {
     standing = @push(trade)
     @long.add(trade, standing)
   } else {
     @tape.restart(trade)
-    if trade.time >= Window.five_minutes.horizon(@now) { @long = Tally.of_newest(@tape) }
+    if trade.time >= Window.five_minutes.horizon(@now) { @long.start_at_newest(@tape) }
   }
 
-  if trade.time >= Window.one_minute.horizon(@now) { @short = Tally.of_newest(@tape) }
+  if trade.time >= Window.one_minute.horizon(@now) { @short.start_at_newest(@tape) }
 }
 
 // Moves the clock up to `now`, and evicts the trades that have aged out. The clock never goes back,
 // so an earlier time does nothing.
-export fn Engine.advance(edit self, now: Int) {
+export simd fn Engine.advance(edit self, now: Int) {
   tested claim @now == max(old @now, now) and @accepted == old @accepted
   tested claim never panics
   claim never allocates
@@ -182,8 +186,8 @@ export fn Engine.advance(edit self, now: Int) {
 inline fn Engine.move_clock(edit self, now: Int) {
   if now <= @now { return }
   @now = now
-  @short.evict(@tape, Window.one_minute.horizon(now))
-  @long.evict(@tape, Window.five_minutes.horizon(now))
+  @short.slide(@tape, Window.one_minute.horizon(now))
+  @long.slide(@tape, Window.five_minutes.horizon(now))
 }
 
 // The volume-weighted average price, rounded half to even at `scale` decimal places.
@@ -212,9 +216,9 @@ export fn Engine.vwap(self, window: Window, scale: Int) -> Int fails NoAverage {
   claim terminates
 
   places = Scale.of(scale) else fail :bad_scale
-  tally = @tally(window)
-  if tally.count == 0 { fail :empty_window }
-  @average(window, tally.by_volume(), places)
+  slider = @slider(window)
+  if slider.is_empty() { fail :empty_window }
+  @average(window, slider.by_volume(), places)
 }
 
 // The time-weighted average price, rounded half to even at `scale` decimal places. Each price in
@@ -244,9 +248,9 @@ export fn Engine.twap(self, window: Window, scale: Int) -> Int fails NoAverage {
   claim terminates
 
   places = Scale.of(scale) else fail :bad_scale
-  tally = @tally(window)
-  if tally.count == 0 { fail :empty_window }
-  @average(window, tally.by_time(@tape.newest, @now), places)
+  slider = @slider(window)
+  if slider.is_empty() { fail :empty_window }
+  @average(window, slider.by_time(@tape.newest, @now), places)
 }
 
 // The running sums of a window, which always equal a recount of its trades.
@@ -259,8 +263,9 @@ export fn Engine.sums(self, window: Window) -> Sums {
   claim never frees
   claim terminates
 
-  tally = @tally(window)
-  Sums { count: tally.count, volume: tally.volume, notional: tally.notional }
+  slider = @slider(window)
+  Ratio { total: notional, weight: volume } = slider.by_volume()
+  Sums { count: slider.count(), volume, notional }
 }
 
 // The lowest and the highest price in a window, or none if it's empty.
@@ -278,8 +283,8 @@ export fn Engine.price_range(self, window: Window) -> PriceRange? {
   claim never frees
   claim terminates
 
-  if @tally(window).count == 0 { return none }
-  @tape.price_range(@tally(window).oldest, _ => false)
+  if @slider(window).is_empty() { return none }
+  @tape.price_range(@slider(window).oldest(@tape), _ => false)
 }
 
 // Rounds a weighted average of the window's prices.
@@ -299,10 +304,10 @@ inline fn Engine.average(self, window: Window, exact: Ratio, scale: Scale) -> In
 
 fn Engine.has_prices_around(self, window: Window, average: Int, scale: Scale) -> Bool {
   price = decimal.rescale(average, scale, @price_scale)
-  @tape.price_range(@tally(window).oldest, range => range.has(price)).has(price)
+  @tape.price_range(@slider(window).oldest(@tape), range => range.has(price)).has(price)
 }
 
-fn Engine.tally(self, window: Window) -> read Tally {
+fn Engine.slider(self, window: Window) -> read Slider {
   match window {
     :one_minute => @short
     :five_minutes => @long

@@ -10,7 +10,7 @@ pub type Tally {
   pub readonly count: Size = 0,
   pub readonly volume: Int = 0,
   pub readonly notional: i128 = 0,
-  price_time: i128 = 0,
+  pub readonly price_time: i128 = 0,
   pub readonly oldest: Cursor = Cursor { slot: 0, time: Int.max_value(), price: 0 },
 }
 
@@ -47,16 +47,14 @@ pub inline fn Tally.evict(edit self, tape: Tape, horizon: Int) {
   }
 }
 
-// An average that hasn't been divided yet.
-pub data Ratio { total: i128, weight: Int }
+// The sums of a few small trades.
+pub data Lost { volume: Int = 0, notional: Int = 0, price_time: Int = 0 }
 
-pub fn Tally.by_volume(self) -> Ratio { Ratio { total: @notional, weight: @volume } }
-
-pub fn Tally.by_time(self, newest: Trade, now: Int) -> Ratio {
-  // If no time has passed, the newest price is what the average will be a moment later.
-  if @oldest.time == now { return Ratio { total: newest.price, weight: 1 } }
-  Ratio {
-    total: @price_time + i128(newest.price) * (now - newest.time),
-    weight: now - @oldest.time,
-  }
+// Evicts the `count` oldest trades, whose sums are known. `next` is the one that follows them.
+pub inline fn Tally.skip(edit self, count: Size, lost: Lost, next: Cursor) {
+  @count -= count
+  @volume -= lost.volume
+  @notional -= lost.notional
+  @price_time -= lost.price_time
+  @oldest = next
 }

@@ -117,6 +117,16 @@ inline fn Tape.read_large(self, slot: Size, word: Int) -> Step {
   }
 }
 
+// The words of the `n` steps from `slot` on, if they're all small and the ring doesn't end there.
+pub inline fn Tape.small_steps<n>(self, slot: Size) -> [Int]? {
+  if slot + n >= @words.size { return none }
+  @words.prefetch(slot + 2 * n)
+  words = @words[slot..slot + n]
+  var signs = 0
+  for at in 0..n { signs |= words[at] }
+  if signs < 0 { none } else { words }
+}
+
 // The range of the prices from `oldest` to the newest, or of some of them if that `is_enough`.
 pub inline fn Tape.price_range(
   self,
