@@ -177,7 +177,18 @@ const first_times = [
   Int.max_value() - 900 * second,
 ]
 
-const first_prices = [0, 100_0000, -37_6300, 1 << 25, -(1 << 25), 1 << 26, 1 << 43, Int.max_value()]
+const first_prices = [
+  0,
+  100_0000,
+  -37_6300,
+  59_990_000,
+  60_000_000,
+  1 << 25,
+  -(1 << 25),
+  1 << 26,
+  1 << 43,
+  Int.max_value(),
+]
 
 test "the engine agrees with the model over hundreds of trades" (price_scale: Places) {
   set_time_limit(120s)

@@ -3,9 +3,8 @@
 import hint
 import ./engine/decimal { Scale }
 import ./engine/recount { Fraction, are_priced_within, inside, is_in_order, notional_of, volume_of }
-import ./engine/slider { Ratio, Slider, lookahead }
-import ./engine/tally { Tally }
-import ./engine/tape { Gap, Tape }
+import ./engine/slider { Ready, Slider }
+import ./engine/tape { Tape }
 import ./engine/trade as trades
 
 pub type Trade = trades.Trade
@@ -40,12 +39,13 @@ pub type NoAverage = bad_scale | empty_window | too_large | outside_prices
 // The recent trades of one instrument. Its clock is the latest time that `add` has accepted or
 // `advance` has been given, and both windows end there.
 pub type Engine {
-  price_scale: Scale,
-  capacity: Int,
-  now: Int = Int.min_value(),
-  tape: Tape,
+  ready: [Ready; 2] = [Ready {}; 2],
   short: Slider = Slider.empty(),
   long: Slider = Slider.empty(),
+  price_scale: Scale,
+  now: Int = Int.min_value(),
+  tape: Tape,
+  capacity: Int,
   accepted: ProofOnly<List<Trade>> = proof_only([]),  // Only proofs keep this history.
 }
   tested claim every trade in @accepted { trade.size >= 1 }
@@ -93,10 +93,7 @@ export fn Engine.new(setup: Setup) -> Engine fails BadSetup {
   if capacity < 1 { fail :bad_capacity }
 
   price_scale = Scale.of(setup.price_scale) else fail :bad_scale
-
-  // A slider still reads the slots of the trades that it has passed. A capacity that saturates here
-  // runs out of memory all the same.
-  Engine { price_scale, capacity, tape: Tape.new(capacity.saturating_add(lookahead)) }
+  Engine { price_scale, capacity, tape: Tape.new(capacity) }
 }
 
 // Moves the clock up to the trade's time, and adds the trade to each window that it's inside. A
@@ -113,67 +110,69 @@ export simd fn Engine.add(edit self, trade: Trade) fails Refusal {
   claim never frees
   claim terminates
 
-  if trade.size <= 0 { fail :bad_size }
-  if trade.time < @tape.newest.time { fail :out_of_order }
-
-  if @lack_of_room(trade, @long.tally) is not none {
-    hint.cold_path()
-    @check_room_after_evicting(trade)
-  }
-
-  @move_clock(trade.time)
-  if not @short.is_empty() {
-    standing = @push(trade)
-    @short.add(trade, standing)
-    @long.add(trade, standing)
+  // A small step is shorter than a minute, so both windows have the last trade and need no more.
+  if trade.time >= @now and @tape.push_quickly(trade) {
+    @now = trade.time
+    @ready[0] = @short.slide_to_newest(@tape, :one_minute)
+    @ready[1] = @long.slide_to_newest(@tape, :five_minutes)
   } else {
     hint.cold_path()
-    @add_after_a_lull(trade)
+    @add_any(trade)
   }
 
   @accepted = proof_only(@accepted + [trade])
 }
 
-inline fn Engine.lack_of_room(self, trade: Trade, long: Tally) -> Refusal? {
-  if long.count >= @capacity { return :ring_full }
-  if trade.size > Int.max_value() - long.volume { return :volume_overflow }
-  none
-}
-
-// The trades that this one ages out make room for it. They only leave if it's accepted.
-fn Engine.check_room_after_evicting(self, trade: Trade) fails Refusal {
+fn Engine.add_any(edit self, trade: Trade) fails Refusal {
   hint.no_inline()
-  var long = @long.tally
-  long.evict(@tape, Window.five_minutes.horizon(max(@now, trade.time)))
-  if @lack_of_room(trade, long) is some(refusal) { fail refusal }
-}
+  if trade.size <= 0 { fail :bad_size }
+  if trade.time < @tape.newest.time { fail :out_of_order }
 
-// Returns the last trade's price times how long it stood. That trade has to be in a window.
-inline fn Engine.push(edit self, trade: Trade) -> i128 {
-  last = @tape.newest
-  gap: Gap = trade.time - last.time
-  @tape.push(trade, gap)
-  i128(last.price) * gap
-}
-
-// The short window is empty. After an `advance`, a trade can be in order and yet arrive too late
-// for that window, or for both.
-fn Engine.add_after_a_lull(edit self, trade: Trade) {
-  hint.no_inline()
-  if not @long.is_empty() {
-    standing = @push(trade)
-    @long.add(trade, standing)
-  } else {
-    @tape.restart(trade)
-    if trade.time >= Window.five_minutes.horizon(@now) { @long.start_at_newest(@tape) }
+  // The trades that this one ages out make room for it. They only leave if it's accepted.
+  now = max(@now, trade.time)
+  var held = @sums_at(@long, :five_minutes, @now)
+  if @lack_of_room(trade, held) is not none {
+    hint.cold_path()
+    var long = copy @long
+    if Window.five_minutes.cutoff(now) is some(cutoff) { long.slide(@tape, cutoff) }
+    held = @sums_at(long, :five_minutes, now)
+    if @lack_of_room(trade, held) is some(refusal) { fail refusal }
   }
 
-  if trade.time >= Window.one_minute.horizon(@now) { @short.start_at_newest(@tape) }
+  @move_clock(now)
+  last = @tape.newest
+  if not @long.is_empty {
+    gap = @tape.step_to(trade)
+    if not @tape.small.has(last.price, last.size) {
+      @long.add_large_standing(last.price, gap)
+      if not @short.is_empty { @short.add_large_standing(last.price, gap) }
+    }
+  }
+
+  // After an `advance`, a trade can be in order and yet arrive too late for a window.
+  if Window.one_minute.covers(trade.time, now) { @short.take_in(@tape, trade) }
+  if Window.five_minutes.covers(trade.time, now) { @long.take_in(@tape, trade) }
+  @tape.set_newest(trade)
+  @tape.allow_quick(
+    min(@capacity - held.count - 1, (Int.max_value() - held.volume - trade.size) >> 16)
+  )
+  if trade.time == now {
+    @ready[0] = @short.slide_to_newest(@tape, :one_minute)
+    @ready[1] = @long.slide_to_newest(@tape, :five_minutes)
+  } else {
+    @ready = [Ready {}; 2]
+  }
+}
+
+inline fn Engine.lack_of_room(self, trade: Trade, held: Sums) -> Refusal? {
+  if held.count >= @capacity { return :ring_full }
+  if trade.size > Int.max_value() - held.volume { return :volume_overflow }
+  none
 }
 
 // Moves the clock up to `now`, and evicts the trades that have aged out. The clock never goes back,
 // so an earlier time does nothing.
-export simd fn Engine.advance(edit self, now: Int) {
+export fn Engine.advance(edit self, now: Int) {
   tested claim @now == max(old @now, now) and @accepted == old @accepted
   tested claim never panics
   claim never allocates
@@ -186,8 +185,9 @@ export simd fn Engine.advance(edit self, now: Int) {
 inline fn Engine.move_clock(edit self, now: Int) {
   if now <= @now { return }
   @now = now
-  @short.slide(@tape, Window.one_minute.horizon(now))
-  @long.slide(@tape, Window.five_minutes.horizon(now))
+  @ready = [Ready {}; 2]
+  if Window.one_minute.cutoff(now) is some(cutoff) { @short.slide(@tape, cutoff) }
+  if Window.five_minutes.cutoff(now) is some(cutoff) { @long.slide(@tape, cutoff) }
 }
 
 // The volume-weighted average price, rounded half to even at `scale` decimal places.
@@ -215,10 +215,18 @@ export fn Engine.vwap(self, window: Window, scale: Int) -> Int fails NoAverage {
   claim never frees
   claim terminates
 
+  ready = @ready[Int(window)]
+  if @quick_average(ready.notional, ready.volume, scale) is some(average) { return average }
+  hint.cold_path()
+  @any_vwap(window, scale)
+}
+
+fn Engine.any_vwap(self, window: Window, scale: Int) -> Int fails NoAverage {
+  hint.no_inline()
   places = Scale.of(scale) else fail :bad_scale
-  slider = @slider(window)
-  if slider.is_empty() { fail :empty_window }
-  @average(window, slider.by_volume(), places)
+  sums = @sums_at(@slider(window), window, @now)
+  if sums.count == 0 { fail :empty_window }
+  @average(window, sums.notional, sums.volume, places)
 }
 
 // The time-weighted average price, rounded half to even at `scale` decimal places. Each price in
@@ -247,10 +255,25 @@ export fn Engine.twap(self, window: Window, scale: Int) -> Int fails NoAverage {
   claim never frees
   claim terminates
 
+  ready = @ready[Int(window)]
+  if @quick_average(ready.price_time, ready.elapsed, scale) is some(average) { return average }
+  hint.cold_path()
+  @any_twap(window, scale)
+}
+
+fn Engine.any_twap(self, window: Window, scale: Int) -> Int fails NoAverage {
+  hint.no_inline()
   places = Scale.of(scale) else fail :bad_scale
   slider = @slider(window)
-  if slider.is_empty() { fail :empty_window }
-  @average(window, slider.by_time(@tape.newest, @now), places)
+  if slider.is_empty { fail :empty_window }
+  start = slider.start(window.cutoff(@now))
+  elapsed = @now - slider.oldest_time(start)
+  newest = @tape.newest
+
+  // If no time has passed, the newest price is what the average will be a moment later.
+  if elapsed == 0 { return @average(window, newest.price, 1, places) }
+  until_newest = slider.large.price_time + slider.sums(@tape, start).price_time
+  @average(window, until_newest + i128(newest.price) * (@now - newest.time), elapsed, places)
 }
 
 // The running sums of a window, which always equal a recount of its trades.
@@ -263,9 +286,19 @@ export fn Engine.sums(self, window: Window) -> Sums {
   claim never frees
   claim terminates
 
-  slider = @slider(window)
-  Ratio { total: notional, weight: volume } = slider.by_volume()
-  Sums { count: slider.count(), volume, notional }
+  @sums_at(@slider(window), window, @now)
+}
+
+// The slider has to have slid to `now`.
+inline fn Engine.sums_at(self, slider: Slider, window: Window, now: Int) -> Sums {
+  if slider.is_empty { return Sums { count: 0, volume: 0, notional: 0 } }
+  start = slider.start(window.cutoff(now))
+  small = slider.sums(@tape, start)
+  Sums {
+    count: slider.count(@tape, start),
+    volume: Int(small.volume),
+    notional: slider.large.notional + small.notional,
+  }
 }
 
 // The lowest and the highest price in a window, or none if it's empty.
@@ -283,18 +316,28 @@ export fn Engine.price_range(self, window: Window) -> PriceRange? {
   claim never frees
   claim terminates
 
-  if @slider(window).is_empty() { return none }
-  @tape.price_range(@slider(window).oldest(@tape), _ => false)
+  if @slider(window).is_empty { return none }
+  @range_until(window, _ => false)
+}
+
+// The range of the window's prices, or of some of them if that `is_enough`. It mustn't be empty.
+inline fn Engine.range_until(
+  self,
+  window: Window,
+  is_enough: fn(PriceRange) -> Bool,
+) -> PriceRange {
+  slider = @slider(window)
+  @tape.price_range(slider.oldest(@tape, slider.start(window.cutoff(@now))), is_enough)
+}
+
+inline fn Engine.quick_average(self, total: u64, weight: u64, scale: Int) -> Int? {
+  decimal.quick_quotient(total, weight, @price_scale, try Scale.of(scale))
 }
 
 // Rounds a weighted average of the window's prices.
-inline fn Engine.average(self, window: Window, exact: Ratio, scale: Scale) -> Int fails NoAverage {
-  if u64.of(exact.total) is some(total)
-      and decimal.quick_quotient(total, exact.weight, @price_scale, scale) is some(quick) {
-    return quick
-  }
-
-  average = decimal.quotient(exact.total, exact.weight, @price_scale, scale) else fail :too_large
+inline fn Engine.average(self, window: Window, total: i128, weight: Int, scale: Scale) -> Int
+    fails NoAverage {
+  average = decimal.quotient(total, weight, @price_scale, scale) else fail :too_large
 
   // Rounding can't pass a price that the scale can express, so only a coarser one needs a test.
   if scale >= @price_scale { return average }
@@ -304,7 +347,7 @@ inline fn Engine.average(self, window: Window, exact: Ratio, scale: Scale) -> In
 
 fn Engine.has_prices_around(self, window: Window, average: Int, scale: Scale) -> Bool {
   price = decimal.rescale(average, scale, @price_scale)
-  @tape.price_range(@slider(window).oldest(@tape), range => range.has(price)).has(price)
+  @range_until(window, range => range.has(price)).has(price)
 }
 
 fn Engine.slider(self, window: Window) -> read Slider {

@@ -44,19 +44,18 @@ pub fn quotient(total: i128, weight: Int, from: Scale, to: Scale) -> Int? {
 }
 
 // Gives `quotient`'s answer in one machine division. Returns none if the scale gets coarser, the
-// weight isn't positive or the answer is past 2^62.
-pub inline fn quick_quotient(total: u64, weight: Int, from: Scale, to: Scale) -> Int? {
+// weight is zero or the answer is past 2^62.
+pub inline fn quick_quotient(total: u64, weight: u64, from: Scale, to: Scale) -> Int? {
   tested claim if result is some(rounded) {
     to >= from and weight >= 1 and is_half_even(rounded, total * pow10(to), weight * pow10(from))
   }
 
-  if to < from or weight < 1 { return none }
+  if to < from { return none }
   dividend = u128.mul_wide(total, u64(power_of_ten(to - from)))
-  divisor = u64(weight)
-  if dividend.high >= divisor { return none }
-  (whole, rest) = dividend.high.div_wide(dividend.low, divisor)
+  if dividend.high >= weight { return none }
+  (whole, rest) = dividend.high.div_wide(dividend.low, weight)
   if whole >= 1 << 62 { return none }
-  Int(whole + u64(2 * rest + (whole & 1) > divisor))
+  Int(whole + u64(rest + (whole & 1) > weight - rest))
 }
 
 // The same number, written with more decimal places.

@@ -46,16 +46,16 @@ test "a quotient agrees with big integers" (
 }
 
 test quick_quotient {
-  5, 2, 0, 0                     => some(2)
-  7, 2, 0, 0                     => some(4)
-  2, 3, 0, 18                    => some(666_666_666_666_666_667)
-  u64.max_value(), int_max, 0, 2 => some(200)
+  5, 2, 0, 0                          => some(2)
+  7, 2, 0, 0                          => some(4)
+  2, 3, 0, 18                         => some(666_666_666_666_666_667)
+  u64.max_value(), u64(int_max), 0, 2 => some(200)
 
   // These are left to `quotient`.
-  10025, 1, 2, 1                 => none
-  1, 0, 0, 0                     => none
-  1 << 62, 1, 0, 0               => none
-  u64.max_value(), 1, 0, 18      => none
+  10025, 1, 2, 1                      => none
+  1, 0, 0, 0                          => none
+  1 << 62, 1, 0, 0                    => none
+  u64.max_value(), 1, 0, 18           => none
 }
 
 test "a quick quotient agrees with the general one" (
@@ -66,7 +66,7 @@ test "a quick quotient agrees with the general one" (
 ) {
   exact = quotient(total, weight, from, to)
   is_quick = to >= from and exact is some(answer) and answer < 1 << 62
-  quick = quick_quotient(total, weight, from, to)
+  quick = quick_quotient(total, u64(weight), from, to)
   expect quick == exact or (quick is none and not is_quick)
 }
 

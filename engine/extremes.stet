@@ -20,11 +20,15 @@ pub fn Extremes.new(slot_count: Size) -> Extremes {
 
 // Call this for each slot in turn, as it's written.
 pub inline fn Extremes.add(edit self, slot: Size, price: Int) {
-  @open = @open.with_price(price)
-  if (slot + 1) % block_size == 0 or slot + 1 == @slot_count {
-    hint.cold_path()
-    @finish(slot / block_size)
-  }
+  @add_within_block(price)
+  if slot == @last_in_block(slot) { @finish(slot / block_size) }
+}
+
+// This will do for any slot but the last of its block.
+pub inline fn Extremes.add_within_block(edit self, price: Int) { @open = @open.with_price(price) }
+
+pub inline fn Extremes.last_in_block(self, slot: Size) -> Int {
+  min(slot | (block_size - 1), @slot_count - 1)
 }
 
 fn Extremes.finish(edit self, block: Size) {
@@ -57,7 +61,7 @@ pub inline fn Extremes.widen(
   range_of_first: fn(Int) -> PriceRange,
 ) -> PriceRange {
   oldest = first / block_size
-  oldest_end = min((oldest + 1) * block_size, @slot_count)
+  oldest_end = @last_in_block(first) + 1
   if first <= end < oldest_end { return known.join(range_of_first(end - first)) }
 
   var range = known.join(@open), last = end / block_size

@@ -2,7 +2,7 @@
 
 import ./trade { Trade, Window }
 
-// This doesn't call `Window.horizon`, so that a slip there can't change both the code and its
+// This doesn't call `Window.cutoff`, so that a slip there can't change both the code and its
 // claims.
 pub spec fn is_inside(time: Int, window: Window, now: Int) -> Bool {
   seconds = if window == :one_minute { 60 } else { 300 }

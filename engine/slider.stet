@@ -1,123 +1,164 @@
-// A window's sums as it slides along the tape.
+// Where a window starts on the tape. Its sums are the tape's totals less the totals at that start.
 //
 // How many trades a call evicts is random, so a loop over them would often be mispredicted. Instead
-// a slider reads its eight oldest trades ahead of time, and notes what the tally would lose with
-// each. Sliding then only counts how many of their times have passed, until all eight have.
+// a slider reads eight trades ahead of time, and marks the totals at each. Sliding then only counts
+// how many of their times have passed, until all eight have.
 
 import hint
-import ./tally { Lost, Tally }
-import ./tape { Cursor, SmallStep, Tape }
-import ./trade { Trade }
+import ./tape { Cursor, Gap, SmallStep, Tape, batch_size }
+import ./totals { LargeSums, Totals }
+import ./trade { Trade, Window }
 
-pub const lookahead = 8
+const last = batch_size - 1
 
-type Passed = Int where 0 <= it < lookahead
+// The first of the marks whose trade is inside the window.
+pub type Start = Int where 0 <= it <= last
 
-// From such a price, the sums of eight small steps fit in 64 bits.
-type SmallPrice = Int where -(1 << 25) <= it <= 1 << 25
-
-// The window has the tally's trades, apart from the first `passed`. `times[n]` is the time of the
-// tally's nth trade, and `lost[n]` sums those before it. `after` is where the tally will start once
-// the trade at `due` has aged out. If nothing could be read ahead, there's no `after`, `due` is the
-// oldest trade's time, and the other `times` never pass.
+// `marks[n]` has the totals just before the trade at `times[n]`. The last of these trades is the
+// one at `slot`, and `large` sums from it on. The others either lead up to it by small steps, or
+// have times that have passed for good. An empty slider's last time never passes.
 pub type Slider {
-  due: Int = Int.max_value(),
-  passed: Passed = 0,
-  pub readonly tally: Tally = Tally.empty(),
-  times: [Int; lookahead] = [Int.max_value(); lookahead],
-  lost: [Lost; lookahead + 1] = [Lost {}; lookahead + 1],
-  after: Cursor? = none,
+  times: [Int; batch_size] = no_times(),
+  marks: [Totals; batch_size] = [Totals {}; batch_size],
+  slot: Size = 0,
+  price: Int = 0,
+  pub readonly large: LargeSums = LargeSums {},
+  pub readonly is_empty: Bool = true,
+}
+
+fn no_times() -> [Int; batch_size] {
+  var times = [Int.min_value(); batch_size]
+  times[last] = Int.max_value()
+  times
 }
 
 pub fn Slider.empty() -> Slider { Slider {} }
 
-// The slider has to be empty.
-pub fn Slider.start_at_newest(edit self, tape: Tape) {
-  @tally = Tally.of_newest(tape)
-  @wait_for_oldest()
+// Call this just before the trade becomes the tape's newest.
+pub inline fn Slider.take_in(edit self, tape: Tape, trade: Trade) {
+  if replace(edit @is_empty, false) { @move_to(tape.cursor_at(trade), tape.totals) }
+  if tape.small.has(trade.price, trade.size) { return }
+  @large.count += 1
+  @large.notional += i128(trade.price) * trade.size
 }
 
-pub inline fn Slider.add(edit self, trade: Trade, standing: i128) { @tally.add(trade, standing) }
-
-// Evicts the trades that are stamped before `horizon`.
-pub inline fn Slider.slide(edit self, tape: Tape, horizon: Int) {
-  if @due < horizon { @catch_up(tape, horizon) }
-
-  var gone: u32 = 0
-  for n in 0..lookahead {
-    gone |= if @times[n] < horizon { u32(1) << n } else { 0 }
-  }
-
-  @passed = gone.count_ones()
+pub inline fn Slider.add_large_standing(edit self, price: Int, gap: Gap) {
+  @large.price_time += i128(price) * gap
 }
 
-fn Slider.catch_up(edit self, tape: Tape, horizon: Int) {
+// Evicts the trades that are stamped at `cutoff` or before. The tape is left as it is.
+pub inline fn Slider.slide(edit self, tape: Tape, cutoff: Int) {
+  if @times[last] <= cutoff { @catch_up(tape, cutoff) }
+}
+
+// A window's two averages as of the last `add`, before they're divided. The weights are zero if
+// they have to be worked out another way.
+pub data Ready { notional: u64 = 0, volume: u64 = 0, price_time: u64 = 0, elapsed: u64 = 0 }
+
+pub inline fn Slider.slide_to_newest(edit self, tape: Tape, window: Window) -> Ready {
+  now = tape.newest.time
+  cutoff = window.cutoff(now) else return Ready {}
+  @slide(tape, cutoff)
+  if @large.count > 0 { return Ready {} }
+  start = @start_after(cutoff)
+  sums = @sums(tape, start)
+  elapsed = u64(now - @oldest_time(start))
+  Ready { notional: sums.notional, volume: sums.volume, price_time: sums.price_time, elapsed }
+}
+
+fn Slider.catch_up(edit self, tape: Tape, cutoff: Int) {
   hint.no_inline()
-  while @due < horizon {
-    if @after is some(cursor) { @tally.skip(lookahead, @lost[lookahead], cursor) }
-    if not @read_ahead(tape) {
-      @tally.evict(tape, horizon)
-      @wait_for_oldest()
-    }
+  while @read_ahead(tape) {
+    if @times[last] > cutoff { return }
   }
+
+  hint.cold_path()
+  @evict_singly(tape, cutoff)
 }
 
+// Marks the next eight trades, if small steps lead to them.
 inline fn Slider.read_ahead(edit self, tape: Tape) -> Bool {
-  Cursor { slot, time: start, price: first_price } = @tally.oldest
-  var price: Int = SmallPrice.of(first_price) else return false
-  if @tally.count <= lookahead { return false }
-  words = tape.small_steps<lookahead>(slot) else return false
-
-  var time = start, lost = Lost {}
-  for n in 0..lookahead {
+  words = tape.small_steps(@slot) else return false
+  var time = @times[last], price = @price, mark = @marks[last]
+  for n in 0..batch_size {
     step = SmallStep { word: words[n] }
-    @times[n] = time
-    lost.volume += step.size()
-    lost.notional += price * step.size()
-    lost.price_time += price * step.gap()
-    @lost[n + 1] = lost
+    mark.add_size(step.size())
+    mark.add_notional(price, step.size())
+    mark.add_price_time(price, step.gap())
     time += step.gap()
     price += step.move()
+    @times[n] = time
+    @marks[n] = mark
   }
 
-  @due = @times[lookahead - 1]
-  @after = Cursor { slot: slot + lookahead, time, price }
+  @slot += batch_size
+  @price = price
   true
 }
 
-inline fn Slider.wait_for_oldest(edit self) {
-  if @after.take() is not none { @times = [Int.max_value(); lookahead] }
-  @due = @tally.oldest.time
-  @times[0] = @due
+fn Slider.evict_singly(edit self, tape: Tape, cutoff: Int) {
+  hint.no_inline()
+  if tape.newest.time <= cutoff {
+    @times[last] = Int.max_value()
+    @large = LargeSums {}
+    @is_empty = true
+    return
+  }
+
+  var cursor = Cursor { slot: @slot, time: @times[last], price: @price }
+  var mark = copy @marks[last]
+  while cursor.time <= cutoff {
+    price = cursor.price
+    step = tape.read(edit cursor)
+    mark.add_size(step.size)
+    if tape.small.has(price, step.size) {
+      mark.add_notional(price, step.size)
+      mark.add_price_time(price, step.gap)
+    } else {
+      @large.count -= 1
+      @large.notional -= i128(price) * step.size
+      @large.price_time -= i128(price) * step.gap
+    }
+  }
+
+  @move_to(cursor, mark)
 }
 
-pub inline fn Slider.is_empty(self) -> Bool { @tally.count == 0 }
-
-pub fn Slider.count(self) -> Int { @tally.count - @passed }
-
-// An average that hasn't been divided yet.
-pub data Ratio { total: i128, weight: Int }
-
-// The window's notional and its volume.
-pub inline fn Slider.by_volume(self) -> Ratio {
-  lost = @lost[@passed]
-  Ratio { total: @tally.notional - lost.notional, weight: @tally.volume - lost.volume }
+inline fn Slider.move_to(edit self, cursor: Cursor, mark: Totals) {
+  @slot = cursor.slot
+  @times[last] = cursor.time
+  @price = cursor.price
+  @marks[last] = mark
 }
 
-// The window mustn't be empty.
-pub inline fn Slider.by_time(self, newest: Trade, now: Int) -> Ratio {
-  weight = now - @times[@passed]
+// The slider has to have slid to `cutoff`.
+pub inline fn Slider.start_after(self, cutoff: Int) -> Start {
+  var passed: u32 = 0
+  for n in 0..batch_size {
+    passed |= if @times[n] <= cutoff { u32(1) << n } else { 0 }
+  }
 
-  // If no time has passed, the newest price is what the average will be a moment later.
-  if weight == 0 { return Ratio { total: newest.price, weight: 1 } }
-  var total = @tally.price_time - @lost[@passed].price_time
-  if now > newest.time { total += i128(newest.price) * (now - newest.time) }
-  Ratio { total, weight }
+  passed.count_ones()
 }
 
-// The window mustn't be empty.
-pub fn Slider.oldest(self, tape: Tape) -> Cursor {
-  var cursor = @tally.oldest
-  for _ in 0..@passed { _ = tape.read(edit cursor) }
-  cursor
+// Before any time can have passed, nothing has been read ahead.
+pub inline fn Slider.start(self, cutoff: Int?) -> Start {
+  if cutoff is some(time) { @start_after(time) } else { last }
+}
+
+// The rest are for a window that isn't empty.
+
+pub inline fn Slider.oldest_time(self, start: Start) -> Int { @times[start] }
+
+pub inline fn Slider.sums(self, tape: Tape, start: Start) -> Totals {
+  tape.totals.since(@marks[start])
+}
+
+pub inline fn Slider.count(self, tape: Tape, start: Start) -> Int {
+  last - start + tape.trades_from(@slot)
+}
+
+pub inline fn Slider.oldest(self, tape: Tape, start: Start) -> Cursor {
+  slot = @slot - (last - start)
+  Cursor { slot, time: @times[start], price: @price - tape.small_moves(slot, @slot) }
 }

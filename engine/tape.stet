@@ -2,8 +2,8 @@
 // which is usually one word, so that the trades of many instruments pass through little cache. The
 // newest trade has no step yet, and is kept beside the slots.
 
-import hint
 import ./extremes { Extremes }
+import ./totals { Small, Totals }
 import ./trade { PriceRange, Trade }
 
 // Two trades in one window are less than five minutes apart, and 2^39 nanoseconds is over nine.
@@ -12,19 +12,25 @@ pub type Gap = Int where 0 <= it < 1 << 39
 // A trade's size, the time until the next trade, and that one's price.
 pub data Step { size: Int, gap: Gap, next_price: Int }
 
-// A step that fits in a word, from the top down: a clear sign bit, 34 bits of gap (17 seconds), 16
-// of size, and 13 for how far the price moves.
+// A step from a small trade that fits in a word. From the top down, it has a clear sign bit, 34
+// bits of gap (17 seconds), 16 of size, and 13 for how far the price moves.
 pub data SmallStep { word: Int } where word >= 0
 
 const move_bias = 1 << 12
 
-fn SmallStep.of(from: Trade, gap: Gap, next_price: Int) -> SmallStep? {
+// How many small steps are read at once.
+pub const batch_size = 8
+
+inline fn SmallStep.of(from: Trade, to: Trade) -> SmallStep? {
   tested claim if result is some(step) {
-    step.size() == from.size and step.gap() == gap and step.move() == next_price - from.price
+    step.size() == from.size
+      and step.gap() == to.time - from.time
+      and step.move() == to.price - from.price
   }
 
-  move = try next_price.checked_sub(from.price)
-  if not (gap < 1 << 34 and 0 <= from.size < 1 << 16 and -move_bias <= move < move_bias) {
+  gap = try to.time.checked_sub(from.time)
+  move = try to.price.checked_sub(from.price)
+  if not (0 <= gap < 1 << 34 and 0 <= from.size < 1 << 16 and -move_bias <= move < move_bias) {
     return none
   }
 
@@ -42,10 +48,14 @@ type Spill = [u8; 13]
 // Where a trade is in the ring, with the time and the price that its step starts from.
 pub data Cursor { slot: Size, time: Int, price: Int }
 
-// `end` is the slot that the newest trade's step will go in.
+// `end` is the slot that the newest trade's step will go in, and `totals` go up to that trade's
+// time. Until `quick_end`, a small trade is known to have room and to follow another.
 pub type Tape {
   pub readonly newest: Trade = Trade { time: Int.min_value(), price: 0, size: 0 },
+  pub readonly totals: Totals = Totals {},
   end: Size = 0,
+  quick_end: Size = 0,
+  pub readonly small: Small,
   words: List<Int>,
   extremes: Extremes,
   spills: List<Spill>,
@@ -57,38 +67,68 @@ pub fn Tape.new(slot_count: Int) -> Tape {
 
   words = List.filled(slot_count, -1)
   spills = List.filled(slot_count, [u8(0xff); 13])
-  Tape { words, spills, extremes: Extremes.new(spills.size) }
+  Tape { small: Small.new(slot_count), words, spills, extremes: Extremes.new(spills.size) }
 }
 
-pub inline fn Tape.newest_cursor(self) -> Cursor {
-  Cursor { slot: @end, time: @newest.time, price: @newest.price }
+// Adds a trade if it's small, it's a small step from the newest, and `allow_quick` has left room.
+pub inline fn Tape.push_quickly(edit self, trade: Trade) -> Bool {
+  slot = @end
+  if slot >= @quick_end or not @small.has(trade.price, trade.size) { return false }
+  last = @newest
+  step = SmallStep.of(last, trade) else return false
+  @words[slot] = step.word
+  @words.prefetch(slot + 2 * batch_size)
+  @end = slot + 1
+  @extremes.add_within_block(last.price)
+  @totals.add_price_time(last.price, trade.time - last.time)
+  @totals.add_size(trade.size)
+  @totals.add_notional(trade.price, trade.size)
+  @newest = trade
+  true
 }
 
-// Makes this the newest trade, when no earlier one will be read again.
-pub fn Tape.restart(edit self, trade: Trade) { @newest = trade }
+// Lets `push_quickly` add up to `room` trades, though not the one that would finish a block.
+pub inline fn Tape.allow_quick(edit self, room: Size) {
+  is_after_small = @small.has(@newest.price, @newest.size)
+  @quick_end = if is_after_small { min(@end + room, @extremes.last_in_block(@end)) } else { 0 }
+}
 
-// Adds a trade that comes `gap` after the newest. The caller sees to it that a slot is free.
-pub inline fn Tape.push(edit self, trade: Trade, gap: Gap) {
+// Writes the step from the newest trade to `next`, which is in the same window. The caller sees to
+// it that a slot is free, and calls `set_newest` afterward.
+pub inline fn Tape.step_to(edit self, next: Trade) -> Gap {
   slot = @end
   last = @newest
-  if SmallStep.of(last, gap, trade.price) is some(step) {
+  gap: Gap = next.time - last.time
+  is_small = @small.has(last.price, last.size)
+  if is_small { @totals.add_price_time(last.price, gap) }
+  if is_small and SmallStep.of(last, next) is some(step) {
     @words[slot] = step.word
   } else {
-    hint.cold_path()
-    @write_large(slot, Step { size: last.size, gap, next_price: trade.price })
+    @write_large(slot, Step { size: last.size, gap, next_price: next.price })
   }
 
-  @words.prefetch(slot + 16)
-  @newest = trade
+  @words.prefetch(slot + 2 * batch_size)
   @end = @slot_after(slot)
   @extremes.add(slot, last.price)
+  gap
+}
+
+// Where `next` will be once it's the newest trade.
+pub inline fn Tape.cursor_at(self, next: Trade) -> Cursor {
+  Cursor { slot: @end, time: next.time, price: next.price }
+}
+
+pub inline fn Tape.set_newest(edit self, trade: Trade) {
+  @newest = trade
+  @totals.add_size(trade.size)
+  if @small.has(trade.price, trade.size) { @totals.add_notional(trade.price, trade.size) }
 }
 
 inline fn Tape.write_large(edit self, slot: Size, step: Step) {
   @words[slot] = Int.min_value() | (step.gap << 24) | (step.size & 0xff_ffff)
   @spills[slot].store_le64(0, u64(step.size >> 24))
   @spills[slot].store_le64(5, u64.wrap(step.next_price))
-  @spills.prefetch(slot + 16)
+  @spills.prefetch(slot + 2 * batch_size)
 }
 
 // Moves the cursor on to the next trade, which has to exist, and returns the step that it took.
@@ -102,13 +142,13 @@ pub inline fn Tape.read(self, edit cursor: Cursor) -> Step {
     @read_large(slot, word)
   }
 
-  @words.prefetch(slot + 16)
+  @words.prefetch(slot + 2 * batch_size)
   cursor = Cursor { slot: @slot_after(slot), time: cursor.time + step.gap, price: step.next_price }
   step
 }
 
 inline fn Tape.read_large(self, slot: Size, word: Int) -> Step {
-  @spills.prefetch(slot + 16)
+  @spills.prefetch(slot + 2 * batch_size)
   spill = @spills[slot]
   Step {
     size: (Int(spill.load_le64(0) & 0x7f_ffff_ffff) << 24) | (word & 0xff_ffff),
@@ -117,14 +157,26 @@ inline fn Tape.read_large(self, slot: Size, word: Int) -> Step {
   }
 }
 
-// The words of the `n` steps from `slot` on, if they're all small and the ring doesn't end there.
-pub inline fn Tape.small_steps<n>(self, slot: Size) -> [Int]? {
-  if slot + n >= @words.size { return none }
-  @words.prefetch(slot + 2 * n)
-  words = @words[slot..slot + n]
+// The words of a batch of steps from `slot` on, if there are that many before the ring's end, and
+// they're all small.
+pub inline fn Tape.small_steps(self, slot: Size) -> [Int]? {
+  after = slot + batch_size
+  if after >= @words.size or (slot <= @end) & (@end < after) { return none }
+  @words.prefetch(after + batch_size)
+  words = @words[slot..after]
   var signs = 0
-  for at in 0..n { signs |= words[at] }
+  for at in 0..batch_size { signs |= words[at] }
   if signs < 0 { none } else { words }
+}
+
+// How far the price moves over these slots, which have small steps.
+pub inline fn Tape.small_moves(self, from: Size, to: Size) -> Int {
+  @words[from..to].sum(word => SmallStep { word }.move())
+}
+
+// How many trades there are from the one at `slot` to the newest.
+pub inline fn Tape.trades_from(self, slot: Size) -> Int {
+  @end - slot + 1 + if slot > @end { @words.size } else { 0 }
 }
 
 // The range of the prices from `oldest` to the newest, or of some of them if that `is_enough`.

@@ -10,8 +10,10 @@ pub table Window | span: Int {
   five_minutes   | 300_000_000_000
 }
 
-// The earliest time that's inside the window at `now`. If that's before any Int, all are inside.
-pub inline fn Window.horizon(self, now: Int) -> Int { now.saturating_sub(@span - 1) }
+// The latest time that has left the window at `now`, or none if that would be before any Int.
+pub inline fn Window.cutoff(self, now: Int) -> Int? { now.checked_sub(@span) }
+
+pub inline fn Window.covers(self, time: Int, now: Int) -> Bool { i128(now) - time < @span }
 
 pub data PriceRange { lowest: Int, highest: Int }
 

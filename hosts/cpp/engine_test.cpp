@@ -194,6 +194,20 @@ void a_stock_agrees_with_a_recount(int64_t capacity, int64_t price) {
   }
 }
 
+// The engine sums small trades in 64 bits. These are the largest that could pass for small, in a
+// ring that holds enough of them to overflow that.
+void a_huge_ring_of_small_trades_is_summed_exactly(int64_t size) {
+  constexpr int64_t capacity = 5'000'000, price = 59'999'999;
+  Engine engine({.capacity = capacity, .price_scale = 4});
+  for (int64_t count = 0; count < capacity; count++) {
+    EXPECT(!engine.add({.time = count * 60'000, .price = price, .size = size}));
+  }
+  EXPECT(engine.sums(Window::five_minutes).notional == __int128{price} * size * capacity);
+  EXPECT(engine.vwap(Window::five_minutes, 4) == Average{price});
+  engine.advance(300 * second - 1);
+  EXPECT(engine.twap(Window::five_minutes, 4) == Average{price});
+}
+
 void a_burst_touches_no_new_memory() {
   constexpr int64_t capacity = 1'000'000;
   long calls_before_setup = heap_calls;
@@ -224,7 +238,10 @@ int main() {
   each_missing_average_is_explained();
   a_full_day_leaves_the_sums_exact();
   for (int64_t capacity : {7, 56, 100, 1'016, 2'500}) {
-    for (int64_t price : {0, 250'0000, 1 << 25}) a_stock_agrees_with_a_recount(capacity, price);
+    for (int64_t price : {0, 250'0000, 1 << 25, 60'000'000}) {
+      a_stock_agrees_with_a_recount(capacity, price);
+    }
   }
+  for (int64_t size : {60'000, 65'535}) a_huge_ring_of_small_trades_is_summed_exactly(size);
   std::puts("engine_test passed");
 }
