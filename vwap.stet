@@ -1,6 +1,7 @@
 // Exact average prices of one instrument, over the last minute and the last five minutes.
 
 import hint
+import cpu/simd512
 import ./engine/decimal { Scale }
 import ./engine/recount { Fraction, are_priced_within, inside, is_in_order, notional_of, volume_of }
 import ./engine/slider { Ready, Slider }
@@ -109,6 +110,8 @@ export simd fn Engine.add(edit self, trade: Trade) fails Refusal {
   claim never allocates
   claim never frees
   claim terminates
+
+  simd512.enable()
 
   // A small step is shorter than a minute, so both windows have the last trade and need no more.
   if trade.time >= @now and @tape.push_quickly(trade) {

@@ -48,7 +48,9 @@ pub inline fn Slider.add_large_standing(edit self, price: Int, gap: Gap) {
 
 // Evicts the trades that are stamped at `cutoff` or before. The tape is left as it is.
 pub inline fn Slider.slide(edit self, tape: Tape, cutoff: Int) {
-  if @times[last] <= cutoff { @catch_up(tape, cutoff) }
+  while @times[last] <= cutoff {
+    if not @read_ahead(tape) { @evict_singly(tape, cutoff) }
+  }
 }
 
 // A window's two averages as of the last `add`, before they're divided. The weights are zero if
@@ -66,20 +68,12 @@ pub inline fn Slider.slide_to_newest(edit self, tape: Tape, window: Window) -> R
   Ready { notional: sums.notional, volume: sums.volume, price_time: sums.price_time, elapsed }
 }
 
-fn Slider.catch_up(edit self, tape: Tape, cutoff: Int) {
-  hint.no_inline()
-  while @read_ahead(tape) {
-    if @times[last] > cutoff { return }
-  }
-
-  hint.cold_path()
-  @evict_singly(tape, cutoff)
-}
-
 // Marks the next eight trades, if small steps lead to them.
-inline fn Slider.read_ahead(edit self, tape: Tape) -> Bool {
+fn Slider.read_ahead(edit self, tape: Tape) -> Bool {
+  hint.no_inline()
   words = tape.small_steps(@slot) else return false
-  var time = @times[last], price = @price, mark = @marks[last]
+  var price: Int = u32.of(@price) else return false
+  var time = @times[last], mark = @marks[last]
   for n in 0..batch_size {
     step = SmallStep { word: words[n] }
     mark.add_size(step.size())
@@ -133,12 +127,12 @@ inline fn Slider.move_to(edit self, cursor: Cursor, mark: Totals) {
 
 // The slider has to have slid to `cutoff`.
 pub inline fn Slider.start_after(self, cutoff: Int) -> Start {
-  var passed: u32 = 0
+  var inside: u32 = 0
   for n in 0..batch_size {
-    passed |= if @times[n] <= cutoff { u32(1) << n } else { 0 }
+    inside |= if @times[n] > cutoff { u32(1) << n } else { 0 }
   }
 
-  passed.count_ones()
+  inside.trailing_zeros()
 }
 
 // Before any time can have passed, nothing has been read ahead.

@@ -103,7 +103,7 @@ class Engine {
     return static_cast<__int128>(static_cast<unsigned __int128>(halves.high) << 64 | halves.low);
   }
 
-  vwap_Engine engine_;
+  alignas(64) vwap_Engine engine_;  // The fields that are used together share cache lines.
 };
 
 }  // namespace vwap
