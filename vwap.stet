@@ -227,6 +227,11 @@ export fn Engine.vwap(self, window: Window, scale: Int) -> Int fails NoAverage {
 fn Engine.any_vwap(self, window: Window, scale: Int) -> Int fails NoAverage {
   hint.no_inline()
   places = Scale.of(scale) else fail :bad_scale
+  ready = @ready[Int(window)]
+  if ready.volume > 0 {
+    return @average(window, ready.notional, Int(ready.volume), places)
+  }
+
   sums = @sums_at(@slider(window), window, @now)
   if sums.count == 0 { fail :empty_window }
   @average(window, sums.notional, sums.volume, places)
@@ -267,6 +272,11 @@ export fn Engine.twap(self, window: Window, scale: Int) -> Int fails NoAverage {
 fn Engine.any_twap(self, window: Window, scale: Int) -> Int fails NoAverage {
   hint.no_inline()
   places = Scale.of(scale) else fail :bad_scale
+  ready = @ready[Int(window)]
+  if ready.elapsed > 0 {
+    return @average(window, ready.price_time, Int(ready.elapsed), places)
+  }
+
   slider = @slider(window)
   if slider.is_empty { fail :empty_window }
   start = slider.start(window.cutoff(@now))
@@ -320,17 +330,7 @@ export fn Engine.price_range(self, window: Window) -> PriceRange? {
   claim terminates
 
   if @slider(window).is_empty { return none }
-  @range_until(window, _ => false)
-}
-
-// The range of the window's prices, or of some of them if that `is_enough`. It mustn't be empty.
-inline fn Engine.range_until(
-  self,
-  window: Window,
-  is_enough: fn(PriceRange) -> Bool,
-) -> PriceRange {
-  slider = @slider(window)
-  @tape.price_range(slider.oldest(@tape, slider.start(window.cutoff(@now))), is_enough)
+  @slider(window).price_range(@tape, window.cutoff(@now), _ => false)
 }
 
 inline fn Engine.quick_average(self, total: u64, weight: u64, scale: Int) -> Int? {
@@ -350,7 +350,7 @@ inline fn Engine.average(self, window: Window, total: i128, weight: Int, scale: 
 
 fn Engine.has_prices_around(self, window: Window, average: Int, scale: Scale) -> Bool {
   price = decimal.rescale(average, scale, @price_scale)
-  @range_until(window, range => range.has(price)).has(price)
+  @slider(window).price_range(@tape, window.cutoff(@now), range => range.has(price)).has(price)
 }
 
 fn Engine.slider(self, window: Window) -> read Slider {

@@ -19,7 +19,7 @@ pub spec fn is_half_even(rounded: Int, numerator: Int, denominator: Int) -> Bool
 
 // Takes `total / weight` from the scale `from` to the scale `to`, and rounds it once, half to even.
 // Returns none if the answer doesn't fit in an Int.
-pub fn quotient(total: i128, weight: Int, from: Scale, to: Scale) -> Int? {
+pub inline fn quotient(total: i128, weight: Int, from: Scale, to: Scale) -> Int? {
   require total > i128.min_value(), weight >= 1
   claim every rounded: Int {
     (result == rounded) == is_half_even(rounded, total * pow10(to), weight * pow10(from))
@@ -74,7 +74,7 @@ fn power_of_ten(exponent: Scale) -> Int {
 
 // Rounds `total * factor / divisor`. Half to even treats both signs alike, so this divides the
 // magnitude, which is quicker than a signed division once it's past 64 bits.
-fn divide(total: i128, factor: Int, divisor: i128) -> Int? {
+inline fn divide(total: i128, factor: Int, divisor: i128) -> Int? {
   require total > i128.min_value(), factor >= 1, 1 <= divisor < 1 << 126
 
   // So a dividend that passes 128 bits means an answer that passes 64.
@@ -87,14 +87,28 @@ fn divide(total: i128, factor: Int, divisor: i128) -> Int? {
     result is not none
   }
 
-  dividend = try u128.wrap(total.abs()).checked_mul(u128.wrap(factor))
-  (whole, rest) = dividend.divmod(u128.wrap(divisor)) else never
-  if whole.high != 0 { return none }
+  magnitude = u128.wrap(total.abs())
+  dividend = if factor == 1 { magnitude } else { try magnitude.checked_mul(u128.wrap(factor)) }
+  (whole, rest) = try divide_wide(dividend, divisor)
 
   // The low bit breaks a tie, upward only from an odd number.
-  rounds_up = 2 * rest.wrap_to_i128() + (whole.low & 1) > divisor
-  magnitude = i128(whole.low) + Int(rounds_up)
-  answer = if total < 0 { -magnitude } else { magnitude }
+  rounds_up = 2 * rest + (whole & 1) > divisor
+  rounded = i128(whole) + Int(rounds_up)
+  answer = if total < 0 { -rounded } else { rounded }
   prove is_half_even(answer, total * factor, divisor)
   Int.of(answer)
+}
+
+// Returns the quotient and the remainder, or none if the quotient passes 64 bits.
+inline fn divide_wide(dividend: u128.U128, divisor: i128) -> (u64, i128)? {
+  require divisor >= 1
+
+  if u64.of(divisor) is some(narrow) {
+    if dividend.high >= narrow { return none }
+    (whole, rest) = dividend.high.div_wide(dividend.low, narrow)
+    return (whole, i128(rest))
+  }
+
+  (whole, rest) = dividend.divmod(u128.wrap(divisor)) else never
+  (whole.low, rest.wrap_to_i128())
 }

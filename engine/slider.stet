@@ -7,7 +7,7 @@
 import hint
 import ./tape { Cursor, Gap, SmallStep, Tape, batch_size }
 import ./totals { LargeSums, Totals }
-import ./trade { Trade, Window }
+import ./trade { PriceRange, Trade, Window }
 
 const last = batch_size - 1
 
@@ -137,7 +137,7 @@ pub inline fn Slider.start_after(self, cutoff: Int) -> Start {
 
 // Before any time can have passed, nothing has been read ahead.
 pub inline fn Slider.start(self, cutoff: Int?) -> Start {
-  if cutoff is some(time) { @start_after(time) } else { last }
+  if cutoff is some(time) and @times[last - 1] > time { @start_after(time) } else { last }
 }
 
 // The rest are for a window that isn't empty.
@@ -152,7 +152,21 @@ pub inline fn Slider.count(self, tape: Tape, start: Start) -> Int {
   last - start + tape.trades_from(@slot)
 }
 
-pub inline fn Slider.oldest(self, tape: Tape, start: Start) -> Cursor {
-  slot = @slot - (last - start)
-  Cursor { slot, time: @times[start], price: @price - tape.small_moves(slot, @slot) }
+// The range of the window's prices, or of some of them if that `is_enough`.
+pub inline fn Slider.price_range(
+  self,
+  tape: Tape,
+  cutoff: Int?,
+  is_enough: fn(PriceRange) -> Bool,
+) -> PriceRange {
+  var range = tape.price_range(@slot, @price, is_enough)
+  if is_enough(range) { return range }
+
+  var price = @price
+  for back in 1..=last - @start(cutoff) {
+    price -= tape.small_step(@slot - back).move()
+    range = range.with_price(price)
+  }
+
+  range
 }

@@ -149,19 +149,20 @@ pub inline fn Tape.read(self, edit cursor: Cursor) -> Step {
 
 inline fn Tape.read_large(self, slot: Size, word: Int) -> Step {
   @spills.prefetch(slot + 2 * batch_size)
-  spill = @spills[slot]
   Step {
-    size: (Int(spill.load_le64(0) & 0x7f_ffff_ffff) << 24) | (word & 0xff_ffff),
+    size: (Int(@spills[slot].load_le64(0) & 0x7f_ffff_ffff) << 24) | (word & 0xff_ffff),
     gap: (word >> 24) & 0x7f_ffff_ffff,
-    next_price: Int.wrap(spill.load_le64(5)),
+    next_price: @spilled_price(slot),
   }
 }
+
+inline fn Tape.spilled_price(self, slot: Size) -> Int { Int.wrap(@spills[slot].load_le64(5)) }
 
 // The words of a batch of steps from `slot` on, if there are that many before the ring's end, and
 // they're all small.
 pub inline fn Tape.small_steps(self, slot: Size) -> [Int]? {
   after = slot + batch_size
-  if after >= @words.size or (slot <= @end) & (@end < after) { return none }
+  if @words[slot] < 0 or after >= @words.size or (slot <= @end) & (@end < after) { return none }
   @words.prefetch(after + batch_size)
   words = @words[slot..after]
   var signs = 0
@@ -169,26 +170,30 @@ pub inline fn Tape.small_steps(self, slot: Size) -> [Int]? {
   if signs < 0 { none } else { words }
 }
 
-// How far the price moves over these slots, which have small steps.
-pub inline fn Tape.small_moves(self, from: Size, to: Size) -> Int {
-  @words[from..to].sum(word => SmallStep { word }.move())
-}
+// The slot has to hold a small step.
+pub inline fn Tape.small_step(self, slot: Size) -> SmallStep { SmallStep { word: @words[slot] } }
 
 // How many trades there are from the one at `slot` to the newest.
 pub inline fn Tape.trades_from(self, slot: Size) -> Int {
   @end - slot + 1 + if slot > @end { @words.size } else { 0 }
 }
 
-// The range of the prices from `oldest` to the newest, or of some of them if that `is_enough`.
+// The range of the prices from `slot`'s trade to the newest, or of some of them if that
+// `is_enough`.
 pub inline fn Tape.price_range(
   self,
-  oldest: Cursor,
+  slot: Size,
+  first_price: Int,
   is_enough: fn(PriceRange) -> Bool,
 ) -> PriceRange {
-  ends = PriceRange.of(oldest.price).with_price(@newest.price)
-  @extremes.widen(ends, oldest.slot, @end, is_enough, count => {
-    var range = ends, cursor = oldest
-    for _ in 1..count { range = range.with_price(@read(edit cursor).next_price) }
+  ends = PriceRange.of(first_price).with_price(@newest.price)
+  @extremes.widen(ends, slot, @end, is_enough, count => {
+    var range = ends, price = first_price
+    for at, word in @words[slot..slot + count] {
+      price = if word >= 0 { price + SmallStep { word }.move() } else { @spilled_price(slot + at) }
+      range = range.with_price(price)
+    }
+
     range
   })
 }

@@ -50,13 +50,13 @@ uint64_t all_averages(const Engine &engine, int64_t scale) {
   return checksum;
 }
 
-// Prices that only rise all stay in line to be the lowest, which leaves the most to evict.
+// Large trades are the slowest to evict. One trade stays, since emptying a window is quicker.
 void time_a_full_eviction() {
   Engine engine(setup);
   for (int64_t time = 0; time < setup.capacity; time++) {
-    if (engine.add({.time = time, .price = time, .size = 1})) std::abort();
+    if (engine.add({.time = time, .price = time << 30, .size = 1})) std::abort();
   }
-  double elapsed = nanoseconds_for([&] { engine.advance(600 * second); });
+  double elapsed = nanoseconds_for([&] { engine.advance(300 * second + setup.capacity - 2); });
   std::printf("%-48s %6.1f ms\n", "evicting a million trades in one call", elapsed / 1e6);
 }
 
