@@ -37,10 +37,12 @@ pub type Refusal = bad_size | out_of_order | ring_full | volume_overflow
 // At the prices' own scale, only `empty_window` can happen.
 pub type NoAverage = bad_scale | empty_window | too_large | outside_prices
 
+const nothing_ready = [Ready {}; 2]
+
 // The recent trades of one instrument. Its clock is the latest time that `add` has accepted or
 // `advance` has been given, and both windows end there.
 pub type Engine {
-  ready: [Ready; 2] = [Ready {}; 2],
+  ready: [Ready; 2] = nothing_ready,  // There's one for each window.
   short: Slider = Slider.empty(),
   long: Slider = Slider.empty(),
   price_scale: Scale,
@@ -49,9 +51,9 @@ pub type Engine {
   capacity: Int,
   accepted: ProofOnly<List<Trade>> = proof_only([]),  // Only proofs keep this history.
 }
-  tested claim every trade in @accepted { trade.size >= 1 }
-  tested claim is_in_order(@accepted) and @tape.newest.time <= @now
-  tested claim @tape.newest.time == (@accepted.last()?.time else Int.min_value())
+  claim every trade in @accepted { trade.size >= 1 }
+  claim is_in_order(@accepted) and @tape.newest.time <= @now
+  claim @tape.newest.time == (@accepted.last()?.time else Int.min_value())
   // The ring never grows.
   claim every method {
     @price_scale == old @price_scale and @capacity == old @capacity
@@ -82,8 +84,8 @@ spec fn Engine.refusal_of(self, trade: Trade) -> Refusal? {
 
 // This is the only call that allocates.
 export fn Engine.new(setup: Setup) -> Engine fails BadSetup {
-  tested claim succeeds == (setup.capacity >= 1 and 0 <= setup.price_scale <= 18)
-  tested claim if succeeds {
+  claim succeeds == (setup.capacity >= 1 and 0 <= setup.price_scale <= 18)
+  claim if succeeds {
     result.accepted == []
       and result.now == Int.min_value()
       and result.capacity == setup.capacity
@@ -113,34 +115,28 @@ export simd fn Engine.add(edit self, trade: Trade) fails Refusal {
 
   simd512.enable()
 
-  // A small step is shorter than a minute, so both windows have the last trade and need no more.
+  // A small step is shorter than a minute, so neither window is empty.
   if trade.time >= @now and @tape.push_quickly(trade) {
     @now = trade.time
-    @ready[0] = @short.slide_to_newest(@tape, :one_minute)
-    @ready[1] = @long.slide_to_newest(@tape, :five_minutes)
+    @accepted = proof_only(@accepted + [trade])
+    @slide_to_newest()
   } else {
     hint.cold_path()
     @add_any(trade)
   }
+}
 
-  @accepted = proof_only(@accepted + [trade])
+inline fn Engine.slide_to_newest(edit self) {
+  @ready[Int(Window.one_minute)] = @short.slide_to_newest(@tape, :one_minute)
+  @ready[Int(Window.five_minutes)] = @long.slide_to_newest(@tape, :five_minutes)
 }
 
 fn Engine.add_any(edit self, trade: Trade) fails Refusal {
   hint.no_inline()
   if trade.size <= 0 { fail :bad_size }
   if trade.time < @tape.newest.time { fail :out_of_order }
-
-  // The trades that this one ages out make room for it. They only leave if it's accepted.
   now = max(@now, trade.time)
-  var held = @sums_at(@long, :five_minutes, @now)
-  if @lack_of_room(trade, held) is not none {
-    hint.cold_path()
-    var long = copy @long
-    if Window.five_minutes.cutoff(now) is some(cutoff) { long.slide(@tape, cutoff) }
-    held = @sums_at(long, :five_minutes, now)
-    if @lack_of_room(trade, held) is some(refusal) { fail refusal }
-  }
+  held = @check_room(trade, now)
 
   @move_clock(now)
   last = @tape.newest
@@ -156,15 +152,24 @@ fn Engine.add_any(edit self, trade: Trade) fails Refusal {
   if Window.one_minute.covers(trade.time, now) { @short.take_in(@tape, trade) }
   if Window.five_minutes.covers(trade.time, now) { @long.take_in(@tape, trade) }
   @tape.set_newest(trade)
-  @tape.allow_quick(
-    min(@capacity - held.count - 1, (Int.max_value() - held.volume - trade.size) >> 16)
-  )
-  if trade.time == now {
-    @ready[0] = @short.slide_to_newest(@tape, :one_minute)
-    @ready[1] = @long.slide_to_newest(@tape, :five_minutes)
-  } else {
-    @ready = [Ready {}; 2]
-  }
+  @tape.allow_quick(@capacity - held.count - 1, Int.max_value() - held.volume - trade.size)
+  @accepted = proof_only(@accepted + [trade])
+  if trade.time == now { @slide_to_newest() } else { @ready = nothing_ready }
+}
+
+// Returns a count and a volume that leave room for the trade, and that the long window won't exceed
+// at `now`.
+inline fn Engine.check_room(self, trade: Trade, now: Int) -> Sums fails Refusal {
+  held = @sums_at(@long, :five_minutes, @now)
+  if @lack_of_room(trade, held) is none { return held }
+
+  // The trades that this one ages out make room for it. They only leave if it's accepted.
+  hint.cold_path()
+  var long = copy @long
+  long.slide(@tape, Window.five_minutes.cutoff(now))
+  staying = @sums_at(long, :five_minutes, now)
+  if @lack_of_room(trade, staying) is some(refusal) { fail refusal }
+  staying
 }
 
 inline fn Engine.lack_of_room(self, trade: Trade, held: Sums) -> Refusal? {
@@ -176,7 +181,7 @@ inline fn Engine.lack_of_room(self, trade: Trade, held: Sums) -> Refusal? {
 // Moves the clock up to `now`, and evicts the trades that have aged out. The clock never goes back,
 // so an earlier time does nothing.
 export fn Engine.advance(edit self, now: Int) {
-  tested claim @now == max(old @now, now) and @accepted == old @accepted
+  claim @now == max(old @now, now) and @accepted == old @accepted
   tested claim never panics
   claim never allocates
   claim never frees
@@ -188,9 +193,9 @@ export fn Engine.advance(edit self, now: Int) {
 inline fn Engine.move_clock(edit self, now: Int) {
   if now <= @now { return }
   @now = now
-  @ready = [Ready {}; 2]
-  if Window.one_minute.cutoff(now) is some(cutoff) { @short.slide(@tape, cutoff) }
-  if Window.five_minutes.cutoff(now) is some(cutoff) { @long.slide(@tape, cutoff) }
+  @ready = nothing_ready
+  @short.slide(@tape, Window.one_minute.cutoff(now))
+  @long.slide(@tape, Window.five_minutes.cutoff(now))
 }
 
 // The volume-weighted average price, rounded half to even at `scale` decimal places.
@@ -211,7 +216,7 @@ export fn Engine.vwap(self, window: Window, scale: Int) -> Int fails NoAverage {
   // Nobody is quoted a price beyond the window's, or left without one at the prices' own scale.
   tested claim if succeeds { @is_among_prices(window, result, scale) }
   tested claim if recent.size > 0 and scale == @price_scale { succeeds }
-  tested claim if fails :outside_prices { scale < @price_scale }
+  claim if fails :outside_prices { scale < @price_scale }
 
   tested claim never panics
   claim never allocates
@@ -256,7 +261,7 @@ export fn Engine.twap(self, window: Window, scale: Int) -> Int fails NoAverage {
   // Nobody is quoted a price beyond the window's, or left without one at the prices' own scale.
   tested claim if succeeds { @is_among_prices(window, result, scale) }
   tested claim if recent.size > 0 and scale == @price_scale { succeeds }
-  tested claim if fails :outside_prices { scale < @price_scale }
+  claim if fails :outside_prices { scale < @price_scale }
 
   tested claim never panics
   claim never allocates

@@ -46,7 +46,7 @@ pub inline fn quotient(total: i128, weight: Int, from: Scale, to: Scale) -> Int?
 // Gives `quotient`'s answer in one machine division. Returns none if the scale gets coarser, the
 // weight is zero or the answer is past 2^62.
 pub inline fn quick_quotient(total: u64, weight: u64, from: Scale, to: Scale) -> Int? {
-  tested claim if result is some(rounded) {
+  claim if result is some(rounded) {
     to >= from and weight >= 1 and is_half_even(rounded, total * pow10(to), weight * pow10(from))
   }
 
@@ -102,6 +102,9 @@ inline fn divide(total: i128, factor: Int, divisor: i128) -> Int? {
 // Returns the quotient and the remainder, or none if the quotient passes 64 bits.
 inline fn divide_wide(dividend: u128.U128, divisor: i128) -> (u64, i128)? {
   require divisor >= 1
+  spec exact = dividend.high * (1 << 64) + dividend.low
+  claim (result is none) == (exact >= divisor * (1 << 64))
+  claim if result is some((whole, rest)) { whole * divisor + rest == exact and 0 <= rest < divisor }
 
   if u64.of(divisor) is some(narrow) {
     if dividend.high >= narrow { return none }

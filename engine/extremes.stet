@@ -36,7 +36,7 @@ fn Extremes.finish(edit self, block: Size) {
   end = block + 1
   var range = replace(edit @open, no_prices), width = 1
   @nodes[node_of(end, width)] = range
-  while end & width == 0 {
+  for _ in 0..end.trailing_zeros() {
     range = range.join(@nodes[node_of(end - width, width)])
     width *= 2
     @nodes[node_of(end, width)] = range

@@ -47,9 +47,12 @@ pub inline fn Slider.add_large_standing(edit self, price: Int, gap: Gap) {
 }
 
 // Evicts the trades that are stamped at `cutoff` or before. The tape is left as it is.
-pub inline fn Slider.slide(edit self, tape: Tape, cutoff: Int) {
-  while @times[last] <= cutoff {
-    if not @read_ahead(tape) { @evict_singly(tape, cutoff) }
+pub inline fn Slider.slide(edit self, tape: Tape, cutoff: Int?) {
+  time = cutoff else return
+  while @times[last] <= time {
+    decreases tape.slot_count() - @slot
+
+    if not @read_ahead(tape) { return @evict_singly(tape, time) }
   }
 }
 
@@ -57,6 +60,7 @@ pub inline fn Slider.slide(edit self, tape: Tape, cutoff: Int) {
 // they have to be worked out another way.
 pub data Ready { notional: u64 = 0, volume: u64 = 0, price_time: u64 = 0, elapsed: u64 = 0 }
 
+// The window has to have the newest trade, and the clock has to be at that trade's time.
 pub inline fn Slider.slide_to_newest(edit self, tape: Tape, window: Window) -> Ready {
   now = tape.newest.time
   cutoff = window.cutoff(now) else return Ready {}
@@ -70,9 +74,13 @@ pub inline fn Slider.slide_to_newest(edit self, tape: Tape, window: Window) -> R
 
 // Marks the next eight trades, if small steps lead to them.
 fn Slider.read_ahead(edit self, tape: Tape) -> Bool {
+  claim if result { old @slot < @slot < tape.slot_count() }
+
   hint.no_inline()
   words = tape.small_steps(@slot) else return false
-  var price: Int = u32.of(@price) else return false
+
+  // A small step starts from a small price, and saying so spares the loop its guards.
+  var price: Int = u32(@price)
   var time = @times[last], mark = @marks[last]
   for n in 0..batch_size {
     step = SmallStep { word: words[n] }
@@ -101,7 +109,8 @@ fn Slider.evict_singly(edit self, tape: Tape, cutoff: Int) {
 
   var cursor = Cursor { slot: @slot, time: @times[last], price: @price }
   var mark = copy @marks[last]
-  while cursor.time <= cutoff {
+  for _ in 1..tape.trades_from(@slot) {
+    if cursor.time > cutoff { break }
     price = cursor.price
     step = tape.read(edit cursor)
     mark.add_size(step.size)
@@ -126,7 +135,7 @@ inline fn Slider.move_to(edit self, cursor: Cursor, mark: Totals) {
 }
 
 // The slider has to have slid to `cutoff`.
-pub inline fn Slider.start_after(self, cutoff: Int) -> Start {
+inline fn Slider.start_after(self, cutoff: Int) -> Start {
   var inside: u32 = 0
   for n in 0..batch_size {
     inside |= if @times[n] > cutoff { u32(1) << n } else { 0 }

@@ -22,7 +22,7 @@ const move_bias = 1 << 12
 pub const batch_size = 8
 
 inline fn SmallStep.of(from: Trade, to: Trade) -> SmallStep? {
-  tested claim if result is some(step) {
+  claim if result is some(step) {
     step.size() == from.size
       and step.gap() == to.time - from.time
       and step.move() == to.price - from.price
@@ -70,6 +70,8 @@ pub fn Tape.new(slot_count: Int) -> Tape {
   Tape { small: Small.new(slot_count), words, spills, extremes: Extremes.new(spills.size) }
 }
 
+pub fn Tape.slot_count(self) -> Size { @words.size }
+
 // Adds a trade if it's small, it's a small step from the newest, and `allow_quick` has left room.
 pub inline fn Tape.push_quickly(edit self, trade: Trade) -> Bool {
   slot = @end
@@ -87,8 +89,10 @@ pub inline fn Tape.push_quickly(edit self, trade: Trade) -> Bool {
   true
 }
 
-// Lets `push_quickly` add up to `room` trades, though not the one that would finish a block.
-pub inline fn Tape.allow_quick(edit self, room: Size) {
+// Lets `push_quickly` add as many trades as are sure to fit in this room, though not the one that
+// would finish a block.
+pub inline fn Tape.allow_quick(edit self, slots: Size, volume: Int) {
+  room = min(slots, volume / u16.max_value())
   is_after_small = @small.has(@newest.price, @newest.size)
   @quick_end = if is_after_small { min(@end + room, @extremes.last_in_block(@end)) } else { 0 }
 }
