@@ -1,6 +1,5 @@
 // Exact average prices of one instrument, over the last minute and the last five minutes.
 
-import hint
 import cpu/simd512
 import ./engine/decimal { Scale }
 import ./engine/recount { Fraction, are_priced_within, inside, is_in_order, notional_of, volume_of }
@@ -121,7 +120,6 @@ export simd fn Engine.add(edit self, trade: Trade) fails Refusal {
     @accepted = proof_only(@accepted + [trade])
     @slide_to_newest()
   } else {
-    hint.cold_path()
     @add_any(trade)
   }
 }
@@ -132,7 +130,6 @@ inline fn Engine.slide_to_newest(edit self) {
 }
 
 fn Engine.add_any(edit self, trade: Trade) fails Refusal {
-  hint.no_inline()
   if trade.size <= 0 { fail :bad_size }
   if trade.time < @tape.newest.time { fail :out_of_order }
   now = max(@now, trade.time)
@@ -164,7 +161,6 @@ inline fn Engine.check_room(self, trade: Trade, now: Int) -> Sums fails Refusal 
   if @lack_of_room(trade, held) is none { return held }
 
   // The trades that this one ages out make room for it. They only leave if it's accepted.
-  hint.cold_path()
   var long = copy @long
   long.slide(@tape, Window.five_minutes.cutoff(now))
   staying = @sums_at(long, :five_minutes, now)
@@ -225,12 +221,10 @@ export fn Engine.vwap(self, window: Window, scale: Int) -> Int fails NoAverage {
 
   ready = @ready[Int(window)]
   if @quick_average(ready.notional, ready.volume, scale) is some(average) { return average }
-  hint.cold_path()
   @any_vwap(window, scale)
 }
 
 fn Engine.any_vwap(self, window: Window, scale: Int) -> Int fails NoAverage {
-  hint.no_inline()
   places = Scale.of(scale) else fail :bad_scale
   ready = @ready[Int(window)]
   if ready.volume > 0 {
@@ -270,12 +264,10 @@ export fn Engine.twap(self, window: Window, scale: Int) -> Int fails NoAverage {
 
   ready = @ready[Int(window)]
   if @quick_average(ready.price_time, ready.elapsed, scale) is some(average) { return average }
-  hint.cold_path()
   @any_twap(window, scale)
 }
 
 fn Engine.any_twap(self, window: Window, scale: Int) -> Int fails NoAverage {
-  hint.no_inline()
   places = Scale.of(scale) else fail :bad_scale
   ready = @ready[Int(window)]
   if ready.elapsed > 0 {

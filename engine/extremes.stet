@@ -2,7 +2,6 @@
 // than this is asked, so adding one only widens the range of its block of slots, and evicting one
 // does nothing.
 
-import hint
 import ./trade { PriceRange }
 
 const block_size = 64
@@ -32,7 +31,6 @@ pub inline fn Extremes.last_in_block(self, slot: Size) -> Int {
 }
 
 fn Extremes.finish(edit self, block: Size) {
-  hint.no_inline()
   end = block + 1
   var range = replace(edit @open, no_prices), width = 1
   @nodes[node_of(end, width)] = range

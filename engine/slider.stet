@@ -4,7 +4,6 @@
 // a slider reads eight trades ahead of time, and marks the totals at each. Sliding then only counts
 // how many of their times have passed, until all eight have.
 
-import hint
 import ./tape { Cursor, Gap, SmallStep, Tape, batch_size }
 import ./totals { LargeSums, Totals }
 import ./trade { PriceRange, Trade, Window }
@@ -72,11 +71,11 @@ pub inline fn Slider.slide_to_newest(edit self, tape: Tape, window: Window) -> R
   Ready { notional: sums.notional, volume: sums.volume, price_time: sums.price_time, elapsed }
 }
 
-// Marks the next eight trades, if small steps lead to them.
-fn Slider.read_ahead(edit self, tape: Tape) -> Bool {
+// Marks the next eight trades, if small steps lead to them. `simd` also keeps this from being
+// inlined, so that the calls which don't need it stay short.
+simd fn Slider.read_ahead(edit self, tape: Tape) -> Bool {
   claim if result { old @slot < @slot < tape.slot_count() }
 
-  hint.no_inline()
   words = tape.small_steps(@slot) else return false
 
   // A small step starts from a small price, and saying so spares the loop its guards.
@@ -99,7 +98,6 @@ fn Slider.read_ahead(edit self, tape: Tape) -> Bool {
 }
 
 fn Slider.evict_singly(edit self, tape: Tape, cutoff: Int) {
-  hint.no_inline()
   if tape.newest.time <= cutoff {
     @times[last] = Int.max_value()
     @large = LargeSums {}
