@@ -68,6 +68,14 @@ test "the largest volume is summed exactly, and one unit more is refused" {
   engine.add(trade_at(300, price, int_max - 1))
 }
 
+test "small trades after a huge one are refused just when the volume would overflow" {
+  var engine = engine_with([trade_at(0, 100, int_max - 3 * 65_535 - 1)], capacity: 20)
+  for _ in 0..3 { engine.add(trade_at(1, 100, 65_535)) }
+  expect engine.add(trade_at(1, 100, 2)) fails :volume_overflow
+  engine.add(trade_at(1, 100, 1))
+  expect engine.sums(:one_minute).volume == int_max
+}
+
 test "any two times can follow each other" {
   engine = engine_with([int_min, int_max].map(time => Trade { time, price: 7, size: 1 }))
   expect engine.sums(:five_minutes).count == 1

@@ -208,7 +208,8 @@ void a_huge_ring_of_small_trades_is_summed_exactly(int64_t size) {
   EXPECT(engine.twap(Window::five_minutes, 4) == Average{price});
 }
 
-void a_burst_touches_no_new_memory() {
+// A large size goes in a part of the slot that a small one leaves alone.
+void a_burst_touches_no_new_memory(int64_t size) {
   constexpr int64_t capacity = 1'000'000;
   long calls_before_setup = heap_calls;
   Engine engine({.capacity = capacity, .price_scale = 2});
@@ -216,7 +217,7 @@ void a_burst_touches_no_new_memory() {
 
   long calls = heap_calls, faults = page_faults();
   for (int64_t time = 0; time < capacity; time++) {
-    EXPECT(!engine.add({.time = time, .price = time, .size = 1}));
+    EXPECT(!engine.add({.time = time, .price = time, .size = size}));
     EXPECT(is_rounded(engine.vwap(Window::one_minute, 0), time, 200));
     EXPECT(std::holds_alternative<int64_t>(engine.twap(Window::five_minutes, 4)));
   }
@@ -232,7 +233,7 @@ void a_burst_touches_no_new_memory() {
 }  // namespace
 
 int main() {
-  a_burst_touches_no_new_memory();
+  for (int64_t size : {1'000'000, 1}) a_burst_touches_no_new_memory(size);
   a_bad_setup_throws();
   each_refusal_is_reported();
   each_missing_average_is_explained();
