@@ -1,4 +1,7 @@
 // Exact average prices of one instrument, over the last minute and the last five minutes.
+//
+// Tests can't run a `tested` claim that reads the proof-only history. Until those are proved,
+// model.tests checks the same rules.
 
 import cpu/simd512
 import ./engine/decimal { Scale }
@@ -106,6 +109,14 @@ export simd fn Engine.add(edit self, trade: Trade) fails Refusal {
   tested claim if refusal is none {
     succeeds and @accepted == old @accepted + [trade] and @now == max(old @now, trade.time)
   }
+
+  // These parts of that don't depend on what the windows hold.
+  claim if succeeds {
+    @accepted == old @accepted + [trade] and @now == max(old @now, trade.time)
+  }
+
+  claim if trade.size <= 0 or (any earlier in old @accepted { earlier.time > trade.time }) { fails }
+  claim if fails { identical(self, old self) }
 
   tested claim never panics
   claim never allocates
