@@ -56,32 +56,57 @@ That prints 1006667 and 1002500, which are 100.6667 and 100.2500.
 - In place of an average you may get `empty_window`, `bad_scale`, `too_large` or `outside_prices`.
   The last means that rounding to fewer places than the prices have would leave the window's range,
   as 100.2 would if every trade were at 100.25.
-- `capacity` is the most trades that any five minutes may have. A slot takes 56 bytes.
+- `capacity` is the most trades that any five minutes may have. A slot takes 21.5 bytes, and the
+  engine itself 960.
 - An engine has no lock, so give each to one thread.
 
 ## Speed
-hosts/cpp/bench.cpp, which builds as the demo does, times a day of 86 million trades. On a shared
-Xeon server, `add` took about 95 ns and an average 15 to 30 ns. An average takes constant time.
-`add` and `advance` do so only on the whole, since each pays for the trades that it evicts, and `add`
-for a run of rising or falling prices that it ends. Evicting a million at once took about 20 ms.
+Both benchmarks build as the demo does. These times are from a shared Xeon server, and were often
+twice as long when it was busy.
+
+hosts/cpp/session_bench.cpp feeds 30 million trades to 500 engines, and asks for all four averages
+after each. That takes about 1.1 s, or 35 ns a trade, in 34 MB.
+
+- **Small trades are the quickest.** Those have a price from 0 to 59,999,999 units ($5,999.9999 at
+  four places) and a size of at most 65,535, or less in a ring of over 4.5 million slots. They come
+  within 17 seconds and about 4,095 units of the trade before. Other trades get the same exact
+  answers, and a session of them takes about twice as long.
+- **So is an average that follows an `add`,** at the prices' scale or a finer one. Any average at
+  those scales takes constant time.
+- **`price_range` searches,** through about 70 slots at most and a tree over the rest, and so may an
+  average at a coarser scale. A session takes two to three times as long with either after each
+  trade.
+- **`add` and `advance` pay for the trades that they evict.** A million at once took about 5 ms.
+
+hosts/cpp/bench.cpp times that eviction, and a day of 86 million trades that aren't small.
 
 ## What's proved
 These hold after any sequence of calls, for all prices, sizes and times:
-- Each window's count, volume, sum of price times size, and lowest and highest price are those of
-  exactly the accepted trades that are still inside it.
-- An average is the exact weighted average of those trades, rounded once, half to even, at the scale
-  that was asked for, and it lies between their lowest and highest price. At a scale coarser than the
-  prices', that range is checked on every call.
-- At a valid scale, a window that has trades gives its average whenever the rounded number fits in
-  64 bits and is in that range. At the prices' own scale, it always does.
-- A trade that's stamped earlier than the last accepted one is refused, and so is one with a bad
-  size or no room in the ring or the volume. No other is, and a refusal changes nothing.
-- After start-up, no call allocates, frees, overflows, panics or loops forever.
+- A trade that's stamped earlier than the last accepted one is refused, and so is one whose size
+  isn't positive. A refusal changes nothing.
+- The division that turns two sums into an average rounds their exact quotient once, half to even,
+  at the scale that was asked for. That it's given the right sums is only tested.
+- `outside_prices` is only given at a scale coarser than the prices'.
+- The clock never goes back.
+- After start-up, no call allocates, frees or loops forever.
 
 ## What's only tested, or checked at run time
-- The choice between `too_large` and `outside_prices` at a coarser scale is tested, against a model
-  that recounts every answer in big integers.
+These are tested against a model that recounts every answer in big integers, and from C++ against a
+recount:
+- Each window's count, volume, sum of price times size, and lowest and highest price are those of
+  exactly the accepted trades that are still inside it.
+- An average is the weighted average of those trades, and lies between their lowest and highest
+  price. At a scale coarser than the prices', that range is checked on every call.
+- A window that has trades gives its average whenever the rounded number fits in 64 bits and is in
+  that range, and otherwise the right reason.
+- A trade is refused when there's no room in the ring or the volume, and a good one that has room is
+  never refused.
+- No call panics. Indexes, and sums other than the running totals that are meant to wrap, are
+  checked as they run, and a failed check would abort the process.
+
+Also:
 - The C++ wrapper and the demo are tested. The C++ tests run a day of 17 million trades against a
-  recount, and check that a burst of a million causes no heap call and almost no page faults.
+  recount, and check that a burst of a million, small or large, causes no heap call and almost no
+  page faults.
 - A `Window` that's cast from a number which isn't one of its two values aborts the process.
 - If the slots can't be allocated, the constructor throws `std::bad_alloc`.
