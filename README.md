@@ -65,14 +65,14 @@ Both benchmarks build as the demo does. These times are from a shared Xeon serve
 twice as long when it was busy.
 
 hosts/cpp/session_bench.cpp feeds 30 million trades to 500 engines, and asks for all four averages
-after each. That takes about 1.1 s, or 35 ns a trade, in 34 MB.
+after each. That takes about 1.1 s, or 37 ns a trade, in 34 MB.
 
 - **Small trades are the quickest.** Those have a price from 0 to 59,999,999 units ($5,999.9999 at
   four places) and a size of at most 65,535, or less in a ring of over 4.5 million slots. They come
   within 17 seconds and about 4,095 units of the trade before. Other trades get the same exact
   answers, and a session of them takes about twice as long.
-- **So is an average that follows an `add`,** at the prices' scale or a finer one. Any average at
-  those scales takes constant time.
+- **An average is quickest just after an `add`,** at the prices' scale or a finer one. Any average
+  at those scales takes constant time.
 - **`price_range` searches,** through about 70 slots at most and a tree over the rest, and so may an
   average at a coarser scale. A session takes two to three times as long with either after each
   trade.
