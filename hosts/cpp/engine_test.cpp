@@ -40,6 +40,9 @@ COUNT_CALLS(void *, calloc, (size_t count, size_t size), (count, size))
 COUNT_CALLS(void *, realloc, (void *block, size_t size), (block, size))
 COUNT_CALLS(void, free, (void *block), (block))
 
+// The library's runtime calls this as it loads, to choose among the versions of the vector code.
+extern "C" void vwap_stet_set_processor_level(uint64_t level);
+
 namespace {
 
 constexpr int64_t second = 1'000'000'000;
@@ -163,11 +166,11 @@ void a_full_day_leaves_the_sums_exact() {
 
 // Small prices and sizes, as in a stock, with bursts, lulls and a few outsized trades. Every call is
 // checked against a recount, in a ring that's often full.
-void a_stock_agrees_with_a_recount(int64_t capacity, int64_t price) {
+void a_stock_agrees_with_a_recount(int64_t capacity, int64_t price, int64_t now) {
   Engine engine({.capacity = capacity, .price_scale = 8});
   std::deque<Trade> recent;
   std::mt19937_64 random(capacity);
-  int64_t now = 1'799'332'200 * second, longest_gap = 0;
+  int64_t longest_gap = 0;
   for (long count = 0; count < 60'000; count++) {
     if (count % (2 * capacity) == 0) longest_gap = (50 * second << random() % 7) / capacity;
     bool is_outsized = random() % 200 == 0;
@@ -233,6 +236,9 @@ void a_burst_touches_no_new_memory(int64_t size) {
 }  // namespace
 
 int main() {
+#ifdef OLDEST_PROCESSOR
+  vwap_stet_set_processor_level(0);
+#endif
   for (int64_t size : {1'000'000, 1}) a_burst_touches_no_new_memory(size);
   a_bad_setup_throws();
   each_refusal_is_reported();
@@ -240,8 +246,13 @@ int main() {
   a_full_day_leaves_the_sums_exact();
   for (int64_t capacity : {7, 56, 100, 1'016, 2'500}) {
     for (int64_t price : {0, 250'0000, 1 << 25, 60'000'000}) {
-      a_stock_agrees_with_a_recount(capacity, price);
+      a_stock_agrees_with_a_recount(capacity, price, 1'799'332'200 * second);
     }
+  }
+
+  // Each processor compares times by other instructions, so these try both signs and both ends.
+  for (int64_t start : {INT64_MIN, -1'000 * second, INT64_MAX - 1'000'000 * second}) {
+    a_stock_agrees_with_a_recount(500, 250'0000, start);
   }
   for (int64_t size : {60'000, 65'535}) a_huge_ring_of_small_trades_is_summed_exactly(size);
   std::puts("engine_test passed");
