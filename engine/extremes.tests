@@ -19,7 +19,7 @@ test "the range of the newest slots is that of their prices" (step: u8) {
     recent = prices.last_items(sim.one_of([most, Sim.below(most + 1)]))
     first = (written - recent.size) % slot_count
     end = written % slot_count
-    range = extremes.widen(no_prices, first, end, _ => false, n => range_of(recent[..n]))
-    expect range == range_of(recent)
+    Widened { range, unread } = extremes.widen(no_prices, first, end, _ => false)
+    expect range.join(range_of(recent[..unread])) == range_of(recent)
   }
 }

@@ -191,15 +191,14 @@ pub inline fn Tape.price_range(
   is_enough: fn(PriceRange) -> Bool,
 ) -> PriceRange {
   ends = PriceRange.of(first_price).with_price(@newest.price)
-  @extremes.widen(ends, slot, @end, is_enough, count => {
-    var range = ends, price = first_price
-    for at, word in @words[slot..slot + count] {
-      price = if word >= 0 { price + SmallStep { word }.move() } else { @spilled_price(slot + at) }
-      range = range.with_price(price)
-    }
+  widened = @extremes.widen(ends, slot, @end, is_enough)
+  var range = widened.range, price = first_price
+  for at, word in @words[slot..slot + widened.unread] {
+    price = if word >= 0 { price + SmallStep { word }.move() } else { @spilled_price(slot + at) }
+    range = range.with_price(price)
+  }
 
-    range
-  })
+  range
 }
 
 inline fn Tape.slot_after(self, slot: Size) -> Size {

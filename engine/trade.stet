@@ -17,6 +17,9 @@ pub inline fn Window.covers(self, time: Int, now: Int) -> Bool { i128(now) - tim
 
 pub data PriceRange { lowest: Int, highest: Int }
 
+// Joining this to a range leaves that as it was.
+pub const no_prices = PriceRange { lowest: Int.max_value(), highest: Int.min_value() }
+
 pub fn PriceRange.of(price: Int) -> PriceRange { PriceRange { lowest: price, highest: price } }
 
 pub fn PriceRange.with_price(self, price: Int) -> PriceRange { @join(PriceRange.of(price)) }
