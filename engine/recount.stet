@@ -45,3 +45,23 @@ pub spec fn time_weighted(trades: [Trade], now: Int) -> Fraction {
 pub spec fn are_priced_within(trades: [Trade], lowest: Int, highest: Int) -> Bool {
   every trade in trades { lowest <= trade.price <= highest }
 }
+
+// A window holds the trades from its oldest one on.
+pub proof fn inside_starts_at(trades: [Trade], start: Int, window: Window, now: Int) {
+  require 0 <= start <= trades.size
+  require every i in 0..trades.size { is_inside(trades[i].time, window, now) == (i >= start) }
+  claim inside(trades, window, now) == trades[start..]
+
+  filter_all(trades[start..], trade => is_inside(trade.time, window, now))
+}
+
+pub proof fn one_more(trades: [Trade], from: Int, at: Int, until: Int) {
+  require 0 <= from <= at < trades.size
+
+  spec earlier = trades[from..at]
+  spec last = trades[at]
+  claim volume_of(trades[from..at + 1]) == volume_of(earlier) + last.size
+  claim notional_of(trades[from..at + 1]) == notional_of(earlier) + last.price * last.size
+  claim price_time_of(trades[from..at + 1], until)
+    == price_time_of(earlier, last.time) + last.price * (until - last.time)
+}
