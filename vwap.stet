@@ -147,19 +147,12 @@ fn Engine.add_any(edit self, trade: Trade) fails Refusal {
   held = @check_room(trade, now)
 
   @move_clock(now)
-  last = @tape.newest
-  if not @long.is_empty {
-    gap = @tape.step_to(trade)
-    if not @tape.small.has(last.price, last.size) {
-      @long.add_large_standing(last.price, gap)
-      if not @short.is_empty { @short.add_large_standing(last.price, gap) }
-    }
-  }
+  previous = @tape.newest
+  mark = @tape.push(trade, follows: not @long.is_empty)
 
   // After an `advance`, a trade can be in order and yet arrive too late for a window.
-  if Window.one_minute.covers(trade.time, now) { @short.take_in(@tape, trade) }
-  if Window.five_minutes.covers(trade.time, now) { @long.take_in(@tape, trade) }
-  @tape.set_newest(trade)
+  if Window.one_minute.covers(trade.time, now) { @short.take_in(@tape, previous, mark) }
+  if Window.five_minutes.covers(trade.time, now) { @long.take_in(@tape, previous, mark) }
   @tape.allow_quick(@capacity - held.count - 1, Int.max_value() - held.volume - trade.size)
   @accepted = proof_only(@accepted + [trade])
   if trade.time == now { @slide_to_newest() } else { @ready = nothing_ready }

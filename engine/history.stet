@@ -49,6 +49,10 @@ pub spec fn History.since(self, from: Int) -> Tally {
   @total().since(@tallies[from])
 }
 
+pub spec fn History.held_count(self) -> Int { @trades.size - @first }
+
+pub spec fn History.held_volume(self) -> Int { @since(@first).volume }
+
 // A trade that doesn't follow the newest one in any window lets go of all the others.
 pub spec fn History.with_trade(self, trade: Trade, follows: Bool) -> History {
   trades = @trades + [trade]
@@ -60,13 +64,41 @@ pub spec fn History.with_trade(self, trade: Trade, follows: Bool) -> History {
   }
 }
 
-pub proof fn stays_sound(history: History, trade: Trade, follows: Bool) {
+pub proof fn trade_is_added(history: History, trade: Trade, follows: Bool) {
   require history.is_sound(), trade.size >= 1
-  require if history.trades.last() is some(last) { last.time <= trade.time }
-  claim history.with_trade(trade, follows).is_sound()
+  require if history.trades.last() is some(last) { last.time <= trade.time } else { not follows }
+
+  spec after = history.with_trade(trade, follows)
+  spec total = history.total()
+  claim after.is_sound()
+  claim after.held_volume() == trade.size + if follows { history.held_volume() } else { 0 }
+
+  // The running totals keep up, though they wrap.
+  spec mark = after.tallies[history.trades.size]
+  claim mark.volume == total.volume and mark.notional == total.notional
+  claim after.total() == mark.with_trade(trade, history.small)
+  claim totals.follow(total, trade, 0)
+  claim if history.trades.last() is some(last) {
+    totals.follow(total, last, trade.time - last.time)
+  }
 
   unfold history.adds_up()
-  prove history.with_trade(trade, follows).adds_up()
+  prove after.adds_up()
+  totals.totals_follow(total, trade, 0)
+  if history.trades.last() is some(last) {
+    totals.totals_follow(total, last, trade.time - last.time)
+  }
+}
+
+pub proof fn trades_are_released(history: History, first: Int) {
+  require history.is_sound(), history.first <= first < history.trades.size
+
+  spec after = History { ..history, first }
+  claim after.is_sound() and after.held_volume() <= history.held_volume()
+
+  unfold history.adds_up()
+  prove after.adds_up()
+  since_is_bounded(history, first)
 }
 
 pub proof fn step_adds_up(history: History, at: Int) {
@@ -171,7 +203,7 @@ pub proof fn since_is_bounded(history: History, from: Int) {
     trades[trades.size - 1].time - trades[from].time,
   )
 
-  claim history.since(from).volume <= history.since(history.first).volume
+  claim history.since(from).volume <= history.held_volume()
 
   steps_are_bounded(history, from, trades.size - 1)
   steps_are_bounded(history, history.first, from)
@@ -216,6 +248,14 @@ pub proof fn range_of_one(trades: [Trade], at: Int) {
   claim range_of(trades, at, at + 1) == PriceRange.of(trades[at].price)
 
   ranges.joined_grows(prices_of(trades), at, at)
+}
+
+pub proof fn range_grows(trades: [Trade], from: Int, at: Int) {
+  require 0 <= from <= at < trades.size
+  claim range_of(trades, from, at + 1) == range_of(trades, from, at).with_price(trades[at].price)
+
+  range_splits(trades, from, at, at + 1)
+  range_of_one(trades, at)
 }
 
 // A run of slots that holds these trades' prices has their range.

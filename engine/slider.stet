@@ -4,7 +4,7 @@
 // a slider reads eight trades ahead of time, and marks the totals at each. Sliding then only counts
 // how many of their times have passed, until all eight have.
 
-import ./tape { Cursor, Gap, SmallStep, Tape, batch_size }
+import ./tape { Cursor, SmallStep, Tape, batch_size }
 import ./totals { LargeSums, Totals }
 import ./trade { PriceRange, Trade, Window }
 
@@ -33,16 +33,19 @@ fn no_times() -> [Int; batch_size] {
 
 pub fn Slider.empty() -> Slider { Slider {} }
 
-// Call this just before the trade becomes the tape's newest.
-pub inline fn Slider.take_in(edit self, tape: Tape, trade: Trade) {
-  if replace(edit @is_empty, false) { @move_to(tape.cursor_at(trade), tape.totals) }
+// Call this just after the tape's `push`, with the `mark` that it returned. `previous` was the
+// newest trade until then.
+pub inline fn Slider.take_in(edit self, tape: Tape, previous: Trade, mark: Totals) {
+  trade = tape.newest
+  if replace(edit @is_empty, false) {
+    @move_to(tape.newest_cursor(), mark)
+  } else if not tape.small.has(previous.price, previous.size) {
+    @large.price_time += i128(previous.price) * (trade.time - previous.time)
+  }
+
   if tape.small.has(trade.price, trade.size) { return }
   @large.count += 1
   @large.notional += i128(trade.price) * trade.size
-}
-
-pub inline fn Slider.add_large_standing(edit self, price: Int, gap: Gap) {
-  @large.price_time += i128(price) * gap
 }
 
 // Evicts the trades that are stamped at `cutoff` or before. The tape is left as it is.

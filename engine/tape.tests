@@ -1,17 +1,10 @@
 type Positive = Int where it >= 1
 
-fn Tape.push(edit self, trade: Trade) {
-  _ = @step_to(trade)
-  @set_newest(trade)
-}
-
-fn Tape.newest_cursor(self) -> Cursor { @cursor_at(@newest) }
-
 fn expect_read_back(first: Trade, gap: Gap, next_price: Int) {
   var tape = Tape.new(2)
-  tape.set_newest(first)
+  _ = tape.push(first, follows: false)
   var cursor = tape.newest_cursor()
-  tape.push(Trade { time: first.time + gap, price: next_price, size: 1 })
+  _ = tape.push(Trade { time: first.time + gap, price: next_price, size: 1 }, follows: true)
   expect tape.read(edit cursor) == Step { size: first.size, gap, next_price }
   expect cursor == tape.newest_cursor()
 }
@@ -29,10 +22,10 @@ test "so is a step at the edge of what fits in a word" {
 
 test "a tape goes around its slots" {
   var tape = Tape.new(3)
-  tape.set_newest(Trade { time: 0, price: 0, size: 1 })
+  _ = tape.push(Trade { time: 0, price: 0, size: 1 }, follows: false)
   var cursor = tape.newest_cursor()
   for time in 1..10 {
-    tape.push(Trade { time, price: time << (2 * time), size: time + 1 })
+    _ = tape.push(Trade { time, price: time << (2 * time), size: time + 1 }, follows: true)
     if time < 2 { continue }
     expect tape.read(edit cursor).size == time - 1
     expect cursor.price == (time - 1) << (2 * time - 2)

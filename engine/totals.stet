@@ -129,12 +129,16 @@ proof fn wrapping_adds_up(exact: Int, more: Int) {
 }
 
 // The totals keep up with the tally as a trade is added, and then as its price stands.
+pub spec fn follow(tally: Tally, trade: Trade, gap: Int) -> Bool {
+  Totals { volume, notional, price_time } = tally.totals()
+  wrapped(volume + trade.size) == wrapped(tally.volume + trade.size)
+    and wrapped(notional + trade.price * trade.size)
+      == wrapped(tally.notional + trade.price * trade.size)
+    and wrapped(price_time + trade.price * gap) == wrapped(tally.price_time + trade.price * gap)
+}
+
 pub proof fn totals_follow(tally: Tally, trade: Trade, gap: Int) {
-  claim wrapped(wrapped(tally.volume) + trade.size) == wrapped(tally.volume + trade.size)
-  claim wrapped(wrapped(tally.notional) + trade.price * trade.size)
-    == wrapped(tally.notional + trade.price * trade.size)
-  claim wrapped(wrapped(tally.price_time) + trade.price * gap)
-    == wrapped(tally.price_time + trade.price * gap)
+  claim follow(tally, trade, gap)
 
   wrapping_adds_up(tally.volume, trade.size)
   wrapping_adds_up(tally.notional, trade.price * trade.size)
