@@ -151,8 +151,8 @@ fn Engine.add_any(edit self, trade: Trade) fails Refusal {
   mark = @tape.push(trade, follows: not @long.is_empty)
 
   // After an `advance`, a trade can be in order and yet arrive too late for a window.
-  if Window.one_minute.covers(trade.time, now) { @short.take_in(@tape, previous, mark) }
-  if Window.five_minutes.covers(trade.time, now) { @long.take_in(@tape, previous, mark) }
+  @short.take_in(@tape, previous, mark, :one_minute, now)
+  @long.take_in(@tape, previous, mark, :five_minutes, now)
   @tape.allow_quick(@capacity - held.count - 1, Int.max_value() - held.volume - trade.size)
   @accepted = proof_only(@accepted + [trade])
   if trade.time == now { @slide_to_newest() } else { @ready = nothing_ready }

@@ -114,6 +114,21 @@ pub proof fn step_adds_up(history: History, at: Int) {
   unfold history.adds_up()
 }
 
+pub proof fn totals_take_a_step(history: History, at: Int) {
+  spec trades = history.trades
+
+  require history.is_sound(), history.first <= at < trades.size - 1
+
+  spec gap = trades[at + 1].time - trades[at].time
+  spec tally = history.tallies[at]
+  claim history.tallies[at + 1]
+    == tally.with_trade(trades[at], history.small).with_standing(trades[at], gap, history.small)
+  claim totals.follow(tally, trades[at], gap)
+
+  step_adds_up(history, at)
+  totals.totals_follow(tally, trades[at], gap)
+}
+
 // `tally` sums these trades, and how long each one's price stood before `until`.
 pub spec fn is_recount(tally: Tally, trades: [Trade], until: Int) -> Bool {
   tally.volume == volume_of(trades)
