@@ -3,11 +3,14 @@
 // Tests can't run a `tested` claim that reads the proof-only history. Until those are proved,
 // model.tests checks the same rules.
 
+part engine/proofs/vwap
+
 import cpu/simd512
 import ./engine/decimal { Scale }
+import ./engine/history { Position, passed }
 import ./engine/recount { Fraction, are_priced_within, inside, is_in_order, notional_of, volume_of }
-import ./engine/slider { Ready, Slider }
-import ./engine/tape { Tape }
+import ./engine/slider as sliders { Ready, Slider }
+import ./engine/tape { Tape, is_small_step }
 import ./engine/trade as trades
 
 pub type Trade = trades.Trade
@@ -56,6 +59,13 @@ pub type Engine {
   claim every trade in @accepted { trade.size >= 1 }
   claim is_in_order(@accepted) and @tape.newest.time <= @now
   claim @tape.newest.time == (@accepted.last()?.time else Int.min_value())
+  claim @tape.history.trades == @accepted and @tape.slot_count() == @capacity
+  // Each window starts just after the trades that have left it.
+  claim @short.has_slid(@tape, edge(:one_minute, @now))
+  claim @long.has_slid(@tape, edge(:five_minutes, @now))
+  // The averages that are kept ready are never stale.
+  claim @ready[0].is_for(@trades_in(:one_minute), @now)
+  claim @ready[1].is_for(@trades_in(:five_minutes), @now)
   // The ring never grows.
   claim every method {
     @price_scale == old @price_scale and @capacity == old @capacity
@@ -105,12 +115,11 @@ export fn Engine.new(setup: Setup) -> Engine fails BadSetup {
 // trade that's refused changes nothing, not even the clock.
 export simd fn Engine.add(edit self, trade: Trade) fails Refusal {
   spec refusal = (old self).refusal_of(trade)
-  tested claim if refusal is some(reason) { fails reason and identical(self, old self) }
-  tested claim if refusal is none {
+  claim if refusal is some(reason) { fails reason and identical(self, old self) }
+  claim if refusal is none {
     succeeds and @accepted == old @accepted + [trade] and @now == max(old @now, trade.time)
   }
 
-  // These parts of that don't depend on what the windows hold.
   claim if succeeds {
     @accepted == old @accepted + [trade] and @now == max(old @now, trade.time)
   }
@@ -127,45 +136,74 @@ export simd fn Engine.add(edit self, trade: Trade) fails Refusal {
 
   // A small step is shorter than a minute, so neither window is empty.
   if trade.time >= @now and @tape.push_quickly(trade) {
+    proof quick_trade_is_good(old self, @tape)
     @now = trade.time
     @accepted = proof_only(@accepted + [trade])
-    @slide_to_newest()
+    @ready[Int(Window.one_minute)] = @short.slide_to_newest(@tape, :one_minute)
+    @ready[Int(Window.five_minutes)] = @long.slide_to_newest(@tape, :five_minutes)
+    proof windows_are_the_ends(@tape, @now)
   } else {
     @add_any(trade)
   }
 }
 
-inline fn Engine.slide_to_newest(edit self) {
-  @ready[Int(Window.one_minute)] = @short.slide_to_newest(@tape, :one_minute)
-  @ready[Int(Window.five_minutes)] = @long.slide_to_newest(@tape, :five_minutes)
-}
-
 fn Engine.add_any(edit self, trade: Trade) fails Refusal {
+  spec refusal = (old self).refusal_of(trade)
+  claim if refusal is some(reason) { fails reason and identical(self, old self) }
+  claim if refusal is none {
+    succeeds and @accepted == old @accepted + [trade] and @now == max(old @now, trade.time)
+  }
+
   if trade.size <= 0 { fail :bad_size }
   if trade.time < @tape.newest.time { fail :out_of_order }
   now = max(@now, trade.time)
   held = @check_room(trade, now)
 
   @move_clock(now)
+  spec before = self
+  proof long_window_is_held(self)
+  @tape.release(proof_only(@oldest_needed()))
+  spec released = @tape
   previous = @tape.newest
   mark = @tape.push(trade, follows: not @long.is_empty)
+  proof sliders_follow_push(before, released, @tape)
 
   // After an `advance`, a trade can be in order and yet arrive too late for a window.
   @short.take_in(@tape, previous, mark, :one_minute, now)
   @long.take_in(@tape, previous, mark, :five_minutes, now)
   @tape.allow_quick(@capacity - held.count - 1, Int.max_value() - held.volume - trade.size)
   @accepted = proof_only(@accepted + [trade])
-  if trade.time == now { @slide_to_newest() } else { @ready = nothing_ready }
+  if trade.time == now {
+    @ready[Int(Window.one_minute)] = @short.slide_to_newest(@tape, :one_minute)
+    @ready[Int(Window.five_minutes)] = @long.slide_to_newest(@tape, :five_minutes)
+    proof windows_are_the_ends(@tape, @now)
+  } else {
+    @ready = nothing_ready
+  }
 }
 
 // Returns a count and a volume that leave room for the trade, and that the long window won't exceed
 // at `now`.
 inline fn Engine.check_room(self, trade: Trade, now: Int) -> Sums fails Refusal {
+  proved require now >= @now, trade.size >= 1
+  spec recent = inside(@accepted, :five_minutes, now)
+  claim if recent.size >= @capacity {
+    fails :ring_full
+  } else if volume_of(recent) + trade.size > Int.max_value() {
+    fails :volume_overflow
+  } else {
+    succeeds
+      and recent.size <= result.count < @capacity
+      and volume_of(recent) <= result.volume <= Int.max_value() - trade.size
+  }
+
   held = @sums_at(@long, :five_minutes, @now)
+  proof recount.windows_only_shrink(@accepted, :five_minutes, @now, now)
   if @lack_of_room(trade, held) is none { return held }
 
   // The trades that this one ages out make room for it. They only leave if it's accepted.
   var long = copy @long
+  proof sliders.follows_later(long, @tape, edge(:five_minutes, @now), edge(:five_minutes, now))
   long.slide(@tape, Window.five_minutes.cutoff(now))
   staying = @sums_at(long, :five_minutes, now)
   if @lack_of_room(trade, staying) is some(refusal) { fail refusal }
@@ -191,7 +229,11 @@ export fn Engine.advance(edit self, now: Int) {
 }
 
 inline fn Engine.move_clock(edit self, now: Int) {
+  claim @now == max(old @now, now) and @accepted == old @accepted
+
   if now <= @now { return }
+  proof sliders.follows_later(@short, @tape, edge(:one_minute, @now), edge(:one_minute, now))
+  proof sliders.follows_later(@long, @tape, edge(:five_minutes, @now), edge(:five_minutes, now))
   @now = now
   @ready = nothing_ready
   @short.slide(@tape, Window.one_minute.cutoff(now))
@@ -293,8 +335,8 @@ fn Engine.any_twap(self, window: Window, scale: Int) -> Int fails NoAverage {
 // The running sums of a window, which always equal a recount of its trades.
 export fn Engine.sums(self, window: Window) -> Sums {
   spec recent = @trades_in(window)
-  tested claim result.count == recent.size
-  tested claim result.volume == volume_of(recent) and result.notional == notional_of(recent)
+  claim result.count == recent.size
+  claim result.volume == volume_of(recent) and result.notional == notional_of(recent)
   tested claim never panics
   claim never allocates
   claim never frees
@@ -303,10 +345,17 @@ export fn Engine.sums(self, window: Window) -> Sums {
   @sums_at(@slider(window), window, @now)
 }
 
-// The slider has to have slid to `now`.
 inline fn Engine.sums_at(self, slider: Slider, window: Window, now: Int) -> Sums {
+  proved require slider.has_slid(@tape, edge(window, now)), now >= @now
+  spec recent = inside(@accepted, window, now)
+  claim result.count == recent.size <= result.volume
+  claim result.volume == volume_of(recent) and result.notional == notional_of(recent)
+
+  proof windows_are_the_ends(@tape, now)
+  proof sliders.is_empty_if_all_passed(slider, @tape, edge(window, now))
   if slider.is_empty { return Sums { count: 0, volume: 0, notional: 0 } }
   start = slider.start(window.cutoff(now))
+  proof sliders.sums_are_exact(slider, @tape, edge(window, now), start)
   small = slider.sums(@tape, start)
   Sums {
     count: slider.count(@tape, start),
@@ -318,8 +367,8 @@ inline fn Engine.sums_at(self, slider: Slider, window: Window, now: Int) -> Sums
 // The lowest and the highest price in a window, or none if it's empty.
 export fn Engine.price_range(self, window: Window) -> PriceRange? {
   spec recent = @trades_in(window)
-  tested claim (result is none) == (recent.size == 0)
-  tested claim if result is some(range) {
+  claim (result is none) == (recent.size == 0)
+  claim if result is some(range) {
     are_priced_within(recent, range.lowest, range.highest)
       and (any trade in recent { trade.price == range.lowest })
       and (any trade in recent { trade.price == range.highest })
@@ -330,6 +379,7 @@ export fn Engine.price_range(self, window: Window) -> PriceRange? {
   claim never frees
   claim terminates
 
+  proof range_is_of_window(self, window)
   if @slider(window).is_empty { return none }
   @slider(window).price_range(@tape, window.cutoff(@now), _ => false)
 }
@@ -350,6 +400,9 @@ inline fn Engine.average(self, window: Window, total: i128, weight: Int, scale: 
 }
 
 fn Engine.has_prices_around(self, window: Window, average: Int, scale: Scale) -> Bool {
+  proved require @trades_in(window).size > 0
+
+  proof range_is_of_window(self, window)
   price = decimal.rescale(average, scale, @price_scale)
   @slider(window).price_range(@tape, window.cutoff(@now), range => range.has(price)).has(price)
 }

@@ -91,14 +91,14 @@ pub proof fn trade_is_added(history: History, trade: Trade, follows: Bool) {
 }
 
 pub proof fn trades_are_released(history: History, first: Int) {
-  require history.is_sound(), history.first <= first < history.trades.size
+  require history.is_sound(), history.first <= first <= max(history.trades.size - 1, 0)
 
   spec after = History { ..history, first }
   claim after.is_sound() and after.held_volume() <= history.held_volume()
 
   unfold history.adds_up()
   prove after.adds_up()
-  since_is_bounded(history, first)
+  if history.trades.size > 0 { since_is_bounded(history, first) }
 }
 
 pub proof fn step_adds_up(history: History, at: Int) {

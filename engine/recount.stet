@@ -65,3 +65,14 @@ pub proof fn one_more(trades: [Trade], from: Int, at: Int, until: Int) {
   claim price_time_of(trades[from..at + 1], until)
     == price_time_of(earlier, last.time) + last.price * (until - last.time)
 }
+
+// A trade that has left a window doesn't come back.
+pub proof fn windows_only_shrink(trades: [Trade], window: Window, earlier: Int, later: Int) {
+  require earlier <= later, every trade in trades { trade.size >= 1 }
+  claim inside(trades, window, later).size <= inside(trades, window, earlier).size
+  claim 0 <= volume_of(inside(trades, window, later)) <= volume_of(inside(trades, window, earlier))
+
+  if trades.size > 0 {
+    windows_only_shrink(trades[..trades.size - 1], window, earlier, later)
+  }
+}

@@ -250,7 +250,7 @@ pub inline fn Tape.push(edit self, trade: Trade, follows: Bool) -> Totals {
 
 // Tells the proof that the slots of the trades before `first` are free. It compiles to nothing.
 pub inline fn Tape.release(edit self, first: ProofOnly<Position>) {
-  proved require @history.first <= first.index < @history.trades.size
+  proved require @history.first <= first.index <= max(@history.trades.size - 1, 0)
   claim @continues(old self) and @history.first == first.index
 
   proof history.trades_are_released(@history, first.index)

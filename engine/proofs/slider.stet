@@ -255,7 +255,7 @@ pub proof fn sums_are_exact(slider: Slider, tape: Tape, edge: Int, start: Start)
   claim recent.size > 0 and recent[recent.size - 1] == tape.newest
   claim slider.count(tape, start) == recent.size <= tape.slot_count()
   claim slider.oldest_time(start) == recent[0].time and edge < recent[0].time <= tape.newest.time
-  claim small.volume == volume_of(recent) and 1 <= small.volume <= Int.max_value()
+  claim small.volume == volume_of(recent) and recent.size <= small.volume <= Int.max_value()
   claim large.notional + small.notional == notional_of(recent)
   claim large.price_time + small.price_time == price_time_of(recent, tape.newest.time)
   claim large.count > 0 or (large.notional == 0 and large.price_time == 0)

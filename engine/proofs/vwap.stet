@@ -1,0 +1,109 @@
+// How the tape and the sliders, together, keep the engine's claims.
+
+part of vwap
+
+// The latest time that has left the window at `now`, as the code works it out.
+spec fn edge(window: Window, now: Int) -> Int { sliders.edge_of(window.cutoff(now)) }
+
+// A slider's trades are exactly the ones that a recount finds inside its window.
+proof fn windows_are_the_ends(tape: Tape, now: Int) {
+  spec all = tape.history.trades
+  claim every window: Window {
+    sliders.after(tape, edge(window, now)) == inside(all, window, now)
+  } by {
+    history.passed_come_first(all, edge(window, now))
+    recount.inside_starts_at(all, passed(all, edge(window, now)), window, now)
+  }
+}
+
+// A trade that the tape took without a check is one that had room.
+proof fn quick_trade_is_good(before: Engine, tape: Tape) {
+  spec trade = tape.newest
+  spec seen = before.accepted.size
+
+  require tape.extends(before.tape, trade, true), trade.time >= before.now
+  require tape.small.has(trade.price, trade.size), is_small_step(tape.history, seen - 1)
+
+  claim before.refusal_of(trade) is none
+  claim before.short.follows(tape, edge(:one_minute, trade.time), seen + 1)
+    and not before.short.is_empty
+  claim before.long.follows(tape, edge(:five_minutes, trade.time), seen + 1)
+    and not before.long.is_empty
+
+  was = edge(:five_minutes, before.now)
+  sliders.follows_quick_push(
+    before.short,
+    before.tape,
+    tape,
+    edge(:one_minute, before.now),
+    edge(:one_minute, trade.time),
+  )
+  sliders.follows_quick_push(before.long, before.tape, tape, was, edge(:five_minutes, trade.time))
+
+  past = before.tape.history
+  sliders.is_empty_if_all_passed(before.long, before.tape, was)
+  windows_are_the_ends(before.tape, before.now)
+  history.since_is_a_recount(past, passed(past.trades, was))
+  history.since_is_bounded(past, passed(past.trades, was))
+  history.trade_is_added(past, trade, true)
+  recount.windows_only_shrink(before.accepted, :five_minutes, before.now, trade.time)
+}
+
+// The long window's oldest trade, or else the newest, which the tape always holds.
+spec fn Engine.oldest_needed(self) -> Position {
+  Position { index: min(passed(@accepted, edge(:five_minutes, @now)), max(@accepted.size - 1, 0)) }
+}
+
+proof fn long_window_is_held(engine: Engine) {
+  spec first = engine.oldest_needed().index
+  spec past = engine.tape.history
+  spec recent = engine.trades_in(:five_minutes)
+  claim first >= past.first and volume_of(recent) >= 0
+  claim first == 0 or past.trades[first - 1].time <= edge(:five_minutes, engine.now)
+  claim engine.short.is_empty or not engine.long.is_empty
+  claim if not engine.long.is_empty {
+    0 < recent.size == past.trades.size - first and volume_of(recent) == past.since(first).volume
+  }
+
+  long_edge = edge(:five_minutes, engine.now)
+  sliders.is_empty_if_all_passed(engine.long, engine.tape, long_edge)
+  history.passed_come_first(past.trades, long_edge)
+  windows_are_the_ends(engine.tape, engine.now)
+  recount.windows_only_shrink(engine.accepted, :five_minutes, engine.now, engine.now)
+  if not engine.long.is_empty { history.since_is_a_recount(past, first) }
+}
+
+proof fn sliders_follow_push(before: Engine, released: Tape, tape: Tape) {
+  spec follows = not before.long.is_empty
+
+  require released.continues(before.tape), released.history.first == before.oldest_needed().index
+  require tape.extends(released, tape.newest, follows)
+
+  claim before.short.follows(tape, edge(:one_minute, before.now), before.accepted.size)
+  claim before.long.follows(tape, edge(:five_minutes, before.now), before.accepted.size)
+  claim tape.history.held_volume()
+    == tape.newest.size + if follows { released.history.held_volume() } else { 0 }
+
+  long_window_is_held(before)
+  sliders.follows_release(before.short, before.tape, released, edge(:one_minute, before.now))
+  sliders.follows_release(before.long, before.tape, released, edge(:five_minutes, before.now))
+  sliders.follows_push(before.short, released, tape, follows, edge(:one_minute, before.now))
+  sliders.follows_push(before.long, released, tape, follows, edge(:five_minutes, before.now))
+}
+
+// The range that a slider finds, if nothing stops its search.
+spec fn Engine.whole_range(self, window: Window) -> PriceRange {
+  history.range_of(@accepted, passed(@accepted, edge(window, @now)), @accepted.size)
+}
+
+proof fn range_is_of_window(engine: Engine, window: Window) {
+  spec recent = engine.trades_in(window)
+  claim engine.slider(window).is_empty == (recent.size == 0)
+  claim if recent.size > 0 { history.is_range_of(engine.whole_range(window), recent) }
+
+  sliders.is_empty_if_all_passed(engine.slider(window), engine.tape, edge(window, engine.now))
+  windows_are_the_ends(engine.tape, engine.now)
+  if recent.size > 0 {
+    history.range_is_exact(engine.accepted, passed(engine.accepted, edge(window, engine.now)))
+  }
+}
