@@ -1,7 +1,4 @@
 // Exact average prices of one instrument, over the last minute and the last five minutes.
-//
-// Tests can't run a `tested` claim that reads the proof-only history. Until those are proved,
-// model.tests checks the same rules.
 
 part engine/proofs/vwap
 
@@ -75,6 +72,11 @@ spec fn Engine.trades_in(self, window: Window) -> [Trade] { inside(@accepted, wi
 
 spec fn Engine.rounds_to(self, exact: Fraction, average: Int, scale: Int) -> Bool {
   decimal.is_half_even(average, exact.total * pow10(scale), exact.weight * pow10(@price_scale))
+}
+
+// The rounded average fits in an Int.
+spec fn Engine.fits(self, exact: Fraction, scale: Int) -> Bool {
+  any average: Int { @rounds_to(exact, average, scale) }
 }
 
 // The window has a price that's no higher than `average`, and one that's no lower.
@@ -243,21 +245,25 @@ inline fn Engine.move_clock(edit self, now: Int) {
 // The volume-weighted average price, rounded half to even at `scale` decimal places.
 export fn Engine.vwap(self, window: Window, scale: Int) -> Int fails NoAverage {
   spec recent = @trades_in(window)
-  tested claim if not 0 <= scale <= 18 {
+  spec exact = recount.volume_weighted(recent)
+  claim if not 0 <= scale <= 18 {
     fails :bad_scale
   } else if recent.size == 0 {
     fails :empty_window
   } else {
     every average: Int {
       (succeeds and result == average)
-        == (@rounds_to(recount.volume_weighted(recent), average, scale)
-          and @is_among_prices(window, average, scale))
+        == (@rounds_to(exact, average, scale) and @is_among_prices(window, average, scale))
     }
   }
 
+  claim if 0 <= scale <= 18 and recent.size > 0 and fails {
+    if @fits(exact, scale) { fails :outside_prices } else { fails :too_large }
+  }
+
   // Nobody is quoted a price beyond the window's, or left without one at the prices' own scale.
-  tested claim if succeeds { @is_among_prices(window, result, scale) }
-  tested claim if recent.size > 0 and scale == @price_scale { succeeds }
+  claim if succeeds { @is_among_prices(window, result, scale) }
+  claim if recent.size > 0 and scale == @price_scale { succeeds }
   claim if fails :outside_prices { scale < @price_scale }
 
   tested claim never panics
@@ -265,12 +271,14 @@ export fn Engine.vwap(self, window: Window, scale: Int) -> Int fails NoAverage {
   claim never frees
   claim terminates
 
+  proof window_has_averages(self, window, scale)
   ready = @ready[Int(window)]
   if @quick_average(ready.notional, ready.volume, scale) is some(average) { return average }
   @any_vwap(window, scale)
 }
 
 fn Engine.any_vwap(self, window: Window, scale: Int) -> Int fails NoAverage {
+  proof window_has_averages(self, window, scale)
   places = Scale.of(scale) else fail :bad_scale
   ready = @ready[Int(window)]
   if ready.volume > 0 {
@@ -286,21 +294,25 @@ fn Engine.any_vwap(self, window: Window, scale: Int) -> Int fails NoAverage {
 // the window counts from its trade until the next one, and the newest until the engine's clock.
 export fn Engine.twap(self, window: Window, scale: Int) -> Int fails NoAverage {
   spec recent = @trades_in(window)
-  tested claim if not 0 <= scale <= 18 {
+  spec exact = recount.time_weighted(recent, @now)
+  claim if not 0 <= scale <= 18 {
     fails :bad_scale
   } else if recent.size == 0 {
     fails :empty_window
   } else {
     every average: Int {
       (succeeds and result == average)
-        == (@rounds_to(recount.time_weighted(recent, @now), average, scale)
-          and @is_among_prices(window, average, scale))
+        == (@rounds_to(exact, average, scale) and @is_among_prices(window, average, scale))
     }
   }
 
+  claim if 0 <= scale <= 18 and recent.size > 0 and fails {
+    if @fits(exact, scale) { fails :outside_prices } else { fails :too_large }
+  }
+
   // Nobody is quoted a price beyond the window's, or left without one at the prices' own scale.
-  tested claim if succeeds { @is_among_prices(window, result, scale) }
-  tested claim if recent.size > 0 and scale == @price_scale { succeeds }
+  claim if succeeds { @is_among_prices(window, result, scale) }
+  claim if recent.size > 0 and scale == @price_scale { succeeds }
   claim if fails :outside_prices { scale < @price_scale }
 
   tested claim never panics
@@ -308,12 +320,14 @@ export fn Engine.twap(self, window: Window, scale: Int) -> Int fails NoAverage {
   claim never frees
   claim terminates
 
+  proof window_has_averages(self, window, scale)
   ready = @ready[Int(window)]
   if @quick_average(ready.price_time, ready.elapsed, scale) is some(average) { return average }
   @any_twap(window, scale)
 }
 
 fn Engine.any_twap(self, window: Window, scale: Int) -> Int fails NoAverage {
+  proof window_has_averages(self, window, scale)
   places = Scale.of(scale) else fail :bad_scale
   ready = @ready[Int(window)]
   if ready.elapsed > 0 {
@@ -321,8 +335,11 @@ fn Engine.any_twap(self, window: Window, scale: Int) -> Int fails NoAverage {
   }
 
   slider = @slider(window)
+  proof range_is_of_window(self, window)
   if slider.is_empty { fail :empty_window }
   start = slider.start(window.cutoff(@now))
+  proof windows_are_the_ends(@tape, @now)
+  proof sliders.sums_are_exact(slider, @tape, edge(window, @now), start)
   elapsed = @now - slider.oldest_time(start)
   newest = @tape.newest
 
@@ -385,24 +402,56 @@ export fn Engine.price_range(self, window: Window) -> PriceRange? {
 }
 
 inline fn Engine.quick_average(self, total: u64, weight: u64, scale: Int) -> Int? {
-  decimal.quick_quotient(total, weight, @price_scale, try Scale.of(scale))
+  claim if result is some(average) {
+    weight > 0 and @price_scale <= scale <= 18 and every other: Int {
+      @rounds_to(Fraction { total, weight }, other, scale) == (other == average)
+    }
+  }
+
+  average = try decimal.quick_quotient(total, weight, @price_scale, try Scale.of(scale))
+  proof decimal.rounding_is_unique(average, total * pow10(scale), weight * pow10(@price_scale))
+  average
 }
 
 // Rounds a weighted average of the window's prices.
 inline fn Engine.average(self, window: Window, total: i128, weight: Int, scale: Scale) -> Int
     fails NoAverage {
+  spec exact = Fraction { total, weight }
+  proved require @trades_in(window).size > 0, exact.is_average_of(@trades_in(window))
+  claim every average: Int {
+    (succeeds and result == average)
+      == (@rounds_to(exact, average, scale) and @is_among_prices(window, average, scale))
+  }
+
+  claim if fails {
+    if @fits(exact, scale) {
+      fails :outside_prices and scale < @price_scale
+    } else {
+      fails :too_large
+    }
+  }
+
+  claim if scale == @price_scale { succeeds }
+
+  prove Int.min_value() * weight <= total <= Int.max_value() * weight by {
+    prove are_priced_within(@trades_in(window), Int.min_value(), Int.max_value())
+  }
+
   average = decimal.quotient(total, weight, @price_scale, scale) else fail :too_large
 
   // Rounding can't pass a price that the scale can express, so only a coarser one needs a test.
+  proof if scale >= @price_scale { finer_average_is_among_prices(self, window, exact, scale) }
   if scale >= @price_scale { return average }
   if not @has_prices_around(window, average, scale) { fail :outside_prices }
   average
 }
 
 fn Engine.has_prices_around(self, window: Window, average: Int, scale: Scale) -> Bool {
-  proved require @trades_in(window).size > 0
+  proved require @trades_in(window).size > 0, scale <= @price_scale
+  claim result == @is_among_prices(window, average, scale)
 
   proof range_is_of_window(self, window)
+  proof range_decides(self, window, average, scale)
   price = decimal.rescale(average, scale, @price_scale)
   @slider(window).price_range(@tape, window.cutoff(@now), range => range.has(price)).has(price)
 }

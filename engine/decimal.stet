@@ -115,3 +115,47 @@ inline fn divide_wide(dividend: u128.U128, divisor: i128) -> (u64, i128)? {
   (whole, rest) = dividend.divmod(u128.wrap(divisor)) else never
   (whole.low, rest.wrap_to_i128())
 }
+
+// Rounding can't pass a number that the scale can express.
+pub proof fn finer_scale_keeps_bounds(
+  total: Int,
+  weight: Int,
+  low: Int,
+  high: Int,
+  from: Int,
+  to: Int,
+) {
+  require weight >= 1, low * weight <= total <= high * weight, 0 <= from <= to
+  claim every rounded: Int {
+    if is_half_even(rounded, total * pow10(to), weight * pow10(from)) {
+      low * pow10(to) <= rounded * pow10(from) <= high * pow10(to)
+    }
+  } by {
+    pow10_of_sum(to - from, from)
+    rounding_keeps_bounds(
+      rounded,
+      total * pow10(to - from),
+      weight,
+      low * pow10(to - from),
+      high * pow10(to - from),
+    )
+  }
+}
+
+proof fn rounding_keeps_bounds(
+  rounded: Int,
+  numerator: Int,
+  denominator: Int,
+  low: Int,
+  high: Int,
+) {
+  require denominator >= 1, low * denominator <= numerator <= high * denominator
+  claim if is_half_even(rounded, numerator, denominator) { low <= rounded <= high }
+}
+
+pub proof fn rounding_is_unique(rounded: Int, numerator: Int, denominator: Int) {
+  require is_half_even(rounded, numerator, denominator), denominator >= 1
+  claim every other: Int {
+    is_half_even(other, numerator, denominator) == (other == rounded)
+  }
+}

@@ -42,8 +42,53 @@ pub spec fn time_weighted(trades: [Trade], now: Int) -> Fraction {
   Fraction { total: price_time_of(trades, now), weight: now - trades[0].time }
 }
 
+pub spec fn Fraction.is_average_of(self, trades: [Trade]) -> Bool {
+  @weight >= 1 and every lowest: Int {
+    every highest: Int {
+      if are_priced_within(trades, lowest, highest) {
+        lowest * @weight <= @total <= highest * @weight
+      }
+    }
+  }
+}
+
 pub spec fn are_priced_within(trades: [Trade], lowest: Int, highest: Int) -> Bool {
   every trade in trades { lowest <= trade.price <= highest }
+}
+
+proof fn notional_is_within(trades: [Trade], lowest: Int, highest: Int) {
+  require are_priced_within(trades, lowest, highest), every trade in trades { trade.size >= 1 }
+
+  about are_priced_within(trades, lowest, highest), notional_of(trades)
+  claim lowest * volume_of(trades) <= notional_of(trades) <= highest * volume_of(trades)
+  claim volume_of(trades) >= trades.size
+
+  if trades.size > 0 {
+    notional_is_within(trades[..trades.size - 1], lowest, highest)
+  }
+}
+
+proof fn price_time_is_within(trades: [Trade], until: Int, lowest: Int, highest: Int) {
+  require trades.size > 0, is_in_order(trades), trades[trades.size - 1].time <= until
+  require are_priced_within(trades, lowest, highest)
+
+  about are_priced_within(trades, lowest, highest), price_time_of(trades, until)
+  spec elapsed = until - trades[0].time
+  claim lowest * elapsed <= price_time_of(trades, until) <= highest * elapsed
+
+  if trades.size > 1 {
+    price_time_is_within(trades[..trades.size - 1], trades[trades.size - 1].time, lowest, highest)
+  }
+}
+
+// Neither average can be beyond the trades' prices, before it's rounded.
+pub proof fn are_averages(trades: [Trade], now: Int) {
+  require trades.size > 0, is_in_order(trades), trades[trades.size - 1].time <= now
+  require every trade in trades { trade.size >= 1 }
+  claim volume_weighted(trades).is_average_of(trades)
+  claim time_weighted(trades, now).is_average_of(trades)
+
+  notional_is_within(trades, Int.min_value(), Int.max_value())
 }
 
 // A window holds the trades from its oldest one on.

@@ -259,7 +259,7 @@ pub proof fn sums_are_exact(slider: Slider, tape: Tape, edge: Int, start: Start)
   claim large.notional + small.notional == notional_of(recent)
   claim large.price_time + small.price_time == price_time_of(recent, tape.newest.time)
   claim large.count > 0 or (large.notional == 0 and large.price_time == 0)
-  claim large.notional.abs() <= 1 << 126 and large.price_time.abs() <= 1 << 102
+  claim -(1 << 126) <= large.notional <= 1 << 126 and -(1 << 102) <= large.price_time <= 1 << 102
 
   past = tape.history
   oldest = passed(past.trades, edge)

@@ -107,3 +107,69 @@ proof fn range_is_of_window(engine: Engine, window: Window) {
     history.range_is_exact(engine.accepted, passed(engine.accepted, edge(window, engine.now)))
   }
 }
+
+// Both averages lie among the window's prices, and still do once they're rounded at a finer scale.
+proof fn window_has_averages(engine: Engine, window: Window, scale: Int) {
+  spec recent = engine.trades_in(window)
+  spec by_volume = recount.volume_weighted(recent)
+  spec by_time = recount.time_weighted(recent, engine.now)
+  claim engine.ready[Int(window)].is_for(recent, engine.now)
+  claim if recent.size > 0 {
+    by_volume.is_average_of(recent) and by_time.is_average_of(recent)
+  }
+
+  claim if recent.size > 0 and scale >= engine.price_scale {
+    every average: Int {
+      if engine.rounds_to(by_volume, average, scale) or engine.rounds_to(by_time, average, scale) {
+        engine.is_among_prices(window, average, scale)
+      }
+    }
+  }
+
+  windows_are_the_ends(engine.tape, engine.now)
+  prove recent == engine.accepted[passed(engine.accepted, edge(window, engine.now))..]
+  if recent.size > 0 { recount.are_averages(recent, engine.now) }
+  if recent.size > 0 and scale >= engine.price_scale {
+    finer_average_is_among_prices(engine, window, by_volume, scale)
+    finer_average_is_among_prices(engine, window, by_time, scale)
+  }
+}
+
+proof fn finer_average_is_among_prices(
+  engine: Engine,
+  window: Window,
+  exact: Fraction,
+  scale: Int,
+) {
+  spec recent = engine.trades_in(window)
+
+  require recent.size > 0, exact.is_average_of(recent), scale >= engine.price_scale
+
+  claim every average: Int {
+    if engine.rounds_to(exact, average, scale) { engine.is_among_prices(window, average, scale) }
+  }
+
+  range_is_of_window(engine, window)
+  range = engine.whole_range(window)
+  prove range.lowest * exact.weight <= exact.total <= range.highest * exact.weight
+  decimal.finer_scale_keeps_bounds(
+    exact.total, exact.weight, range.lowest, range.highest, engine.price_scale, scale,
+  )
+}
+
+// At a coarser scale, an average is among the prices just if it's in their range.
+proof fn range_decides(engine: Engine, window: Window, average: Int, scale: Int) {
+  require engine.trades_in(window).size > 0, 0 <= scale <= engine.price_scale
+
+  spec range = engine.whole_range(window)
+  spec price = average * pow10(engine.price_scale - scale)
+  claim engine.is_among_prices(window, average, scale) == (range.lowest <= price <= range.highest)
+
+  range_is_of_window(engine, window)
+  pow10_of_sum(engine.price_scale - scale, scale)
+  prove every trade in engine.trades_in(window) {
+    (trade.price * pow10(scale) <= average * pow10(engine.price_scale)) == (trade.price <= price)
+      and (trade.price * pow10(scale) >= average * pow10(engine.price_scale))
+        == (trade.price >= price)
+  }
+}
