@@ -2,6 +2,9 @@
 
 part engine/proofs/vwap
 
+// A panic would end the market-data handler.
+must not panic
+
 import cpu/simd512
 import ./engine/decimal { Scale }
 import ./engine/history { Position, passed }
@@ -129,7 +132,7 @@ export simd fn Engine.add(edit self, trade: Trade) fails Refusal {
   claim if trade.size <= 0 or (any earlier in old @accepted { earlier.time > trade.time }) { fails }
   claim if fails { identical(self, old self) }
 
-  tested claim never panics
+  claim never panics
   claim never allocates
   claim never frees
   claim terminates
@@ -222,7 +225,7 @@ inline fn Engine.lack_of_room(self, trade: Trade, held: Sums) -> Refusal? {
 // so an earlier time does nothing.
 export fn Engine.advance(edit self, now: Int) {
   claim @now == max(old @now, now) and @accepted == old @accepted
-  tested claim never panics
+  claim never panics
   claim never allocates
   claim never frees
   claim terminates
@@ -266,7 +269,7 @@ export fn Engine.vwap(self, window: Window, scale: Int) -> Int fails NoAverage {
   claim if recent.size > 0 and scale == @price_scale { succeeds }
   claim if fails :outside_prices { scale < @price_scale }
 
-  tested claim never panics
+  claim never panics
   claim never allocates
   claim never frees
   claim terminates
@@ -315,7 +318,7 @@ export fn Engine.twap(self, window: Window, scale: Int) -> Int fails NoAverage {
   claim if recent.size > 0 and scale == @price_scale { succeeds }
   claim if fails :outside_prices { scale < @price_scale }
 
-  tested claim never panics
+  claim never panics
   claim never allocates
   claim never frees
   claim terminates
@@ -345,6 +348,8 @@ fn Engine.any_twap(self, window: Window, scale: Int) -> Int fails NoAverage {
 
   // If no time has passed, the newest price is what the average will be a moment later.
   if elapsed == 0 { return @average(window, newest.price, 1, places) }
+  prove 0 <= @now - newest.time < Window.five_minutes.span
+  prove -(1 << 102) <= newest.price * (@now - newest.time) <= 1 << 102
   until_newest = slider.large.price_time + slider.sums(@tape, start).price_time
   @average(window, until_newest + i128(newest.price) * (@now - newest.time), elapsed, places)
 }
@@ -354,7 +359,7 @@ export fn Engine.sums(self, window: Window) -> Sums {
   spec recent = @trades_in(window)
   claim result.count == recent.size
   claim result.volume == volume_of(recent) and result.notional == notional_of(recent)
-  tested claim never panics
+  claim never panics
   claim never allocates
   claim never frees
   claim terminates
@@ -391,7 +396,7 @@ export fn Engine.price_range(self, window: Window) -> PriceRange? {
       and (any trade in recent { trade.price == range.highest })
   }
 
-  tested claim never panics
+  claim never panics
   claim never allocates
   claim never frees
   claim terminates
