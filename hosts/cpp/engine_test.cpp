@@ -1,7 +1,10 @@
 // Tests the built library from C++, at the sizes that a desk would use.
 #include <sys/resource.h>
+#include <sys/wait.h>
+#include <unistd.h>
 
 #include <algorithm>
+#include <csignal>
 #include <cstdio>
 #include <cstdlib>
 #include <deque>
@@ -89,6 +92,23 @@ void each_missing_average_is_explained() {
   EXPECT(engine.vwap(Window::one_minute, 19) == Average{NoAverage::bad_scale});
   EXPECT(engine.vwap(Window::one_minute, 18) == Average{NoAverage::too_large});
   EXPECT(engine.vwap(Window::one_minute, 1) == Average{NoAverage::outside_prices});
+}
+
+// The proofs only cover the two windows, so no other number may get in.
+template <class Query>
+void a_bad_window_aborts(Query query) {
+  pid_t child = fork();
+  if (child == 0) {
+    rlimit no_core_file = {};
+    setrlimit(RLIMIT_CORE, &no_core_file);
+    close(STDERR_FILENO);
+    query(Engine({.capacity = 1, .price_scale = 2}), Window{2});
+    _exit(0);
+  }
+
+  int status = 0;
+  EXPECT(waitpid(child, &status, 0) == child);
+  EXPECT(WIFSIGNALED(status) && WTERMSIG(status) == SIGABRT);
 }
 
 // This multiplies back, so that it shares no division with the library.
@@ -243,6 +263,10 @@ int main() {
   a_bad_setup_throws();
   each_refusal_is_reported();
   each_missing_average_is_explained();
+  a_bad_window_aborts([](const Engine &engine, Window window) { engine.vwap(window, 2); });
+  a_bad_window_aborts([](const Engine &engine, Window window) { engine.twap(window, 2); });
+  a_bad_window_aborts([](const Engine &engine, Window window) { engine.sums(window); });
+  a_bad_window_aborts([](const Engine &engine, Window window) { engine.price_range(window); });
   a_full_day_leaves_the_sums_exact();
   for (int64_t capacity : {7, 56, 100, 1'016, 2'500}) {
     for (int64_t price : {0, 250'0000, 1 << 25, 60'000'000}) {
