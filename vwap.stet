@@ -125,6 +125,7 @@ export simd fn Engine.add(edit self, trade: Trade) fails Refusal {
     succeeds and @accepted == old @accepted + [trade] and @now == max(old @now, trade.time)
   }
 
+  // Whatever that rule says, no trade is lost, let in out of order, or partly added.
   claim if succeeds {
     @accepted == old @accepted + [trade] and @now == max(old @now, trade.time)
   }
