@@ -238,8 +238,13 @@ inline fn Engine.move_clock(edit self, now: Int) {
   claim @now == max(old @now, now) and @accepted == old @accepted
 
   if now <= @now { return }
-  proof sliders.follows_later(@short, @tape, edge(:one_minute, @now), edge(:one_minute, now))
-  proof sliders.follows_later(@long, @tape, edge(:five_minutes, @now), edge(:five_minutes, now))
+
+  // Each slider's marks are still right at a later time.
+  proof {
+    sliders.follows_later(@short, @tape, edge(:one_minute, @now), edge(:one_minute, now))
+    sliders.follows_later(@long, @tape, edge(:five_minutes, @now), edge(:five_minutes, now))
+  }
+
   @now = now
   @ready = nothing_ready
   @short.slide(@tape, Window.one_minute.cutoff(now))
@@ -375,7 +380,6 @@ inline fn Engine.sums_at(self, slider: Slider, window: Window, now: Int) -> Sums
   claim result.volume == volume_of(recent) and result.notional == notional_of(recent)
 
   proof windows_are_the_ends(@tape, now)
-  proof sliders.is_empty_if_all_passed(slider, @tape, edge(window, now))
   if slider.is_empty { return Sums { count: 0, volume: 0, notional: 0 } }
   start = slider.start(window.cutoff(now))
   proof sliders.sums_are_exact(slider, @tape, edge(window, now), start)

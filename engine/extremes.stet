@@ -4,7 +4,7 @@
 
 part proofs/extremes
 
-import ./ranges { is_part_of, joined, joined_grows, joined_splits }
+import ./ranges { is_part_of, joined, joined_splits }
 import ./trade { PriceRange, no_prices }
 
 const block_size = 64
@@ -66,8 +66,6 @@ pub inline fn Extremes.add_within_block(edit self, price: Int) {
 
   @open = @open.with_price(price)
   @held = proof_only(@held.with_item_at(@next, PriceRange.of(price)))
-  prove @held[@block * block_size..@next] == (old @held)[@block * block_size..@next]
-  proof joined_grows(@held, @block * block_size, @next)
   @next = proof_only(@next + 1)
 }
 
@@ -86,7 +84,6 @@ fn Extremes.finish(edit self, block: Size) {
   spec before = @nodes
   spec held = @held
   var range = replace(edit @open, no_prices), width = 1
-  proof node_is_there(end, 0)
   @nodes[node_of(end, width)] = range
   for level in 0..end.trailing_zeros() {
     invariant width == 1 << level and width <= end and range == blocks(held, end - width, end)
@@ -169,12 +166,10 @@ inline fn Extremes.widen_by_blocks(
   var range = known, end = to
   while end > from and not is_enough(range) {
     invariant from <= end <= to and range == known.join(blocks(@finished, end, to))
-    invariant if is_enough(known) { range == known }
     decreases end
 
     level = min(end.trailing_zeros(), (end - from).bit_width() - 1)
     width = 1 << level
-    prove width <= end - from
     proof node_is_current(@nodes, @finished, @block, end, level)
     proof blocks_split(@finished, end - width, end, to)
     range = range.join(@nodes[node_of(end, width)])

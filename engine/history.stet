@@ -81,13 +81,6 @@ pub proof fn trade_is_added(history: History, trade: Trade, follows: Bool) {
   claim if history.trades.last() is some(last) {
     totals.follow(total, last, trade.time - last.time)
   }
-
-  unfold history.adds_up()
-  prove after.adds_up()
-  totals.totals_follow(total, trade, 0)
-  if history.trades.last() is some(last) {
-    totals.totals_follow(total, last, trade.time - last.time)
-  }
 }
 
 pub proof fn trades_are_released(history: History, first: Int) {
@@ -96,8 +89,6 @@ pub proof fn trades_are_released(history: History, first: Int) {
   spec after = History { ..history, first }
   claim after.is_sound() and after.held_volume() <= history.held_volume()
 
-  unfold history.adds_up()
-  prove after.adds_up()
   if history.trades.size > 0 { since_is_bounded(history, first) }
 }
 
@@ -110,8 +101,6 @@ pub proof fn step_adds_up(history: History, at: Int) {
   claim history.tallies[at + 1]
     == history.tallies[at].with_trade(trades[at], history.small)
       .with_standing(trades[at], trades[at + 1].time - trades[at].time, history.small)
-
-  unfold history.adds_up()
 }
 
 pub proof fn totals_take_a_step(history: History, at: Int) {
@@ -124,9 +113,6 @@ pub proof fn totals_take_a_step(history: History, at: Int) {
   claim history.tallies[at + 1]
     == tally.with_trade(trades[at], history.small).with_standing(trades[at], gap, history.small)
   claim totals.follow(tally, trades[at], gap)
-
-  step_adds_up(history, at)
-  totals.totals_follow(tally, trades[at], gap)
 }
 
 // `tally` sums these trades, and how long each one's price stood before `until`.
@@ -169,7 +155,6 @@ proof fn steps_are_a_recount(history: History, from: Int, to: Int) {
   if from < to {
     steps_are_a_recount(history, from, to - 1)
     step_adds_up(history, to - 1)
-    recount.one_more(trades, from, to - 1, trades[to].time)
   }
 }
 
@@ -202,7 +187,6 @@ pub proof fn since_is_a_recount(history: History, from: Int) {
   claim is_recount(history.since(from), trades[from..], trades[trades.size - 1].time)
 
   steps_are_a_recount(history, from, trades.size - 1)
-  recount.one_more(trades, from, trades.size - 1, trades[trades.size - 1].time)
 }
 
 pub proof fn since_is_bounded(history: History, from: Int) {
@@ -237,8 +221,6 @@ pub spec fn passed(trades: [Trade], edge: Int) -> Int {
 pub proof fn passed_come_first(trades: [Trade], edge: Int) {
   require is_in_order(trades)
   claim every i in 0..trades.size { (trades[i].time <= edge) == (i < passed(trades, edge)) }
-
-  unfold passed(trades, edge)
 }
 
 // The range of the prices from the trade at `from` up to the one at `to`.
@@ -254,41 +236,16 @@ pub proof fn range_splits(trades: [Trade], from: Int, middle: Int, to: Int) {
   require 0 <= from <= middle <= to <= trades.size
   claim range_of(trades, from, to)
     == range_of(trades, from, middle).join(range_of(trades, middle, to))
-
-  ranges.joined_splits(prices_of(trades), from, middle, to)
 }
 
 pub proof fn range_of_one(trades: [Trade], at: Int) {
   require 0 <= at < trades.size
   claim range_of(trades, at, at + 1) == PriceRange.of(trades[at].price)
-
-  ranges.joined_grows(prices_of(trades), at, at)
 }
 
 pub proof fn range_grows(trades: [Trade], from: Int, at: Int) {
   require 0 <= from <= at < trades.size
   claim range_of(trades, from, at + 1) == range_of(trades, from, at).with_price(trades[at].price)
-
-  range_splits(trades, from, at, at + 1)
-  range_of_one(trades, at)
-}
-
-// A run of slots that holds these trades' prices has their range.
-pub proof fn range_of_slots(
-  trades: [Trade],
-  from: Int,
-  slots: [PriceRange],
-  slot: Int,
-  count: Int,
-) {
-  require count >= 0, 0 <= from <= trades.size - count, 0 <= slot <= slots.size - count
-  require every at in slot..slot + count {
-    slots[at] == PriceRange.of(trades[from + at - slot].price)
-  }
-
-  claim joined(slots[slot..slot + count]) == range_of(trades, from, from + count)
-
-  prove slots[slot..slot + count] == prices_of(trades)[from..from + count]
 }
 
 pub spec fn is_range_of(range: PriceRange, trades: [Trade]) -> Bool {
@@ -300,8 +257,4 @@ pub spec fn is_range_of(range: PriceRange, trades: [Trade]) -> Bool {
 pub proof fn range_is_exact(trades: [Trade], from: Int) {
   require 0 <= from < trades.size
   claim is_range_of(range_of(trades, from, trades.size), trades[from..])
-
-  ranges.joined_is_tight(prices_of(trades[from..]))
-  prove prices_of(trades[from..]) == prices_of(trades)[from..trades.size]
-  unfold range_of(trades, from, trades.size)
 }

@@ -19,18 +19,3 @@ pub proof fn joined_splits(ranges: [PriceRange], from: Int, middle: Int, to: Int
 
   if middle < to { joined_splits(ranges, from, middle, to - 1) }
 }
-
-pub proof fn joined_grows(ranges: [PriceRange], from: Int, at: Int) {
-  require 0 <= from <= at < ranges.size
-  claim joined(ranges[from..at + 1]) == joined(ranges[from..at]).join(ranges[at])
-}
-
-pub proof fn joined_is_tight(ranges: [PriceRange]) {
-  claim every range in ranges { is_part_of(range, joined(ranges)) }
-  claim joined(ranges).lowest == no_prices.lowest
-    or any range in ranges { range.lowest == joined(ranges).lowest }
-  claim joined(ranges).highest == no_prices.highest
-    or any range in ranges { range.highest == joined(ranges).highest }
-
-  if ranges.size > 0 { joined_is_tight(ranges[..ranges.size - 1]) }
-}

@@ -87,8 +87,6 @@ pub proof fn are_averages(trades: [Trade], now: Int) {
   require every trade in trades { trade.size >= 1 }
   claim volume_weighted(trades).is_average_of(trades)
   claim time_weighted(trades, now).is_average_of(trades)
-
-  notional_is_within(trades, Int.min_value(), Int.max_value())
 }
 
 // A window holds the trades from its oldest one on.
@@ -96,19 +94,6 @@ pub proof fn inside_starts_at(trades: [Trade], start: Int, window: Window, now: 
   require 0 <= start <= trades.size
   require every i in 0..trades.size { is_inside(trades[i].time, window, now) == (i >= start) }
   claim inside(trades, window, now) == trades[start..]
-
-  filter_all(trades[start..], trade => is_inside(trade.time, window, now))
-}
-
-pub proof fn one_more(trades: [Trade], from: Int, at: Int, until: Int) {
-  require 0 <= from <= at < trades.size
-
-  spec earlier = trades[from..at]
-  spec last = trades[at]
-  claim volume_of(trades[from..at + 1]) == volume_of(earlier) + last.size
-  claim notional_of(trades[from..at + 1]) == notional_of(earlier) + last.price * last.size
-  claim price_time_of(trades[from..at + 1], until)
-    == price_time_of(earlier, last.time) + last.price * (until - last.time)
 }
 
 // A trade that has left a window doesn't come back.

@@ -122,7 +122,6 @@ pub inline fn Slider.slide(edit self, tape: Tape, cutoff: Int?) {
 
   time = cutoff else return
   while @times[last] <= time {
-    invariant @follows(tape, edge, tape.history.trades.size)
     decreases tape.slot_count() - @slot
 
     if not @read_ahead(tape, proof_only(time)) { return @evict_singly(tape, time) }
@@ -175,7 +174,6 @@ simd fn Slider.read_ahead(edit self, tape: Tape, cutoff: ProofOnly<Int>) -> Bool
   words = tape.small_steps(@slot) else return false
   spec past = tape.history
   spec at = tape.index_at(@slot)
-  prove is_small_step(past, at) by { prove is_word_of(words[0], past, at) }
 
   // A small step starts from a small price, and saying so spares the loop its guards.
   var price: Int = u32(@price)
@@ -184,6 +182,8 @@ simd fn Slider.read_ahead(edit self, tape: Tape, cutoff: ProofOnly<Int>) -> Bool
     invariant time == past.trades[at + n].time and price == past.trades[at + n].price
     invariant mark == past.tallies[at + n].totals()
     invariant every k in 0..n + 1 { has_same_large_sums(past, at, at + k) }
+
+    // Each mark so far is that of the next trade along.
     invariant every k in 0..n {
       @times[k] == past.trades[at + k + 1].time and @marks[k] == past.tallies[at + k + 1].totals()
     }
@@ -226,8 +226,10 @@ fn Slider.evict_singly(edit self, tape: Tape, cutoff: Int) {
     spec at = from + count - 1
 
     invariant tape.has_cursor(cursor) and tape.index_at(cursor.slot) == at
-    invariant count == 1 or past.trades[at - 1].time <= cutoff
     invariant mark == past.tallies[at].totals() and @large.are_those_of(past.since(at))
+
+    // Only trades that have aged out are evicted.
+    invariant count == 1 or past.trades[at - 1].time <= cutoff
 
     if cursor.time > cutoff { break }
     price = cursor.price

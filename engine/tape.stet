@@ -254,7 +254,6 @@ pub inline fn Tape.release(edit self, first: ProofOnly<Position>) {
   claim @continues(old self) and @history.first == first.index
 
   proof history.trades_are_released(@history, first.index)
-  proof unfold has_steps(@words, @spills, @extremes.held, @end, @history)
   @history = proof_only(History { ..@history, first: first.index })
 }
 
@@ -329,7 +328,6 @@ pub inline fn Tape.small_step(self, slot: Size) -> SmallStep {
   proved require @holds(slot), is_small_step(@history, @index_at(slot))
   claim is_word_of(result.word, @history, @index_at(slot))
 
-  proof step_is_there(self, slot)
   SmallStep { word: @words[slot] }
 }
 

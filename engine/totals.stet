@@ -124,10 +124,6 @@ pub spec fn LargeSums.are_those_of(self, tally: Tally) -> Bool {
     and @price_time == tally.large_price_time
 }
 
-proof fn wrapping_adds_up(exact: Int, more: Int) {
-  claim wrapped(wrapped(exact) + more) == wrapped(exact + more)
-}
-
 // The totals keep up with the tally as a trade is added, and then as its price stands.
 pub spec fn follow(tally: Tally, trade: Trade, gap: Int) -> Bool {
   Totals { volume, notional, price_time } = tally.totals()
@@ -135,14 +131,6 @@ pub spec fn follow(tally: Tally, trade: Trade, gap: Int) -> Bool {
     and wrapped(notional + trade.price * trade.size)
       == wrapped(tally.notional + trade.price * trade.size)
     and wrapped(price_time + trade.price * gap) == wrapped(tally.price_time + trade.price * gap)
-}
-
-pub proof fn totals_follow(tally: Tally, trade: Trade, gap: Int) {
-  claim follow(tally, trade, gap)
-
-  wrapping_adds_up(tally.volume, trade.size)
-  wrapping_adds_up(tally.notional, trade.price * trade.size)
-  wrapping_adds_up(tally.price_time, trade.price * gap)
 }
 
 // However often the totals have wrapped, a difference that fits in 64 bits is exact.

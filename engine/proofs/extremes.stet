@@ -73,9 +73,6 @@ proof fn node_is_there(end: Int, level: Int) {
     node_is_whole(other)
   }
 
-  prove 1 << level <= end and level <= 56 by bits
-  prove end & ((1 << level) - 1) == 0 by bits
-  prove (2 * end - (1 << level)) & ((2 << level) - 1) == 1 << level by bits
   lowest_bit_is_at(2 * end - (1 << level), level)
 }
 
@@ -98,24 +95,6 @@ proof fn node_is_whole(node: Int) {
 proof fn blocks_split(slots: [PriceRange], from: Int, middle: Int, to: Int) {
   require 0 <= from <= middle <= to
   claim blocks(slots, from, to) == blocks(slots, from, middle).join(blocks(slots, middle, to))
-
-  size = slots.size
-  joined_splits(slots, block_start(from, size), block_start(middle, size), block_start(to, size))
-}
-
-proof fn other_blocks_stay(
-  block: Int,
-  before: [PriceRange],
-  after: [PriceRange],
-  from: Int,
-  to: Int,
-) {
-  require differ_only_in(block, before, after), 0 <= from <= to, to <= block or block < from
-  claim blocks(after, from, to) == blocks(before, from, to)
-
-  first = block_start(from, after.size)
-  end = block_start(to, after.size)
-  prove after[first..end] == before[first..end]
 }
 
 proof fn node_is_current(
@@ -131,7 +110,6 @@ proof fn node_is_current(
   claim nodes[2 * end - (1 << level) - 1] == blocks(slots, end - (1 << level), end)
 
   node_is_there(end, level)
-  unfold is_tree(nodes, slots, open)
 }
 
 // A node that ends at `end` is made from the one below it and that one's sibling on the left.
@@ -156,10 +134,7 @@ proof fn sibling_is_current(
   }
 
   node_is_there(end, level + 1)
-  prove level <= (end - (1 << level)).trailing_zeros() by bits
   node_is_there(end - width, level)
-  node_is_current(nodes, before, end - 1, end - width, level)
-  other_blocks_stay(end - 1, before, after, end - 2 * width, end - width)
   blocks_split(after, end - 2 * width, end - width, end)
 }
 
@@ -176,16 +151,12 @@ proof fn renewed_is_tree(
   claim is_tree(nodes, after, end)
   claim if 2 * end == nodes.size { is_tree(nodes, after, 0) }
 
-  unfold is_tree(old_nodes, before, end - 1)
   prove every node in 0..nodes.size {
     first_of(node) < end < end_of(node)
       or 2 * end_of(node) > nodes.size
       or nodes[node] == blocks(after, first_of(node), end_of(node))
   } by {
     node_is_whole(node)
-    if end_of(node) < end or end <= first_of(node) {
-      other_blocks_stay(end - 1, before, after, first_of(node), end_of(node))
-    }
   }
 }
 
@@ -193,15 +164,6 @@ proof fn blank_is_tree(nodes: [PriceRange], slots: [PriceRange]) {
   require every node in nodes { node == no_prices }
   require every slot in slots { slot == no_prices }
   claim is_tree(nodes, slots, 0)
-
-  prove every node in 0..nodes.size {
-    blocks(slots, first_of(node), end_of(node)) == no_prices
-  } by {
-    if 0 <= first_of(node) <= end_of(node) {
-      from = block_start(first_of(node), slots.size)
-      ranges.joined_is_tight(slots[from..block_start(end_of(node), slots.size)])
-    }
-  }
 }
 
 // A run that leaves its first block is the rest of that block, some whole ones, and the open one.
@@ -231,19 +193,12 @@ proof fn run_is_in_pieces(extremes: Extremes, first: Int) {
   if first <= next {
     joined_splits(held, first, oldest_end, next)
     joined_splits(held, oldest_end, open * block_size, next)
-    other_blocks_stay(open, finished, held, oldest + 1, open)
-    unfold blocks(held, oldest + 1, open)
   } else {
     joined_splits(held, first, oldest_end, size)
     joined_splits(held, 0, open * block_size, next)
-    other_blocks_stay(open, finished, held, oldest + 1, size.ceil_div(block_size))
-    other_blocks_stay(open, finished, held, 0, open)
-    unfold blocks(held, oldest + 1, size.ceil_div(block_size))
-    unfold blocks(held, 0, open)
   }
 
   node_is_current(extremes.nodes, finished, open, oldest + 1, 0)
-  unfold blocks(finished, oldest, oldest + 1)
   joined_splits(finished, oldest * block_size, first, oldest_end)
   prove held[first..oldest_end] == finished[first..oldest_end]
 }

@@ -62,8 +62,6 @@ proof fn mark_is_there(
 ) {
   require lead_up(times, marks, slot, past, at, edge), 0 <= k < last
   claim is_mark(times[k], marks[k], slot, past, at, last - k, edge)
-
-  unfold lead_up(times, marks, slot, past, at, edge)
 }
 
 proof fn marks_are_spent(
@@ -77,8 +75,6 @@ proof fn marks_are_spent(
   require past.is_sound(), lead_up(times, marks, slot, past, at, edge), 0 <= at < past.trades.size
   require past.trades[at].time <= edge
   claim are_spent(times, edge)
-
-  unfold lead_up(times, marks, slot, past, at, edge)
 }
 
 proof fn spent_marks_lead_up(
@@ -112,14 +108,6 @@ proof fn batch_leads_up(
   }
 
   claim lead_up(times, marks, slot, past, from + batch_size, edge)
-
-  prove every k in 0..last {
-    is_mark(times[k], marks[k], slot, past, from + batch_size, last - k, edge)
-  } by {
-    prove is_word_of(words[k + 1], past, from + k + 1)
-    prove has_same_large_sums(past, from, from + (k + 1))
-    prove has_same_large_sums(past, from, from + batch_size)
-  }
 }
 
 // Marks stay right as the clock moves up and the history grows.
@@ -136,13 +124,6 @@ proof fn marks_stay(
   require lead_up(times, marks, slot, past, at, edge), edge <= later, past.small == longer.small
   require past.trades.is_prefix_of(longer.trades), past.tallies.is_prefix_of(longer.tallies)
   claim lead_up(times, marks, slot, longer, at, later)
-
-  unfold lead_up(times, marks, slot, past, at, edge)
-  prove every k in 0..last {
-    is_mark(times[k], marks[k], slot, longer, at, last - k, later)
-  } by {
-    mark_is_there(times, marks, slot, past, at, edge, k)
-  }
 }
 
 pub proof fn follows_later(slider: Slider, tape: Tape, edge: Int, later: Int) {
@@ -151,11 +132,6 @@ pub proof fn follows_later(slider: Slider, tape: Tape, edge: Int, later: Int) {
   require slider.follows(tape, edge, seen), edge <= later
 
   claim slider.follows(tape, later, seen)
-
-  if not slider.is_empty {
-    at = tape.index_at(slider.slot)
-    marks_stay(slider.times, slider.marks, slider.slot, at, tape.history, edge, tape.history, later)
-  }
 }
 
 // The tape may let go of the trades that have left the window.
@@ -181,14 +157,6 @@ pub proof fn follows_push(slider: Slider, before: Tape, tape: Tape, follows: Boo
   require follows or slider.is_empty
 
   claim slider.follows(tape, edge, seen)
-
-  if not slider.is_empty {
-    at = before.index_at(slider.slot)
-    prove tape.index_at(slider.slot) == at
-    marks_stay(
-      slider.times, slider.marks, slider.slot, at, before.history, edge, tape.history, edge,
-    )
-  }
 }
 
 // A small trade that's a small step on is all in the tape's totals, so there's nothing to take in.
@@ -202,8 +170,6 @@ pub proof fn follows_quick_push(slider: Slider, before: Tape, tape: Tape, edge: 
   claim slider.follows(tape, later, seen + 1) and not slider.is_empty
 
   follows_push(slider, before, tape, true, edge)
-  history.step_adds_up(tape.history, seen - 1)
-  follows_later(slider, tape, edge, later)
 }
 
 pub proof fn is_empty_if_all_passed(slider: Slider, tape: Tape, edge: Int) {
@@ -214,8 +180,6 @@ pub proof fn is_empty_if_all_passed(slider: Slider, tape: Tape, edge: Int) {
   claim slider.is_empty == (passed(trades, edge) == trades.size)
   claim slider.is_empty == (trades.size == 0 or tape.newest.time <= edge)
   claim passed(trades, edge) >= tape.history.first
-
-  history.passed_come_first(trades, edge)
 }
 
 proof fn start_is_oldest(slider: Slider, tape: Tape, edge: Int, start: Start) {
@@ -231,16 +195,6 @@ proof fn start_is_oldest(slider: Slider, tape: Tape, edge: Int, start: Start) {
 
   history.passed_come_first(past.trades, edge)
   unfold lead_up(slider.times, slider.marks, slider.slot, past, at, edge)
-  if start < last {
-    mark_is_there(slider.times, slider.marks, slider.slot, past, at, edge, start)
-  }
-
-  if start > 0 {
-    mark_is_there(slider.times, slider.marks, slider.slot, past, at, edge, start - 1)
-  }
-
-  prove oldest >= 0 and past.trades[oldest].time > edge
-  prove oldest == 0 or past.trades[oldest - 1].time <= edge
 }
 
 // This is where the wrapping totals are shown to be enough: a window's small trades are too few,
@@ -264,7 +218,6 @@ pub proof fn sums_are_exact(slider: Slider, tape: Tape, edge: Int, start: Start)
   past = tape.history
   oldest = passed(past.trades, edge)
   start_is_oldest(slider, tape, edge, start)
-  history.passed_come_first(past.trades, edge)
   history.since_is_a_recount(past, oldest)
   history.since_is_bounded(past, oldest)
   prove tape.small.size_limit * (past.trades.size - oldest) <= weight_limit

@@ -58,16 +58,6 @@ proof fn step_is_there(tape: Tape, slot: Int) {
     not is_small_step(tape.history, at)
       and Step.unpack(word, tape.spills[slot]).leads(trades[at], trades[at + 1])
   }
-
-  unfold has_steps(tape.words, tape.spills, tape.extremes.held, tape.end, tape.history)
-  unfold is_slot(
-    word,
-    tape.spills[slot],
-    tape.extremes.held[slot],
-    trades[at],
-    trades[at + 1],
-    tape.small,
-  )
 }
 
 // Writing a step in the free slot at the end overwrites no other.
@@ -98,8 +88,6 @@ proof fn step_is_added(
     slot_after(end, words.size),
     before.history.with_trade(trade, true),
   )
-
-  unfold has_steps(before.words, before.spills, before.extremes.held, end, before.history)
 }
 
 proof fn run_is_of_trades(tape: Tape, slot: Int, count: Int) {
@@ -109,14 +97,6 @@ proof fn run_is_of_trades(tape: Tape, slot: Int, count: Int) {
   require tape.holds(slot), 0 <= count <= tape.words.size - slot, from + count < trades.size
 
   claim joined(tape.extremes.held[slot..slot + count]) == range_of(trades, from, from + count)
-
-  prove every at in slot..slot + count {
-    tape.extremes.held[at] == PriceRange.of(trades[from + at - slot].price)
-  } by {
-    step_is_there(tape, at)
-  }
-
-  history.range_of_slots(trades, from, tape.extremes.held, slot, count)
 }
 
 // The extremes have each price from `slot`'s up to the newest. Reading `count` steps from there
@@ -138,15 +118,12 @@ proof fn extremes_are_of_trades(tape: Tape, slot: Int, count: Int) {
   if slot <= tape.end {
     run_is_of_trades(tape, slot, tape.end - slot)
   } else {
-    run_is_of_trades(tape, slot, tape.words.size - slot)
     run_is_of_trades(tape, 0, tape.end)
     history.range_splits(trades, from, tape.index_at(0), newest)
   }
 
-  history.range_grows(trades, from, newest)
   history.range_of_one(trades, from)
   history.range_splits(trades, from, from + 1, trades.size)
   run_is_of_trades(tape, slot, count)
-  history.range_grows(trades, from, from + count)
   history.range_splits(trades, from, from + count + 1, trades.size)
 }

@@ -11,7 +11,6 @@ proof fn windows_are_the_ends(tape: Tape, now: Int) {
   claim every window: Window {
     sliders.after(tape, edge(window, now)) == inside(all, window, now)
   } by {
-    history.passed_come_first(all, edge(window, now))
     recount.inside_starts_at(all, passed(all, edge(window, now)), window, now)
   }
 }
@@ -41,7 +40,6 @@ proof fn quick_trade_is_good(before: Engine, tape: Tape) {
   sliders.follows_quick_push(before.long, before.tape, tape, was, edge(:five_minutes, trade.time))
 
   past = before.tape.history
-  sliders.is_empty_if_all_passed(before.long, before.tape, was)
   windows_are_the_ends(before.tape, before.now)
   history.since_is_a_recount(past, passed(past.trades, was))
   history.since_is_bounded(past, passed(past.trades, was))
@@ -67,9 +65,7 @@ proof fn long_window_is_held(engine: Engine) {
 
   long_edge = edge(:five_minutes, engine.now)
   sliders.is_empty_if_all_passed(engine.long, engine.tape, long_edge)
-  history.passed_come_first(past.trades, long_edge)
   windows_are_the_ends(engine.tape, engine.now)
-  recount.windows_only_shrink(engine.accepted, :five_minutes, engine.now, engine.now)
   if not engine.long.is_empty { history.since_is_a_recount(past, first) }
 }
 
@@ -84,10 +80,11 @@ proof fn sliders_follow_push(before: Engine, released: Tape, tape: Tape) {
   claim tape.history.held_volume()
     == tape.newest.size + if follows { released.history.held_volume() } else { 0 }
 
-  long_window_is_held(before)
   sliders.follows_release(before.short, before.tape, released, edge(:one_minute, before.now))
   sliders.follows_release(before.long, before.tape, released, edge(:five_minutes, before.now))
   sliders.follows_push(before.short, released, tape, follows, edge(:one_minute, before.now))
+
+  // The long window needs the same two steps as the short one.
   sliders.follows_push(before.long, released, tape, follows, edge(:five_minutes, before.now))
 }
 
@@ -101,7 +98,6 @@ proof fn range_is_of_window(engine: Engine, window: Window) {
   claim engine.slider(window).is_empty == (recent.size == 0)
   claim if recent.size > 0 { history.is_range_of(engine.whole_range(window), recent) }
 
-  sliders.is_empty_if_all_passed(engine.slider(window), engine.tape, edge(window, engine.now))
   windows_are_the_ends(engine.tape, engine.now)
   if recent.size > 0 {
     history.range_is_exact(engine.accepted, passed(engine.accepted, edge(window, engine.now)))
@@ -127,7 +123,6 @@ proof fn window_has_averages(engine: Engine, window: Window, scale: Int) {
   }
 
   windows_are_the_ends(engine.tape, engine.now)
-  prove recent == engine.accepted[passed(engine.accepted, edge(window, engine.now))..]
   if recent.size > 0 { recount.are_averages(recent, engine.now) }
   if recent.size > 0 and scale >= engine.price_scale {
     finer_average_is_among_prices(engine, window, by_volume, scale)
@@ -151,7 +146,6 @@ proof fn finer_average_is_among_prices(
 
   range_is_of_window(engine, window)
   range = engine.whole_range(window)
-  prove range.lowest * exact.weight <= exact.total <= range.highest * exact.weight
   decimal.finer_scale_keeps_bounds(
     exact.total, exact.weight, range.lowest, range.highest, engine.price_scale, scale,
   )
@@ -167,9 +161,4 @@ proof fn range_decides(engine: Engine, window: Window, average: Int, scale: Int)
 
   range_is_of_window(engine, window)
   pow10_of_sum(engine.price_scale - scale, scale)
-  prove every trade in engine.trades_in(window) {
-    (trade.price * pow10(scale) <= average * pow10(engine.price_scale)) == (trade.price <= price)
-      and (trade.price * pow10(scale) >= average * pow10(engine.price_scale))
-        == (trade.price >= price)
-  }
 }
