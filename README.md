@@ -81,32 +81,41 @@ after each. That takes about 1.1 s, or 37 ns a trade, in 34 MB.
 hosts/cpp/bench.cpp times that eviction, and a day of 86 million trades that aren't small.
 
 ## What's proved
-These hold after any sequence of calls, for all prices, sizes and times:
-- A trade that's stamped earlier than the last accepted one is refused, and so is one whose size
-  isn't positive. A refusal changes nothing.
-- The division that turns two sums into an average rounds their exact quotient once, half to even,
-  at the scale that was asked for. That it's given the right sums is only tested.
-- `outside_prices` is only given at a scale coarser than the prices'.
-- The clock never goes back.
-- After start-up, no call allocates, frees or loops forever.
+These hold after any sequence of calls, for all prices, sizes, times and capacities:
+- **Sums.** Each window's count, volume and sum of price times size equal a recount of exactly the
+  accepted trades that are still inside it, however often the 64-bit totals have wrapped.
+- **Range.** `price_range` gives the lowest and the highest price of those same trades, and gives
+  none just when there are none.
+- **Averages.** `vwap` and `twap` give the exact weighted average of those trades as of the clock,
+  rounded once, half to even, at the scale that was asked for. A window that has trades gives it
+  whenever the rounded number fits in 64 bits and is in the window's range, and otherwise the right
+  reason. At the prices' own scale it always gives one.
+- **An average is never outside the window's range.** At the prices' scale or a finer one, that
+  follows from the arithmetic. At a coarser one it's checked on every call, and the check is proved
+  to give `outside_prices` only when the rounded average really is outside.
+- **Refusals.** `add` refuses a trade for the first of its four reasons that applies, and for no
+  other. So one that's stamped earlier than the last accepted one is refused, a good one that has
+  room is accepted, and a full ring never overwrites or grows. A refusal changes nothing.
+- **The clock** is the latest time that `add` has accepted or `advance` has been given.
+- **No call panics.** After start-up, none allocates, frees or loops forever.
 
-## What's only tested, or checked at run time
-These are tested against a model that recounts every answer in big integers, and from C++ against a
-recount:
-- Each window's count, volume, sum of price times size, and lowest and highest price are those of
-  exactly the accepted trades that are still inside it.
-- An average is the weighted average of those trades, and lies between their lowest and highest
-  price. At a scale coarser than the prices', that range is checked on every call.
-- A window that has trades gives its average whenever the rounded number fits in 64 bits and is in
-  that range, and otherwise the right reason.
-- A trade is refused when there's no room in the ring or the volume, and a good one that has room is
-  never refused.
-- No call panics. Indexes, and sums other than the running totals that are meant to wrap, are
-  checked as they run, and a failed check would abort the process.
+The claims are in vwap.stet, and their words are defined there, in engine/recount.stet and by
+`is_half_even` in engine/decimal.stet. Those definitions share no code with the engine. The other
+claims in engine/ are steps toward them, and engine/history.stet is the place to start reading.
 
-Also:
-- The C++ wrapper and the demo are tested. The C++ tests run a day of 17 million trades against a
-  recount, and check that a burst of a million, small or large, causes no heap call and almost no
-  page faults.
+## Where the proofs stop
+They're about the Stet source. These are only tested:
+- **That the claims mean what the spec does.** model.tests compares every answer with a separate
+  model, which recounts in big integers.
+- **The machine code.** On x86-64 the library has versions for AVX-512, for AVX2 and for older
+  processors. test/hosts.sh and test/processors.sh run the same C++ tests on all three, and the
+  second reports a skip if the machine can't run one. Those tests compare the engine with a recount,
+  over a day of 17 million trades and at both ends of the clock. They also check that a burst of a
+  million, small or large, causes no heap call and almost no page faults.
+- **The C++ wrapper and the demo.**
+
+These are checked at run time, and tested:
 - A `Window` that's cast from a number which isn't one of its two values aborts the process.
 - If the slots can't be allocated, the constructor throws `std::bad_alloc`.
+
+The times under Speed were measured by hand, and nothing checks them.
