@@ -1,4 +1,5 @@
 // Tests the built library from C++, at the sizes that a desk would use.
+#include <malloc.h>
 #include <sys/resource.h>
 #include <sys/wait.h>
 #include <unistd.h>
@@ -7,6 +8,7 @@
 #include <csignal>
 #include <cstdio>
 #include <cstdlib>
+#include <cstring>
 #include <deque>
 #include <random>
 #include <ranges>
@@ -28,20 +30,42 @@ using vwap::Window;
     }                                                                       \
   } while (false)
 
-// The linker's --wrap sends the library's heap calls through these.
+// The linker's --wrap sends the library's heap calls through these. A test sets `memory_limit` to
+// stand for a machine that's short of memory.
 static long heap_calls = 0;
+static size_t bytes_held = 0, memory_limit = SIZE_MAX;
 
-#define COUNT_CALLS(Result, name, parameters, arguments) \
-  extern "C" Result __real_##name parameters;            \
-  extern "C" Result __wrap_##name parameters {           \
-    heap_calls++;                                        \
-    return __real_##name arguments;                      \
-  }
+extern "C" {
+void *__real_malloc(size_t size);
+void __real_free(void *block);
 
-COUNT_CALLS(void *, malloc, (size_t size), (size))
-COUNT_CALLS(void *, calloc, (size_t count, size_t size), (count, size))
-COUNT_CALLS(void *, realloc, (void *block, size_t size), (block, size))
-COUNT_CALLS(void, free, (void *block), (block))
+void *__wrap_malloc(size_t size) {
+  heap_calls++;
+  if (__int128{bytes_held} + size > memory_limit) return nullptr;
+  void *block = __real_malloc(size);
+  bytes_held += malloc_usable_size(block);
+  return block;
+}
+
+void __wrap_free(void *block) {
+  heap_calls++;
+  bytes_held -= malloc_usable_size(block);
+  __real_free(block);
+}
+
+void *__wrap_calloc(size_t count, size_t size) {
+  void *block = __wrap_malloc(count * size);
+  return block ? std::memset(block, 0, count * size) : nullptr;
+}
+
+void *__wrap_realloc(void *old, size_t size) {
+  void *block = __wrap_malloc(size);
+  if (!block || !old) return block;
+  std::memcpy(block, old, std::min(size, malloc_usable_size(old)));
+  __wrap_free(old);
+  return block;
+}
+}
 
 // The library's runtime calls this as it loads, to choose among the versions of the vector code.
 extern "C" void vwap_stet_set_processor_level(uint64_t level);
@@ -71,6 +95,14 @@ void a_bad_setup_throws() {
   EXPECT(setup_throws<std::invalid_argument>({.capacity = 1, .price_scale = 19}));
   EXPECT(setup_throws<std::bad_alloc>({.capacity = int64_t{1} << 47, .price_scale = 2}));
   EXPECT(setup_throws<std::bad_alloc>({.capacity = INT64_MAX, .price_scale = 2}));
+}
+
+// A million slots take 21.5 MB.
+void a_smaller_ring_fits_after_a_larger_one_did_not() {
+  memory_limit = bytes_held + 25'000'000;
+  EXPECT(setup_throws<std::bad_alloc>({.capacity = 2'000'000, .price_scale = 2}));
+  EXPECT(!setup_throws<std::bad_alloc>({.capacity = 1'000'000, .price_scale = 2}));
+  memory_limit = SIZE_MAX;
 }
 
 void each_refusal_is_reported() {
@@ -261,6 +293,7 @@ int main() {
 #endif
   for (int64_t size : {1'000'000, 1}) a_burst_touches_no_new_memory(size);
   a_bad_setup_throws();
+  a_smaller_ring_fits_after_a_larger_one_did_not();
   each_refusal_is_reported();
   each_missing_average_is_explained();
   a_bad_window_aborts([](const Engine &engine, Window window) { engine.vwap(window, 2); });
