@@ -105,6 +105,18 @@ void a_smaller_ring_fits_after_a_larger_one_did_not() {
   memory_limit = SIZE_MAX;
 }
 
+// The limit rises in steps that are small enough for each allocation to be the one that fails.
+void an_engine_gives_back_its_memory_wherever_that_runs_out(int64_t capacity) {
+  size_t before = bytes_held, enough = 22 * capacity + 20'000;
+  for (size_t room = 0; room < 2 * enough; room += 1 + capacity / 4) {
+    memory_limit = before + room;
+    bool is_short = setup_throws<std::bad_alloc>({.capacity = capacity, .price_scale = 2});
+    EXPECT(bytes_held == before);
+    EXPECT(is_short ? room < enough : room >= size_t(21 * capacity));
+  }
+  memory_limit = SIZE_MAX;
+}
+
 void each_refusal_is_reported() {
   Engine engine({.capacity = 2, .price_scale = 2});
   EXPECT(!engine.add({.time = 5, .price = INT64_MIN, .size = INT64_MAX - 1}));
@@ -293,6 +305,9 @@ int main() {
 #endif
   for (int64_t size : {1'000'000, 1}) a_burst_touches_no_new_memory(size);
   a_bad_setup_throws();
+  for (int64_t capacity : {1, 100, 5'000, 200'000}) {
+    an_engine_gives_back_its_memory_wherever_that_runs_out(capacity);
+  }
   a_smaller_ring_fits_after_a_larger_one_did_not();
   each_refusal_is_reported();
   each_missing_average_is_explained();
