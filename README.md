@@ -116,6 +116,8 @@ They're about the Stet source. These are only tested:
 
 These are checked at run time, and tested:
 - A `Window` that's cast from a number which isn't one of its two values aborts the process.
-- If the slots can't be allocated, the constructor throws `std::bad_alloc`.
+- If the slots can't be allocated, the constructor throws `std::bad_alloc` and keeps no memory. It
+  finds out by making a trial engine first, so it can still leak if another thread takes the memory
+  just after that. A system that overcommits memory may kill the process instead of refusing.
 
 The times under Speed were measured by hand, and nothing checks them.

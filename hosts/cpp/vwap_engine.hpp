@@ -50,7 +50,8 @@ class Engine {
   // Throws std::invalid_argument for a bad setting, and std::bad_alloc if the slots don't fit.
   explicit Engine(const Setup &setup) {
     vwap_EngineOrBadSetup made;
-    if (vwap_TRY(nullptr, made = vwap_Engine_new(&setup)) != vwap_RETURNED) {
+    if (!fits_in_memory(setup) ||
+        vwap_TRY(nullptr, made = vwap_Engine_new(&setup)) != vwap_RETURNED) {
       throw std::bad_alloc();
     }
     if (made.kind == vwap_EngineOrBadSetup_failed) {
@@ -94,6 +95,15 @@ class Engine {
   }
 
  private:
+  // A call that runs out of memory leaks what it had got, unless it has a heap. An engine in a heap
+  // would need a slow vwap_TRY around each `add`, so the heap only holds a trial one.
+  static bool fits_in_memory(const vwap_Setup &setup) {
+    vwap_Heap heap = {};
+    bool fits = vwap_TRY(&heap, vwap_Engine_new(&setup)) == vwap_RETURNED;
+    vwap_free_heap(&heap);
+    return fits;
+  }
+
   static Average to_average(vwap_IntOrNoAverage answer) {
     if (answer.kind == vwap_IntOrNoAverage_ok) return answer.ok;
     return NoAverage{answer.failed};
