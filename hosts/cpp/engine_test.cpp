@@ -138,21 +138,30 @@ void each_missing_average_is_explained() {
   EXPECT(engine.vwap(Window::one_minute, 1) == Average{NoAverage::outside_prices});
 }
 
-// The proofs only cover the two windows, so no other number may get in.
-template <class Query>
-void a_bad_window_aborts(Query query) {
+template <class Call>
+bool aborts(Call call) {
   pid_t child = fork();
   if (child == 0) {
     rlimit no_core_file = {};
     setrlimit(RLIMIT_CORE, &no_core_file);
     close(STDERR_FILENO);
-    query(Engine({.capacity = 1, .price_scale = 2}), Window{2});
+    call();
     _exit(0);
   }
 
   int status = 0;
   EXPECT(waitpid(child, &status, 0) == child);
-  EXPECT(WIFSIGNALED(status) && WTERMSIG(status) == SIGABRT);
+  return WIFSIGNALED(status) && WTERMSIG(status) == SIGABRT;
+}
+
+// The proofs only cover the two windows, so no other number may get in.
+void a_bad_window_aborts(int64_t number) {
+  Engine engine({.capacity = 1, .price_scale = 2});
+  Window window = static_cast<Window>(number);
+  EXPECT(aborts([&] { engine.vwap(window, 2); }));
+  EXPECT(aborts([&] { engine.twap(window, 2); }));
+  EXPECT(aborts([&] { engine.sums(window); }));
+  EXPECT(aborts([&] { engine.price_range(window); }));
 }
 
 // This multiplies back, so that it shares no division with the library.
@@ -311,10 +320,7 @@ int main() {
   a_smaller_ring_fits_after_a_larger_one_did_not();
   each_refusal_is_reported();
   each_missing_average_is_explained();
-  a_bad_window_aborts([](const Engine &engine, Window window) { engine.vwap(window, 2); });
-  a_bad_window_aborts([](const Engine &engine, Window window) { engine.twap(window, 2); });
-  a_bad_window_aborts([](const Engine &engine, Window window) { engine.sums(window); });
-  a_bad_window_aborts([](const Engine &engine, Window window) { engine.price_range(window); });
+  for (int64_t number : {int64_t{2}, 300 * second}) a_bad_window_aborts(number);
   a_full_day_leaves_the_sums_exact();
   for (int64_t capacity : {7, 56, 100, 1'016, 2'500}) {
     for (int64_t price : {0, 250'0000, 1 << 25, 60'000'000}) {
