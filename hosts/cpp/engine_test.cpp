@@ -321,6 +321,9 @@ int main() {
   each_refusal_is_reported();
   each_missing_average_is_explained();
   for (int64_t number : {int64_t{2}, 300 * second}) a_bad_window_aborts(number);
+  for (int bit = 1; bit < 64; bit++) {
+    for (int64_t window : {0, 1}) a_bad_window_aborts(window | int64_t{1} << bit);
+  }
   a_full_day_leaves_the_sums_exact();
   for (int64_t capacity : {7, 56, 100, 1'016, 2'500}) {
     for (int64_t price : {0, 250'0000, 1 << 25, 60'000'000}) {
