@@ -2,6 +2,7 @@
 #pragma once
 
 #include <cstdint>
+#include <cstdlib>
 #include <new>
 #include <optional>
 #include <stdexcept>
@@ -12,7 +13,8 @@
 // vwap.h hides its types, and a class can't be more visible than its fields.
 namespace vwap __attribute__((visibility("hidden"))) {
 
-enum class Window : vwap_Window {
+// This is wider than the library's byte, so that a cast can't cut a bad number down to a good one.
+enum class Window : int64_t {
   one_minute = vwap_Window_one_minute,
   five_minutes = vwap_Window_five_minutes,
 };
@@ -76,20 +78,20 @@ class Engine {
   void advance(int64_t now) noexcept { vwap_Engine_advance(&engine_, now); }
 
   Average vwap(Window window, int64_t scale) const noexcept {
-    return to_average(vwap_Engine_vwap(&engine_, vwap_Window(window), scale));
+    return to_average(vwap_Engine_vwap(&engine_, to_byte(window), scale));
   }
 
   Average twap(Window window, int64_t scale) const noexcept {
-    return to_average(vwap_Engine_twap(&engine_, vwap_Window(window), scale));
+    return to_average(vwap_Engine_twap(&engine_, to_byte(window), scale));
   }
 
   Sums sums(Window window) const noexcept {
-    vwap_Sums sums = vwap_Engine_sums(&engine_, vwap_Window(window));
+    vwap_Sums sums = vwap_Engine_sums(&engine_, to_byte(window));
     return {sums.count, sums.volume, to_int128(sums.notional)};
   }
 
   std::optional<PriceRange> price_range(Window window) const noexcept {
-    vwap_PriceRangeOrNone range = vwap_Engine_price_range(&engine_, vwap_Window(window));
+    vwap_PriceRangeOrNone range = vwap_Engine_price_range(&engine_, to_byte(window));
     if (!range.is_some) return std::nullopt;
     return range.value;
   }
@@ -102,6 +104,11 @@ class Engine {
     bool fits = vwap_TRY(&heap, vwap_Engine_new(&setup)) == vwap_RETURNED;
     vwap_free_heap(&heap);
     return fits;
+  }
+
+  static vwap_Window to_byte(Window window) {
+    if (window != Window::one_minute && window != Window::five_minutes) std::abort();
+    return vwap_Window(window);
   }
 
   static Average to_average(vwap_IntOrNoAverage answer) {
