@@ -28,10 +28,18 @@ ACME  vwap1m 101.5000  twap1m 101.0000  vwap5m 101.1250  twap5m 100.6000
 ACME  vwap1m 102.0000  twap1m 102.0000  vwap5m 101.7857  twap5m 102.2589
 END
 
-status=0
-echo "0 ACME 100.25 7" | $out/handler ACME 2> $out/error.txt || status=$?
-test $status = 1
-echo "line 1 isn't a trade" | diff - $out/error.txt
+handler_fails_with() {
+  status=0
+  $out/handler ACME 2> $out/error.txt || status=$?
+  if [ $status != 1 ] || [ "$(cat $out/error.txt)" != "$1" ]; then
+    echo "expected status 1 and \"$1\", but got $status and \"$(cat $out/error.txt)\"" >&2
+    exit 1
+  fi
+}
+
+echo "0 ACME 100.25 7" | handler_fails_with "line 1 isn't a trade"
+handler_fails_with "can't write the averages" < hosts/cpp/trades.txt > /dev/full
+handler_fails_with "can't read the trades" < hosts
 
 # These take too long to run here, but they have to keep building.
 compile bench
