@@ -61,7 +61,7 @@ int main(int argc, char **argv) {
   for (int i = 1; i < argc; i++) engines.try_emplace(argv[i], setup);
 
   std::string line, symbol, extra;
-  for (long number = 1; std::getline(std::cin, line); number++) {
+  for (long number = 1; std::getline(std::cin, line) && !std::ferror(stdin); number++) {
     std::istringstream fields(line);
     vwap::Trade trade;
     if (!(fields >> trade.time >> symbol >> trade.price >> trade.size) || fields >> extra) {
@@ -70,5 +70,14 @@ int main(int argc, char **argv) {
     }
     auto found = engines.find(symbol);
     if (found != engines.end()) on_trade(symbol, found->second, trade);
+    if (std::fflush(stdout) != 0 || std::ferror(stdout)) {
+      std::fputs("can't write the averages\n", stderr);
+      return 1;
+    }
+  }
+
+  if (std::ferror(stdin)) {
+    std::fputs("can't read the trades\n", stderr);
+    return 1;
   }
 }
