@@ -37,7 +37,10 @@ handler_fails_with() {
   fi
 }
 
-echo "0 ACME 100.25 7" | handler_fails_with "line 1 isn't a trade"
+for line in "0 ACME 100.25 7" "0 ACME 100+5" "0.5 10000 7"; do
+  echo "$line" | handler_fails_with "line 1 isn't a trade"
+done
+
 handler_fails_with "can't write the averages" < hosts/cpp/trades.txt > /dev/full
 handler_fails_with "can't read the trades" < hosts
 
