@@ -41,6 +41,13 @@ for line in "0 ACME 100.25 7" "0 ACME 100+5" "0.5 10000 7"; do
   echo "$line" | handler_fails_with "line 1 isn't a trade"
 done
 
+# Only a space ends a field, so two that are joined by anything else aren't two.
+for joint in "" + - . , : x; do
+  for line in "0${joint}ACME 100 7" "0 ACME${joint}100 7" "0 ACME 100${joint}7"; do
+    echo "$line" | handler_fails_with "line 1 isn't a trade"
+  done
+done
+
 handler_fails_with "can't write the averages" < hosts/cpp/trades.txt > /dev/full
 handler_fails_with "can't read the trades" < hosts
 
