@@ -1,5 +1,6 @@
 // A small market-data handler. It reads trades in the instruments that its arguments name, and
 // prints the averages after each one. A line is `NANOSECONDS SYMBOL PRICE_IN_CENTS SIZE`.
+#include <cctype>
 #include <cstdio>
 #include <cstdlib>
 #include <iostream>
@@ -23,6 +24,11 @@ const char *describe(vwap::Refusal refusal) {
     case vwap::Refusal::volume_overflow: return "the volume is too large";
   }
   __builtin_unreachable();
+}
+
+// The number has to be the whole of the next field.
+bool read_number(std::istream &fields, int64_t &number) {
+  return fields >> number && (fields.eof() || std::isspace(fields.peek()));
 }
 
 void print_average(const char *label, vwap::Average average) {
@@ -64,7 +70,9 @@ int main(int argc, char **argv) {
   for (long number = 1; std::getline(std::cin, line) && !std::ferror(stdin); number++) {
     std::istringstream fields(line);
     vwap::Trade trade;
-    if (!(fields >> trade.time >> symbol >> trade.price >> trade.size) || fields >> extra) {
+    bool has_fields = read_number(fields, trade.time) && fields >> symbol &&
+                      read_number(fields, trade.price) && read_number(fields, trade.size);
+    if (!has_fields || fields >> extra) {
       std::fprintf(stderr, "line %ld isn't a trade\n", number);
       return 1;
     }
