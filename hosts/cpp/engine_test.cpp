@@ -70,6 +70,12 @@ void *__wrap_realloc(void *old, size_t size) {
 // The library's runtime calls this as it loads, to choose among the versions of the vector code.
 extern "C" void vwap_stet_set_processor_level(uint64_t level);
 
+// A handler's own classes can hold these with no warning. gcc only checks that for a class that
+// other files could see.
+struct Instrument {
+  Engine engine;
+};
+
 namespace {
 
 constexpr int64_t second = 1'000'000'000;
