@@ -75,6 +75,17 @@ extern "C" void vwap_stet_set_processor_level(uint64_t level);
 struct Instrument {
   Engine engine;
 };
+struct Request {
+  vwap::Setup setup;
+  Trade trade;
+  Window window;
+};
+struct Reply {
+  Refusal refusal;
+  Average average;
+  vwap::Sums sums;
+  vwap::PriceRange range;
+};
 
 namespace {
 
