@@ -10,8 +10,7 @@
 
 #include "vwap.h"
 
-// vwap.h hides its types, and a class can't be more visible than its fields.
-namespace vwap __attribute__((visibility("hidden"))) {
+namespace vwap {
 
 // This is wider than the library's byte, so that a cast can't cut a bad number down to a good one.
 enum class Window : int64_t {
@@ -33,9 +32,22 @@ enum class NoAverage : vwap_NoAverage {
   outside_prices = vwap_NoAverage_outside_prices,
 };
 
-using Setup = vwap_Setup;
-using Trade = vwap_Trade;
-using PriceRange = vwap_PriceRange;
+// These aren't aliases, since vwap.h hides its types, and gcc warns of a class that holds one.
+struct Setup {
+  int64_t capacity;
+  int64_t price_scale;
+};
+
+struct Trade {
+  int64_t time;
+  int64_t price;
+  int64_t size;
+};
+
+struct PriceRange {
+  int64_t lowest;
+  int64_t highest;
+};
 
 // A price in units of the scale that was asked for, or the reason that there's none.
 using Average = std::variant<int64_t, NoAverage>;
@@ -46,14 +58,19 @@ struct Sums {
   __int128 notional;
 };
 
+// Engine has to hold a hidden type, and the warning stops here.
+#pragma GCC diagnostic push
+#pragma GCC diagnostic ignored "-Wattributes"
+
 // One instrument's engine. It has no lock, so no other thread may use it during `add` or `advance`.
 class Engine {
  public:
   // Throws std::invalid_argument for a bad setting, and std::bad_alloc if the slots don't fit.
   explicit Engine(const Setup &setup) {
+    vwap_Setup c_setup = {.capacity = setup.capacity, .price_scale = setup.price_scale};
     vwap_EngineOrBadSetup made;
-    if (!fits_in_memory(setup) ||
-        vwap_TRY(nullptr, made = vwap_Engine_new(&setup)) != vwap_RETURNED) {
+    if (!fits_in_memory(c_setup) ||
+        vwap_TRY(nullptr, made = vwap_Engine_new(&c_setup)) != vwap_RETURNED) {
       throw std::bad_alloc();
     }
     if (made.kind == vwap_EngineOrBadSetup_failed) {
@@ -70,7 +87,8 @@ class Engine {
 
   // Returns why the trade was refused, or nothing if it was accepted.
   [[nodiscard]] std::optional<Refusal> add(const Trade &trade) noexcept {
-    vwap_NothingOrRefusal added = vwap_Engine_add(&engine_, &trade);
+    vwap_Trade c_trade = {.time = trade.time, .price = trade.price, .size = trade.size};
+    vwap_NothingOrRefusal added = vwap_Engine_add(&engine_, &c_trade);
     if (added.kind == vwap_NothingOrRefusal_ok) return std::nullopt;
     return Refusal{added.failed};
   }
@@ -93,7 +111,7 @@ class Engine {
   std::optional<PriceRange> price_range(Window window) const noexcept {
     vwap_PriceRangeOrNone range = vwap_Engine_price_range(&engine_, to_byte(window));
     if (!range.is_some) return std::nullopt;
-    return range.value;
+    return PriceRange{.lowest = range.value.lowest, .highest = range.value.highest};
   }
 
  private:
@@ -122,5 +140,7 @@ class Engine {
 
   alignas(64) vwap_Engine engine_;  // The fields that are used together share cache lines.
 };
+
+#pragma GCC diagnostic pop
 
 }  // namespace vwap
