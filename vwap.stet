@@ -102,6 +102,8 @@ spec fn Engine.refusal_of(self, trade: Trade) -> Refusal? {
 // This is the only call that allocates.
 export fn Engine.new(setup: Setup) -> Engine fails BadSetup {
   claim succeeds == (setup.capacity >= 1 and 0 <= setup.price_scale <= 18)
+  claim if fails :bad_capacity { setup.capacity < 1 }
+  claim if fails :bad_scale { not 0 <= setup.price_scale <= 18 }
   claim if succeeds {
     result.accepted == []
       and result.now == Int.min_value()
