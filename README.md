@@ -56,6 +56,8 @@ That prints 1006667 and 1002500, which are 100.6667 and 100.2500.
 - In place of an average you may get `empty_window`, `bad_scale`, `too_large` or `outside_prices`.
   The last means that rounding to fewer places than the prices have would leave the window's range,
   as 100.2 would if every trade were at 100.25.
+- A refused trade doesn't move the clock. After `ring_full` or `volume_overflow`, call `advance` with
+  its time before you ask, or you'll get the averages from before it.
 - `capacity` is the most trades that any five minutes may have. A slot takes 21.5 bytes, and the
   engine itself 960.
 - An engine has no lock, so give each to one thread.
@@ -77,6 +79,9 @@ after each. That takes about 1.1 s, or 37 ns a trade, in 34 MB.
   average at a coarser scale. A session takes two to three times as long with either after each
   trade.
 - **`add` and `advance` pay for the trades that they evict.** A million at once took about 5 ms.
+  An `add` that needs their room reads them once more, first. If it's then refused with
+  `volume_overflow`, they stay, and each such refusal pays again until `advance` or a good trade
+  evicts them.
 
 hosts/cpp/bench.cpp times that eviction, and a day of 86 million trades that aren't small.
 
