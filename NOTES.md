@@ -17,13 +17,13 @@
   join no window, so `add` gives no warning. The alternatives are a limit on how far the clock may
   jump, and a refusal for a trade that's too old for both windows.
 - **Should a trade that's refused for lack of room move the clock?** Here it doesn't. So while the
-  ring is full, a handler that doesn't call `advance` keeps getting the averages from before, and the
-  minute's can be of trades that are nearly five minutes old. Moving the clock would also spare a run
-  of `volume_overflow` refusals from each reading the same aged trades. But a refusal would then
-  change the answers.
-- **Should an average be withheld while a refused trade belongs in its window?** Here it isn't. `add`
-  reports `ring_full` or `volume_overflow` once, and the averages go on without that trade. The
-  alternative is to give none until it would have aged out.
+  ring is full, a handler that doesn't call `advance` keeps getting the averages from before, and
+  the minute's can be of trades that are nearly five minutes old. Moving the clock would also spare
+  a run of `volume_overflow` refusals from each reading the same aged trades. But a refusal would
+  then change the answers.
+- **Should an average be withheld while a refused trade belongs in its window?** Here it isn't.
+  `add` reports `ring_full` or `volume_overflow` once, and the averages go on without that trade.
+  The alternative is to give none until it would have aged out.
 - **Is 2^63 - 1 units enough for five minutes' volume?** That's 92 billion at 8 decimal places, but
   only 9.2 at 18, as some crypto feeds have. The alternative is a 128-bit volume, and a wider sum of
   price times size.
