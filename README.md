@@ -43,7 +43,7 @@ That prints 1006667 and 1002500, which are 100.6667 and 100.2500.
 
 | Call | What it does |
 |-|-|
-| `add(trade)` | Moves the engine's clock up to the trade, evicts, and adds it. Or it refuses, with `bad_size`, `out_of_order`, `ring_full` or `volume_overflow`. |
+| `add(trade)` | Moves the engine's clock up to the trade, evicts, and adds it. Or it refuses, with `bad_size`, `out_of_order`, `too_late`, `ring_full` or `volume_overflow`. |
 | `advance(now)` | Moves the clock up, and evicts. Every answer is as of this clock. |
 | `vwap(window, scale)` | Weights each price by its size. |
 | `twap(window, scale)` | Weights each price by the time until the next trade, and the newest by the time until the clock. |
@@ -98,7 +98,7 @@ These hold after any sequence of calls, for all prices, sizes, times and capacit
 - **An average is never outside the window's range.** At the prices' scale or a finer one, that
   follows from the arithmetic. At a coarser one it's checked on every call, and the check is proved
   to give `outside_prices` only when the rounded average really is outside.
-- **Refusals.** `add` refuses a trade for the first of its four reasons that applies, and for no
+- **Refusals.** `add` refuses a trade for the first of its five reasons that applies, and for no
   other. So one that's stamped earlier than the last accepted one is refused, a good one that has
   room is accepted, and a full ring never overwrites or grows. A refusal changes nothing.
 - **The clock** is the latest time that `add` has accepted or `advance` has been given.

@@ -70,6 +70,7 @@ fn Model.average(self, prices: [Weighted], scale: Int) -> Int fails NoAverage {
 fn Model.add(edit self, trade: Trade) fails Refusal {
   if trade.size < 1 { fail :bad_size }
   if @accepted.any(earlier => earlier.time > trade.time) { fail :out_of_order }
+  if i128(@now) - trade.time >= 300 * second { fail :too_late }
   next = Model { ..self, now: max(@now, trade.time), accepted: @accepted + [trade] }
   inside = next.inside(:five_minutes)
   if inside.size > @capacity { fail :ring_full }

@@ -29,9 +29,10 @@ pub type BadSetup = bad_capacity | bad_scale
 // Why a trade was refused:
 // - `bad_size`: its size is zero or negative.
 // - `out_of_order`: it's stamped earlier than the last trade that was accepted.
+// - `too_late`: it's five minutes or more behind the clock, so it would join no window.
 // - `ring_full`: every slot holds a trade that's less than five minutes old.
 // - `volume_overflow`: it would take the volume of five minutes past 2^63 - 1.
-pub type Refusal = bad_size | out_of_order | ring_full | volume_overflow
+pub type Refusal = bad_size | out_of_order | ring_full | volume_overflow | too_late
 
 // Why there's no average:
 // - `bad_scale`: the scale isn't from 0 to 18.
@@ -94,6 +95,7 @@ spec fn Engine.refusal_of(self, trade: Trade) -> Refusal? {
   staying = inside(@accepted, :five_minutes, max(@now, trade.time))
   if trade.size <= 0 { return :bad_size }
   if @accepted.last() is some(last) and trade.time < last.time { return :out_of_order }
+  if not recount.is_inside(trade.time, :five_minutes, @now) { return :too_late }
   if staying.size + 1 > @capacity { return :ring_full }
   if volume_of(staying) + trade.size > Int.max_value() { return :volume_overflow }
   none
@@ -135,6 +137,9 @@ export simd fn Engine.add(edit self, trade: Trade) fails Refusal {
   claim if trade.size <= 0 or (any earlier in old @accepted { earlier.time > trade.time }) { fails }
   claim if fails { identical(self, old self) }
 
+  // An accepted trade always counts in the five minutes.
+  claim if succeeds { @trades_in(:five_minutes).last() == trade }
+
   claim never panics
   claim never allocates
   claim never frees
@@ -164,6 +169,7 @@ fn Engine.add_any(edit self, trade: Trade) fails Refusal {
 
   if trade.size <= 0 { fail :bad_size }
   if trade.time < @tape.newest.time { fail :out_of_order }
+  if not Window.five_minutes.covers(trade.time, @now) { fail :too_late }
   now = max(@now, trade.time)
   held = @check_room(trade, now)
 
@@ -176,7 +182,7 @@ fn Engine.add_any(edit self, trade: Trade) fails Refusal {
   mark = @tape.push(trade, follows: not @long.is_empty)
   proof sliders_follow_push(before, released, @tape)
 
-  // After an `advance`, a trade can be in order and yet arrive too late for a window.
+  // After an `advance`, a trade can be in order and yet arrive too late for the minute.
   @short.take_in(@tape, previous, mark, :one_minute, now)
   @long.take_in(@tape, previous, mark, :five_minutes, now)
   @tape.allow_quick(@capacity - held.count - 1, Int.max_value() - held.volume - trade.size)

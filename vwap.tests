@@ -13,6 +13,22 @@ fn engine_with(accepted: [Trade], capacity: Int = 8) -> Engine {
   engine
 }
 
+type Answer = average(Int) | withheld(NoAverage)
+
+fn answer(average: fn() -> Int fails NoAverage) -> Answer {
+  :average(average() catch reason { return :withheld(reason) })
+}
+
+// Both of a window's averages are this, in cents.
+fn expect_averages(engine: Engine, window: Window, expected: Answer) {
+  expect answer(() => engine.vwap(window, 2)) == expected
+  expect answer(() => engine.twap(window, 2)) == expected
+}
+
+fn expect_all_averages(engine: Engine, expected: Answer) {
+  for window in Window.all { expect_averages(engine, window, expected) }
+}
+
 test "each window sums its own trades" {
   engine = engine_with([trade_at(0, 100, 2), trade_at(250, 110, 3), trade_at(280, -5, 4)])
   expect engine.sums(:one_minute) == Sums { count: 2, volume: 7, notional: 310 }
@@ -40,9 +56,30 @@ test "a trade may share the last one's time, but not come before it" {
 test "a trade that's behind the clock joins the windows that it's still inside" {
   var engine = engine_with([])
   engine.advance(400 * second)
-  for seconds in [100, 340, 341] { engine.add(trade_at(seconds, seconds)) }
+  expect engine.add(trade_at(100, 100)) fails :too_late
+  for seconds in [340, 341] { engine.add(trade_at(seconds, seconds)) }
   expect engine.sums(:one_minute).notional == 341
   expect engine.sums(:five_minutes).notional == 340 + 341
+}
+
+test "a trade that's five minutes behind the clock is too late" {
+  var engine = engine_with([trade_at(10, 100_00, 100)], capacity: 2)
+  engine.advance(400 * second)
+  expect engine.add(trade_at(5, 101_00)) fails :out_of_order
+  expect engine.add(trade_at(100, 101_00, 0)) fails :bad_size
+  expect engine.add(trade_at(100, 101_00)) fails :too_late
+  engine.add(Trade { time: 100 * second + 1, price: 101_00, size: 1 })
+  expect_averages(engine, :five_minutes, :average(101_00))
+  expect_averages(engine, :one_minute, :withheld(:empty_window))
+}
+
+test "the lowest time is too late at the highest, but not for a new engine" {
+  trade = Trade { time: int_min, price: 100_00, size: 1 }
+  var engine = engine_with([trade], capacity: 2)
+  expect_all_averages(engine, :average(100_00))
+  engine.advance(int_max)
+  expect engine.add(trade) fails :too_late
+  expect_all_averages(engine, :withheld(:empty_window))
 }
 
 test "a full ring refuses a trade until one ages out" {

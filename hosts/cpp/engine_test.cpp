@@ -143,6 +143,8 @@ void each_refusal_is_reported() {
   EXPECT(!engine.add({.time = 5, .price = INT64_MIN, .size = 1}));
   EXPECT(engine.add({.time = 5, .price = 1, .size = 1}) == Refusal::ring_full);
   EXPECT(engine.sums(Window::one_minute).notional == __int128{INT64_MIN} * INT64_MAX);
+  engine.advance(5 + 300 * second);
+  EXPECT(engine.add({.time = 5, .price = 1, .size = 1}) == Refusal::too_late);
 }
 
 void each_missing_average_is_explained() {

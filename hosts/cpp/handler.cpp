@@ -22,6 +22,7 @@ const char *describe(vwap::Refusal refusal) {
     case vwap::Refusal::out_of_order: return "it's earlier than the last trade";
     case vwap::Refusal::ring_full: return "the ring is full";
     case vwap::Refusal::volume_overflow: return "the volume is too large";
+    case vwap::Refusal::too_late: return "it's too late for both windows";
   }
   __builtin_unreachable();
 }

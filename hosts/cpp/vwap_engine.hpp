@@ -23,6 +23,7 @@ enum class Refusal : vwap_Refusal {
   out_of_order = vwap_Refusal_out_of_order,
   ring_full = vwap_Refusal_ring_full,
   volume_overflow = vwap_Refusal_volume_overflow,
+  too_late = vwap_Refusal_too_late,
 };
 
 enum class NoAverage : vwap_NoAverage {
