@@ -53,11 +53,13 @@ That prints 1006667 and 1002500, which are 100.6667 and 100.2500.
 - Times are in nanoseconds. Prices and sizes are 64-bit counts of their last decimal place. A price
   may be zero or negative. A size has to be positive, and five minutes' sizes have to add up to less
   than 2^63. A scale is from 0 to 18.
-- In place of an average you may get `empty_window`, `bad_scale`, `too_large` or `outside_prices`.
-  The last means that rounding to fewer places than the prices have would leave the window's range,
-  as 100.2 would if every trade were at 100.25.
-- A refused trade doesn't move the clock. After `ring_full` or `volume_overflow`, call `advance` with
-  its time before you ask, or you'll get the averages from before it.
+- In place of an average you may get `bad_scale`, `incomplete`, `empty_window`, `too_large` or
+  `outside_prices`. The last means that rounding to fewer places than the prices have would leave
+  the window's range, as 100.2 would if every trade were at 100.25.
+- A trade that's refused with `ring_full` or `volume_overflow` is *dropped*. A window's averages are
+  then `incomplete` until the clock is the window's whole length past that trade's time, even if you
+  offer it again and it's accepted. `sums` and `price_range` still describe the accepted trades.
+- A refused trade doesn't move the clock, so keep calling `advance` while the ring is full.
 - `capacity` is the most trades that any five minutes may have. A slot takes 21.5 bytes, and the
   engine itself 960.
 - An engine has no lock, so give each to one thread.

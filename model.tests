@@ -7,11 +7,20 @@ import ./vwap { Engine, NoAverage, PriceRange, Refusal, Setup, Sums, Trade, Wind
 
 const second = 1_000_000_000
 
-type Model { capacity: Int, price_scale: Size, now: Int, accepted: List<Trade> = [] }
+type Model {
+  capacity: Int,
+  price_scale: Size,
+  now: Int = Int.min_value(),
+  accepted: List<Trade> = [],
+  dropped: List<Trade> = [],
+}
+
+fn length_of(window: Window) -> Int {
+  if window == :one_minute { 60 * second } else { 300 * second }
+}
 
 fn Model.inside(self, window: Window) -> List<Trade> {
-  seconds = if window == :one_minute { 60 } else { 300 }
-  @accepted.filter(trade => trade.time > i128(@now) - seconds * second)
+  @accepted.filter(trade => trade.time > i128(@now) - length_of(window))
 }
 
 fn Model.sums(self, window: Window) -> Sums {
@@ -51,8 +60,9 @@ fn shifted(number: Int, places: Size) -> Integer {
   Integer.from_int(number).mul(Integer.from_int(10).pow(places))
 }
 
-fn Model.average(self, prices: [Weighted], scale: Int) -> Int fails NoAverage {
+fn Model.average(self, window: Window, prices: [Weighted], scale: Int) -> Int fails NoAverage {
   if not 0 <= scale <= 18 { fail :bad_scale }
+  if not @dropped.all(trade => @now >= i128(trade.time) + length_of(window)) { fail :incomplete }
   if prices.is_empty() { fail :empty_window }
 
   var total = Integer.from_int(0), weight = Integer.from_int(0)
@@ -73,10 +83,10 @@ fn Model.add(edit self, trade: Trade) fails Refusal {
   if i128(@now) - trade.time >= 300 * second { fail :too_late }
   next = Model { ..self, now: max(@now, trade.time), accepted: @accepted + [trade] }
   inside = next.inside(:five_minutes)
-  if inside.size > @capacity { fail :ring_full }
-
   var volume: i128 = 0
   for each in inside { volume += each.size }
+  if inside.size > @capacity or volume > Int.max_value() { @dropped.push(trade) }
+  if inside.size > @capacity { fail :ring_full }
   if volume > Int.max_value() { fail :volume_overflow }
   self = next
 }
@@ -99,13 +109,36 @@ type Step = usual(Gap, Small, Small) | unusual(Gap, Int, Int) | advance(Gap)
 type Places = Int where 0 <= it <= 18
 type Capacity = Int where 1 <= it <= 12
 
-fn add_to_both(edit engine: Engine, edit model: Model, trade: Trade) {
-  model.add(trade) catch refusal {
-    expect engine.add(trade) fails refusal
+// A small ring's averages are often `incomplete`, which could hide a wrong one. So `spared` gets
+// the same calls as `engine`, except for the trades that are dropped.
+type Trial { model: Model, engine: Engine, spared: Engine }
+
+fn Trial.new(capacity: Int, price_scale: Places) -> Trial {
+  setup = Setup { capacity, price_scale }
+  Trial { model: Model { capacity, price_scale }, engine: Engine(setup), spared: Engine(setup) }
+}
+
+fn Trial.add(edit self, trade: Trade) {
+  @model.add(trade) catch refusal {
+    expect @engine.add(trade) fails refusal
+    if refusal is not (:ring_full | :volume_overflow) { expect @spared.add(trade) fails refusal }
     return
   }
 
-  expect engine.add(trade) succeeds
+  expect @engine.add(trade) succeeds
+  expect @spared.add(trade) succeeds
+}
+
+fn Trial.advance(edit self, now: Int) {
+  @model.now = max(@model.now, now)
+  @engine.advance(now)
+  @spared.advance(now)
+}
+
+fn Trial.check(self, window: Window, scale: Int) {
+  expect_same_answers(@engine, @model, window, scale)
+  if @model.dropped.is_empty() { return }
+  expect_same_answers(@spared, Model { ..@model, dropped: [] }, window, scale)
 }
 
 type Answer = average(Int) | withheld(NoAverage)
@@ -118,9 +151,9 @@ fn expect_same_answers(engine: Engine, model: Model, window: Window, scale: Int)
   expect engine.sums(window) == model.sums(window)
   expect engine.price_range(window) == model.price_range(window)
   expect answer(() => engine.vwap(window, scale))
-    == answer(() => model.average(model.by_volume(window), scale))
+    == answer(() => model.average(window, model.by_volume(window), scale))
   expect answer(() => engine.twap(window, scale))
-    == answer(() => model.average(model.by_time(window), scale))
+    == answer(() => model.average(window, model.by_time(window), scale))
 }
 
 // Each step is checked at the scales around the prices' own, and at `scale`.
@@ -128,24 +161,20 @@ type Case { capacity: Capacity, price_scale: Places, scale: Places, start: Int, 
 
 test "the engine agrees with the model" (case: Case) {
   Case { capacity, price_scale, scale, start, steps } = case
-  var engine = Engine.new(Setup { capacity, price_scale })
-  var model = Model { capacity, price_scale, now: Int.min_value() }
+  var trial = Trial(capacity, price_scale)
   var time = start
   for step in steps {
     (:usual(gap, _, _) | :unusual(gap, _, _) | :advance(gap)) = step
     time = time.saturating_add(gap.nanoseconds)
     match step {
-      :usual(_, price, size) => add_to_both(edit engine, edit model, Trade { time, price, size })
-      :unusual(_, price, size) => add_to_both(edit engine, edit model, Trade { time, price, size })
-      :advance(_) => {
-        engine.advance(time)
-        model.now = max(model.now, time)
-      }
+      :usual(_, price, size) => trial.add(Trade { time, price, size })
+      :unusual(_, price, size) => trial.add(Trade { time, price, size })
+      :advance(_) => trial.advance(time)
     }
 
     for window in Window.all {
       for asked in [price_scale - 1, price_scale, price_scale + 1, scale] {
-        expect_same_answers(engine, model, window, asked)
+        trial.check(window, asked)
       }
     }
   }
@@ -194,29 +223,24 @@ const first_prices = [
 test "the engine agrees with the model over hundreds of trades" (price_scale: Places) {
   set_time_limit(120s)
   capacity = sim.one_of([1, 9, 20, 56, 57, 120, 130, 200, 333])
-  var engine = Engine.new(Setup { capacity, price_scale })
-  var model = Model { capacity, price_scale, now: Int.min_value() }
+  var trial = Trial(capacity, price_scale)
   var time = sim.one_of(first_times), price = sim.one_of(first_prices), usual = any_manner()
   for _ in 0..500 {
     if Sim.below(100) == 0 { usual = any_manner() }
     manner = if Sim.below(usual.odds_of_a_surprise) == 0 { any_manner() } else { usual }
     time = time.saturating_add(any_up_to(manner.gap_bits))
     if Sim.below(20) == 0 {
-      now = time.saturating_add(any_up_to(sim.one_of([0, 0, 0, 30, 36, 38])))
-      engine.advance(now)
-      model.now = max(model.now, now)
+      trial.advance(time.saturating_add(any_up_to(sim.one_of([0, 0, 0, 30, 36, 38]))))
     } else {
       price = price.saturating_add(any_sign() * any_up_to(manner.move_bits))
       size = any_up_to(manner.size_bits) + 1
-      add_to_both(edit engine, edit model, Trade { time, price, size })
+      trial.add(Trade { time, price, size })
     }
 
     for window in Window.all {
-      expect engine.sums(window) == model.sums(window)
-      expect engine.price_range(window) == model.price_range(window)
-      if Sim.below(40) == 0 {
-        expect_same_answers(engine, model, window, price_scale + Sim.below(7) - 3)
-      }
+      expect trial.engine.sums(window) == trial.model.sums(window)
+      expect trial.engine.price_range(window) == trial.model.price_range(window)
+      if Sim.below(40) == 0 { trial.check(window, price_scale + Sim.below(7) - 3) }
     }
   }
 }

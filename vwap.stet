@@ -32,16 +32,18 @@ pub type BadSetup = bad_capacity | bad_scale
 // - `too_late`: it's five minutes or more behind the clock, so it would join no window.
 // - `ring_full`: every slot holds a trade that's less than five minutes old.
 // - `volume_overflow`: it would take the volume of five minutes past 2^63 - 1.
+// A trade that's refused for either of the last two is *dropped*.
 pub type Refusal = bad_size | out_of_order | ring_full | volume_overflow | too_late
 
 // Why there's no average:
 // - `bad_scale`: the scale isn't from 0 to 18.
+// - `incomplete`: the clock isn't yet the window's whole length past the time of a dropped trade.
 // - `empty_window`: the window has no trades.
 // - `too_large`: the average doesn't fit in 64 bits at this scale.
 // - `outside_prices`: at this scale, the average rounds to below the window's lowest price or above
 //   its highest.
-// At the prices' own scale, only `empty_window` can happen.
-pub type NoAverage = bad_scale | empty_window | too_large | outside_prices
+// At the prices' own scale, only `incomplete` and `empty_window` can happen.
+pub type NoAverage = bad_scale | empty_window | too_large | outside_prices | incomplete
 
 const nothing_ready = [Ready {}; 2]
 
@@ -53,9 +55,13 @@ pub type Engine {
   long: Slider = Slider.empty(),
   price_scale: Scale,
   now: Int = Int.min_value(),
+  latest_drop: Int? = none,  // The highest time of any dropped trade.
   tape: Tape,
   capacity: Int,
-  accepted: ProofOnly<List<Trade>> = proof_only([]),  // Only proofs keep this history.
+
+  // Only proofs keep these histories.
+  accepted: ProofOnly<List<Trade>> = proof_only([]),
+  dropped: ProofOnly<List<Trade>> = proof_only([]),
 }
   claim every trade in @accepted { trade.size >= 1 }
   claim is_in_order(@accepted) and @tape.newest.time <= @now
@@ -67,12 +73,37 @@ pub type Engine {
   // The averages that are kept ready are never stale.
   claim @ready[0].is_for(@trades_in(:one_minute), @now)
   claim @ready[1].is_for(@trades_in(:five_minutes), @now)
+  // One time stands for all the drops.
+  claim if @latest_drop is some(latest) {
+    (every trade in @dropped { trade.time <= latest })
+      and (any trade in @dropped { trade.time == latest })
+  } else {
+    @dropped == []
+  }
+  // Nothing is ready for a window that lacks a trade, so the quick averages needn't ask.
+  claim if @lacks_a_trade(:one_minute) { @ready[0] == Ready {} }
+  claim if @lacks_a_trade(:five_minutes) { @ready[1] == Ready {} }
   // The ring never grows.
   claim every method {
     @price_scale == old @price_scale and @capacity == old @capacity
   }
 
 spec fn Engine.trades_in(self, window: Window) -> [Trade] { inside(@accepted, window, @now) }
+
+// A dropped trade belongs in the window, or is stamped later than the clock.
+spec fn Engine.lacks_a_trade(self, window: Window) -> Bool {
+  any trade in @dropped { recount.is_inside(trade.time, window, @now) }
+}
+
+// This is `before`, except that it has dropped the trade.
+spec fn Engine.has_only_dropped(self, trade: Trade, before: Engine) -> Bool {
+  @dropped == before.dropped + [trade] and identical(self, Engine {
+    ..before,
+    dropped: @dropped,
+    latest_drop: @latest_drop,
+    ready: @ready,
+  })
+}
 
 spec fn Engine.rounds_to(self, exact: Fraction, average: Int, scale: Int) -> Bool {
   decimal.is_half_even(average, exact.total * pow10(scale), exact.weight * pow10(@price_scale))
@@ -108,6 +139,7 @@ export fn Engine.new(setup: Setup) -> Engine fails BadSetup {
   claim if fails :bad_scale { not 0 <= setup.price_scale <= 18 }
   claim if succeeds {
     result.accepted == []
+      and result.dropped == []
       and result.now == Int.min_value()
       and result.capacity == setup.capacity
       and result.price_scale == setup.price_scale
@@ -121,12 +153,19 @@ export fn Engine.new(setup: Setup) -> Engine fails BadSetup {
 }
 
 // Moves the clock up to the trade's time, and adds the trade to each window that it's inside. A
-// trade that's refused changes nothing, not even the clock.
+// trade that's dropped makes the averages `incomplete` for a while. Apart from that, a refusal
+// changes nothing, not even the clock.
 export simd fn Engine.add(edit self, trade: Trade) fails Refusal {
   spec refusal = (old self).refusal_of(trade)
-  claim if refusal is some(reason) { fails reason and identical(self, old self) }
+  claim if refusal is some(reason) { fails reason }
   claim if refusal is none {
     succeeds and @accepted == old @accepted + [trade] and @now == max(old @now, trade.time)
+  }
+
+  claim if refusal is some(:ring_full | :volume_overflow) {
+    @has_only_dropped(trade, old self)
+  } else {
+    @dropped == old @dropped and (succeeds or identical(self, old self))
   }
 
   // Whatever that rule says, no trade is lost, let in out of order, or partly added.
@@ -135,7 +174,14 @@ export simd fn Engine.add(edit self, trade: Trade) fails Refusal {
   }
 
   claim if trade.size <= 0 or (any earlier in old @accepted { earlier.time > trade.time }) { fails }
-  claim if fails { identical(self, old self) }
+  claim if fails { @accepted == old @accepted and @now == old @now }
+
+  // No window passes for whole without a trade that was turned away for lack of room.
+  claim if fails :ring_full or fails :volume_overflow {
+    every window: Window {
+      if recount.is_inside(trade.time, window, @now) { @lacks_a_trade(window) }
+    }
+  }
 
   // An accepted trade always counts in the five minutes.
   claim if succeeds { @trades_in(:five_minutes).last() == trade }
@@ -154,6 +200,7 @@ export simd fn Engine.add(edit self, trade: Trade) fails Refusal {
     @accepted = proof_only(@accepted + [trade])
     @ready[Int(Window.one_minute)] = @short.slide_to_newest(@tape, :one_minute)
     @ready[Int(Window.five_minutes)] = @long.slide_to_newest(@tape, :five_minutes)
+    withhold_incomplete(edit @ready, @latest_drop, @now)
     proof windows_are_the_ends(@tape, @now)
   } else {
     @add_any(trade)
@@ -162,16 +209,27 @@ export simd fn Engine.add(edit self, trade: Trade) fails Refusal {
 
 fn Engine.add_any(edit self, trade: Trade) fails Refusal {
   spec refusal = (old self).refusal_of(trade)
-  claim if refusal is some(reason) { fails reason and identical(self, old self) }
+  claim if refusal is some(reason) { fails reason }
   claim if refusal is none {
     succeeds and @accepted == old @accepted + [trade] and @now == max(old @now, trade.time)
+  }
+
+  claim if refusal is some(:ring_full | :volume_overflow) {
+    @has_only_dropped(trade, old self)
+  } else {
+    @dropped == old @dropped and (succeeds or identical(self, old self))
   }
 
   if trade.size <= 0 { fail :bad_size }
   if trade.time < @tape.newest.time { fail :out_of_order }
   if not Window.five_minutes.covers(trade.time, @now) { fail :too_late }
   now = max(@now, trade.time)
-  held = @check_room(trade, now)
+  held = @check_room(trade, now) catch reason {
+    @latest_drop = max(@latest_drop else trade.time, trade.time)
+    @dropped = proof_only(@dropped + [trade])
+    @ready = nothing_ready
+    fail reason
+  }
 
   @move_clock(now)
   spec before = self
@@ -190,6 +248,7 @@ fn Engine.add_any(edit self, trade: Trade) fails Refusal {
   if trade.time == now {
     @ready[Int(Window.one_minute)] = @short.slide_to_newest(@tape, :one_minute)
     @ready[Int(Window.five_minutes)] = @long.slide_to_newest(@tape, :five_minutes)
+    withhold_incomplete(edit @ready, @latest_drop, @now)
     proof windows_are_the_ends(@tape, @now)
   } else {
     @ready = nothing_ready
@@ -230,10 +289,20 @@ inline fn Engine.lack_of_room(self, trade: Trade, held: Sums) -> Refusal? {
   none
 }
 
+inline fn is_incomplete(window: Window, latest_drop: Int?, now: Int) -> Bool {
+  latest_drop is some(time) and window.covers(time, now)
+}
+
+inline fn withhold_incomplete(edit ready: [Ready; 2], latest_drop: Int?, now: Int) {
+  if not is_incomplete(:five_minutes, latest_drop, now) { return }
+  ready[Int(Window.five_minutes)] = Ready {}
+  if is_incomplete(:one_minute, latest_drop, now) { ready[Int(Window.one_minute)] = Ready {} }
+}
+
 // Moves the clock up to `now`, and evicts the trades that have aged out. The clock never goes back,
 // so an earlier time does nothing.
 export fn Engine.advance(edit self, now: Int) {
-  claim @now == max(old @now, now) and @accepted == old @accepted
+  claim @now == max(old @now, now) and @accepted == old @accepted and @dropped == old @dropped
   claim never panics
   claim never allocates
   claim never frees
@@ -243,7 +312,7 @@ export fn Engine.advance(edit self, now: Int) {
 }
 
 inline fn Engine.move_clock(edit self, now: Int) {
-  claim @now == max(old @now, now) and @accepted == old @accepted
+  claim @now == max(old @now, now) and @accepted == old @accepted and @dropped == old @dropped
 
   if now <= @now { return }
 
@@ -265,6 +334,8 @@ export fn Engine.vwap(self, window: Window, scale: Int) -> Int fails NoAverage {
   spec exact = recount.volume_weighted(recent)
   claim if not 0 <= scale <= 18 {
     fails :bad_scale
+  } else if @lacks_a_trade(window) {
+    fails :incomplete
   } else if recent.size == 0 {
     fails :empty_window
   } else {
@@ -274,14 +345,18 @@ export fn Engine.vwap(self, window: Window, scale: Int) -> Int fails NoAverage {
     }
   }
 
-  claim if 0 <= scale <= 18 and recent.size > 0 and fails {
+  claim if 0 <= scale <= 18 and not @lacks_a_trade(window) and recent.size > 0 and fails {
     if @fits(exact, scale) { fails :outside_prices } else { fails :too_large }
   }
 
   // Nobody is quoted a price beyond the window's, or left without one at the prices' own scale.
   claim if succeeds { @is_among_prices(window, result, scale) }
-  claim if recent.size > 0 and scale == @price_scale { succeeds }
+  claim if recent.size > 0 and scale == @price_scale { succeeds or fails :incomplete }
   claim if fails :outside_prices { scale < @price_scale }
+
+  // No price leaves out a dropped trade, and none is withheld for one that has aged out.
+  claim if succeeds { inside(@dropped, window, @now) == [] }
+  claim if fails :incomplete { inside(@dropped, window, @now) != [] }
 
   claim never panics
   claim never allocates
@@ -297,6 +372,7 @@ export fn Engine.vwap(self, window: Window, scale: Int) -> Int fails NoAverage {
 fn Engine.any_vwap(self, window: Window, scale: Int) -> Int fails NoAverage {
   proof window_has_averages(self, window, scale)
   places = Scale.of(scale) else fail :bad_scale
+  if is_incomplete(window, @latest_drop, @now) { fail :incomplete }
   ready = @ready[Int(window)]
   if ready.volume > 0 {
     return @average(window, ready.notional, Int(ready.volume), places)
@@ -314,6 +390,8 @@ export fn Engine.twap(self, window: Window, scale: Int) -> Int fails NoAverage {
   spec exact = recount.time_weighted(recent, @now)
   claim if not 0 <= scale <= 18 {
     fails :bad_scale
+  } else if @lacks_a_trade(window) {
+    fails :incomplete
   } else if recent.size == 0 {
     fails :empty_window
   } else {
@@ -323,14 +401,18 @@ export fn Engine.twap(self, window: Window, scale: Int) -> Int fails NoAverage {
     }
   }
 
-  claim if 0 <= scale <= 18 and recent.size > 0 and fails {
+  claim if 0 <= scale <= 18 and not @lacks_a_trade(window) and recent.size > 0 and fails {
     if @fits(exact, scale) { fails :outside_prices } else { fails :too_large }
   }
 
   // Nobody is quoted a price beyond the window's, or left without one at the prices' own scale.
   claim if succeeds { @is_among_prices(window, result, scale) }
-  claim if recent.size > 0 and scale == @price_scale { succeeds }
+  claim if recent.size > 0 and scale == @price_scale { succeeds or fails :incomplete }
   claim if fails :outside_prices { scale < @price_scale }
+
+  // No price leaves out a dropped trade, and none is withheld for one that has aged out.
+  claim if succeeds { inside(@dropped, window, @now) == [] }
+  claim if fails :incomplete { inside(@dropped, window, @now) != [] }
 
   claim never panics
   claim never allocates
@@ -346,6 +428,7 @@ export fn Engine.twap(self, window: Window, scale: Int) -> Int fails NoAverage {
 fn Engine.any_twap(self, window: Window, scale: Int) -> Int fails NoAverage {
   proof window_has_averages(self, window, scale)
   places = Scale.of(scale) else fail :bad_scale
+  if is_incomplete(window, @latest_drop, @now) { fail :incomplete }
   ready = @ready[Int(window)]
   if ready.elapsed > 0 {
     return @average(window, ready.price_time, Int(ready.elapsed), places)

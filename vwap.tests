@@ -180,6 +180,89 @@ test "an average that can't be given says why" {
   expect engine.vwap(:one_minute, 2) == int_max
 }
 
+fn full_engine() -> Engine {
+  engine_with([trade_at(0, 100_00, 100), trade_at(1, 100_00, 100)], capacity: 2)
+}
+
+fn engine_with_a_drop() -> Engine {
+  var engine = full_engine()
+  expect engine.add(trade_at(2, 90_00, 800)) fails :ring_full
+  engine
+}
+
+test "a dropped trade withholds the averages, but not the sums or the range" {
+  engine = engine_with_a_drop()
+  window = each(Window.all)
+  expect_averages(engine, window, :withheld(:incomplete))
+  expect engine.vwap(window, 19) fails :bad_scale
+  expect engine.twap(window, 19) fails :bad_scale
+  expect engine.sums(window) == Sums { count: 2, volume: 200, notional: 200 * 100_00 }
+  expect engine.price_range(window) == PriceRange { lowest: 100_00, highest: 100_00 }
+}
+
+test "each window's averages come back when the dropped trade would have left it" {
+  var engine = engine_with_a_drop()
+  engine.advance(62 * second - 1)
+  expect_averages(engine, :one_minute, :withheld(:incomplete))
+  engine.advance(62 * second)
+  expect_averages(engine, :one_minute, :withheld(:empty_window))
+  engine.add(trade_at(301, 95_00, 10))
+  expect_averages(engine, :one_minute, :average(95_00))
+  expect_averages(engine, :five_minutes, :withheld(:incomplete))
+  engine.advance(302 * second)
+  expect_all_averages(engine, :average(95_00))
+}
+
+test "the drop with the latest time counts, even if it's ahead of the clock" {
+  var engine = full_engine()
+  expect engine.add(trade_at(200, 90_00, 800)) fails :ring_full
+  expect_all_averages(engine, :withheld(:incomplete))
+  expect engine.add(trade_at(100, 90_00)) fails :ring_full
+  engine.advance(259 * second)
+  expect_averages(engine, :one_minute, :withheld(:incomplete))
+  engine.advance(260 * second)
+  expect_averages(engine, :one_minute, :withheld(:empty_window))
+}
+
+test "only a refusal for lack of room drops a trade" {
+  var engine = engine_with([trade_at(10, 100_00, int_max)], capacity: 2)
+  expect engine.add(trade_at(9, 90_00)) fails :out_of_order
+  expect engine.add(trade_at(11, 90_00, 0)) fails :bad_size
+  expect_all_averages(engine, :average(100_00))
+  expect engine.add(trade_at(11, 90_00)) fails :volume_overflow
+  expect_all_averages(engine, :withheld(:incomplete))
+}
+
+test "a dropped trade still counts once it's offered again and accepted" {
+  var engine = full_engine()
+  trade = trade_at(299, 90_00)
+  expect engine.add(trade) fails :ring_full
+  engine.advance(300 * second)
+  engine.add(trade)
+  expect_all_averages(engine, :withheld(:incomplete))
+}
+
+test "small trades after a drop get no average until it has aged out" {
+  var engine = engine_with([trade_at(0, 100_00)], capacity: 400)
+  expect engine.add(trade_at(1, 90_00, int_max)) fails :volume_overflow
+  for seconds in 2..=302 {
+    engine.add(trade_at(seconds, 100_00))
+    for (window, back_at) in [(Window.one_minute, 61), (Window.five_minutes, 301)] {
+      expected: Answer = if seconds < back_at { :withheld(:incomplete) } else { :average(100_00) }
+      expect_averages(engine, window, expected)
+    }
+  }
+}
+
+test "a drop counts at either end of time, and comes before an average that can't be rounded" {
+  trade = Trade { time: each(int_min, int_max), price: 100_25, size: 1 }
+  var engine = engine_with([trade], capacity: 1)
+  expect engine.add(trade) fails :ring_full
+  (window, scale) = (each(Window.all), each(1, 2, 18))
+  expect engine.vwap(window, scale) fails :incomplete
+  expect engine.twap(window, scale) fails :incomplete
+}
+
 test "a bad setup is refused" {
   expect Engine.new(Setup { capacity: each(0, -1), price_scale: 2 }) fails :bad_capacity
   expect Engine.new(Setup { capacity: 1, price_scale: each(-1, 19) }) fails :bad_scale

@@ -155,6 +155,8 @@ void each_missing_average_is_explained() {
   EXPECT(engine.vwap(Window::one_minute, 19) == Average{NoAverage::bad_scale});
   EXPECT(engine.vwap(Window::one_minute, 18) == Average{NoAverage::too_large});
   EXPECT(engine.vwap(Window::one_minute, 1) == Average{NoAverage::outside_prices});
+  EXPECT(engine.add({.time = 0, .price = 1, .size = 1}) == Refusal::ring_full);
+  EXPECT(engine.vwap(Window::one_minute, 3) == Average{NoAverage::incomplete});
 }
 
 template <class Call>
@@ -192,7 +194,7 @@ bool is_rounded(Average average, __int128 total, __int128 weight) {
 }
 
 void expect_recount(const Engine &engine, Window window, const std::deque<Trade> &recent,
-                    int64_t now) {
+                    int64_t now, std::optional<int64_t> latest_drop = std::nullopt) {
   int64_t span = (window == Window::one_minute ? 60 : 300) * second;
   vwap::Sums recount = {};
   int64_t lowest = INT64_MAX, highest = INT64_MIN;
@@ -216,8 +218,12 @@ void expect_recount(const Engine &engine, Window window, const std::deque<Trade>
 
   std::optional<vwap::PriceRange> range = engine.price_range(window);
   EXPECT(range.has_value() == (recount.count > 0));
-  if (!range) return;
-  EXPECT(range->lowest == lowest && range->highest == highest);
+  if (range) EXPECT(range->lowest == lowest && range->highest == highest);
+
+  bool is_incomplete = latest_drop && now - *latest_drop < span;
+  EXPECT((engine.vwap(window, 8) == Average{NoAverage::incomplete}) == is_incomplete);
+  EXPECT((engine.twap(window, 8) == Average{NoAverage::incomplete}) == is_incomplete);
+  if (!range || is_incomplete) return;
   EXPECT(is_rounded(engine.vwap(window, 8), recount.notional, recount.volume));
   EXPECT(is_rounded(engine.vwap(window, 12), recount.notional * 10'000, recount.volume));
   if (since < now) EXPECT(is_rounded(engine.twap(window, 8), price_time, now - since));
@@ -257,10 +263,13 @@ void a_full_day_leaves_the_sums_exact() {
 }
 
 // Small prices and sizes, as in a stock, with bursts, lulls and a few outsized trades. Every call is
-// checked against a recount, in a ring that's often full.
+// checked against a recount, in a ring that's often full. `spared` isn't offered the trades that
+// are dropped, so that its averages can always be checked.
 void a_stock_agrees_with_a_recount(int64_t capacity, int64_t price, int64_t now) {
   Engine engine({.capacity = capacity, .price_scale = 8});
+  Engine spared({.capacity = capacity, .price_scale = 8});
   std::deque<Trade> recent;
+  std::optional<int64_t> latest_drop;
   std::mt19937_64 random(capacity);
   int64_t longest_gap = 0;
   for (long count = 0; count < 60'000; count++) {
@@ -274,18 +283,22 @@ void a_stock_agrees_with_a_recount(int64_t capacity, int64_t price, int64_t now)
     bool is_full = std::ranges::count_if(recent, is_staying) == capacity;
     if (random() % 10 == 0) {
       engine.advance(trade.time);
+      spared.advance(trade.time);
     } else if (is_full) {
       EXPECT(engine.add(trade) == Refusal::ring_full);
+      latest_drop = std::max(latest_drop.value_or(INT64_MIN), trade.time);
       trade.time = now;
     } else {
-      EXPECT(!engine.add(trade));
+      EXPECT(!engine.add(trade) && !spared.add(trade));
       recent.push_back(trade);
     }
 
     now = trade.time;
     while (!recent.empty() && !is_staying(recent.front())) recent.pop_front();
-    expect_recount(engine, Window::one_minute, recent, now);
-    expect_recount(engine, Window::five_minutes, recent, now);
+    for (Window window : {Window::one_minute, Window::five_minutes}) {
+      expect_recount(engine, window, recent, now, latest_drop);
+      expect_recount(spared, window, recent, now);
+    }
   }
 }
 

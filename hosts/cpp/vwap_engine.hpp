@@ -31,6 +31,7 @@ enum class NoAverage : vwap_NoAverage {
   empty_window = vwap_NoAverage_empty_window,
   too_large = vwap_NoAverage_too_large,
   outside_prices = vwap_NoAverage_outside_prices,
+  incomplete = vwap_NoAverage_incomplete,
 };
 
 // These aren't aliases, since vwap.h hides its types, and gcc warns of a class that holds one.
