@@ -45,6 +45,7 @@ That prints 1006667 and 1002500, which are 100.6667 and 100.2500.
 |-|-|
 | `add(trade)` | Moves the engine's clock up to the trade, evicts, and adds it. Or it refuses, with `bad_size`, `out_of_order`, `too_late`, `ring_full` or `volume_overflow`. |
 | `advance(now)` | Moves the clock up, and evicts. Every answer is as of this clock. |
+| `reset()` | Forgets the trades, the drops and the clock, so that the engine answers as a new one would. It can't fail, and takes the same short time at any capacity. |
 | `vwap(window, scale)` | Weights each price by its size. |
 | `twap(window, scale)` | Weights each price by the time until the next trade, and the newest by the time until the clock. |
 | `sums(window)` | Gives the count, the volume and the 128-bit sum of price times size. |
@@ -63,6 +64,24 @@ That prints 1006667 and 1002500, which are 100.6667 and 100.2500.
 - `capacity` is the most trades that any five minutes may have. A slot takes 21.5 bytes, and the
   engine itself 960.
 - An engine has no lock, so give each to one thread.
+
+## A wild timestamp
+The engine can't tell a wild time from a long quiet spell, so there's no limit on how far its clock
+may jump. One far in the future evicts every trade, and the call that brings it gives no warning.
+
+**To notice one,** compare each time with your own clock before you pass it on. If one gets through,
+the good trades after it show that:
+- If it came in a trade, they're refused as `out_of_order`, and the averages are that trade's price.
+- If it came from `advance`, they're refused as `too_late`, and the windows are empty.
+- If `advance` was only one to five minutes ahead, they're accepted, but the minute stays empty. A
+  smaller slip gives no sign, though the windows lose their trades early.
+
+A stale trade gets those refusals too. So if a refused trade's time agrees with your own clock, it's
+the engine's clock that's wrong.
+
+**To recover,** call `reset()`, which is safe on the hot thread. Then add the last five minutes' good
+trades again, in order, if you've kept them. If you haven't, the averages cover only the trades since
+the reset, and aren't marked `incomplete`, so wait a window's length before you rely on them.
 
 ## Speed
 Both benchmarks build as the demo does. These times are from a shared Xeon server, and were often

@@ -135,6 +135,13 @@ fn Trial.advance(edit self, now: Int) {
   @spared.advance(now)
 }
 
+// The model starts over, as it would for a new engine.
+fn Trial.reset(edit self) {
+  @model = Model { capacity: @model.capacity, price_scale: @model.price_scale }
+  @engine.reset()
+  @spared.reset()
+}
+
 fn Trial.check(self, window: Window, scale: Int) {
   expect_same_answers(@engine, @model, window, scale)
   if @model.dropped.is_empty() { return }
@@ -157,27 +164,32 @@ fn expect_same_answers(engine: Engine, model: Model, window: Window, scale: Int)
 }
 
 // Each step is checked at the scales around the prices' own, and at `scale`.
-type Case { capacity: Capacity, price_scale: Places, scale: Places, start: Int, steps: List<Step> }
-
-test "the engine agrees with the model" (case: Case) {
-  Case { capacity, price_scale, scale, start, steps } = case
-  var trial = Trial(capacity, price_scale)
+fn Trial.follow(edit self, start: Int, steps: [Step], scale: Places) {
+  price_scale = @model.price_scale
   var time = start
   for step in steps {
     (:usual(gap, _, _) | :unusual(gap, _, _) | :advance(gap)) = step
     time = time.saturating_add(gap.nanoseconds)
     match step {
-      :usual(_, price, size) => trial.add(Trade { time, price, size })
-      :unusual(_, price, size) => trial.add(Trade { time, price, size })
-      :advance(_) => trial.advance(time)
+      :usual(_, price, size) => @add(Trade { time, price, size })
+      :unusual(_, price, size) => @add(Trade { time, price, size })
+      :advance(_) => @advance(time)
     }
 
     for window in Window.all {
-      for asked in [price_scale - 1, price_scale, price_scale + 1, scale] {
-        trial.check(window, asked)
-      }
+      for asked in [price_scale - 1, price_scale, price_scale + 1, scale] { @check(window, asked) }
     }
   }
+}
+
+type Case { capacity: Capacity, price_scale: Places, scale: Places, start: Int, steps: List<Step> }
+
+test "the engine agrees with the model, before a reset and after" (case: Case, later: List<Step>) {
+  var trial = Trial(case.capacity, case.price_scale)
+  trial.follow(case.start, case.steps, case.scale)
+  trial.reset()
+  for window in Window.all { trial.check(window, case.scale) }
+  trial.follow(case.start, later, case.scale)
 }
 
 // A stretch of trading in one manner. The engine may store and evict trades differently by how far
@@ -200,6 +212,8 @@ fn any_up_to(bits: Int) -> Int {
 
 fn any_sign() -> Int { sim.one_of([-1, 1]) }
 
+const capacities = [1, 9, 20, 56, 57, 120, 130, 200, 333]
+
 const first_times = [
   Int.min_value(),
   -100 * second,
@@ -220,27 +234,40 @@ const first_prices = [
   Int.max_value(),
 ]
 
-test "the engine agrees with the model over hundreds of trades" (price_scale: Places) {
-  set_time_limit(120s)
-  capacity = sim.one_of([1, 9, 20, 56, 57, 120, 130, 200, 333])
-  var trial = Trial(capacity, price_scale)
+fn Trial.trade_at_random(edit self, steps: Int) {
   var time = sim.one_of(first_times), price = sim.one_of(first_prices), usual = any_manner()
-  for _ in 0..500 {
+  for _ in 0..steps {
     if Sim.below(100) == 0 { usual = any_manner() }
     manner = if Sim.below(usual.odds_of_a_surprise) == 0 { any_manner() } else { usual }
     time = time.saturating_add(any_up_to(manner.gap_bits))
     if Sim.below(20) == 0 {
-      trial.advance(time.saturating_add(any_up_to(sim.one_of([0, 0, 0, 30, 36, 38]))))
+      @advance(time.saturating_add(any_up_to(sim.one_of([0, 0, 0, 30, 36, 38]))))
     } else {
       price = price.saturating_add(any_sign() * any_up_to(manner.move_bits))
       size = any_up_to(manner.size_bits) + 1
-      trial.add(Trade { time, price, size })
+      @add(Trade { time, price, size })
     }
 
     for window in Window.all {
-      expect trial.engine.sums(window) == trial.model.sums(window)
-      expect trial.engine.price_range(window) == trial.model.price_range(window)
-      if Sim.below(40) == 0 { trial.check(window, price_scale + Sim.below(7) - 3) }
+      expect @engine.sums(window) == @model.sums(window)
+      expect @engine.price_range(window) == @model.price_range(window)
+      if Sim.below(40) == 0 { @check(window, @model.price_scale + Sim.below(7) - 3) }
     }
+  }
+}
+
+test "the engine agrees with the model over hundreds of trades" (price_scale: Places) {
+  set_time_limit(120s)
+  var trial = Trial(sim.one_of(capacities), price_scale)
+  trial.trade_at_random(500)
+}
+
+// A reset leaves the old trades in the slots, at other times and prices than the new ones.
+test "so does one that's reset anywhere in its ring" (price_scale: Places) {
+  set_time_limit(120s)
+  var trial = Trial(sim.one_of(capacities), price_scale)
+  for _ in 0..3 {
+    trial.trade_at_random(Sim.below(300))
+    trial.reset()
   }
 }

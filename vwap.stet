@@ -48,7 +48,7 @@ pub type NoAverage = bad_scale | empty_window | too_large | outside_prices | inc
 const nothing_ready = [Ready {}; 2]
 
 // The recent trades of one instrument. Its clock is the latest time that `add` has accepted or
-// `advance` has been given, and both windows end there.
+// `advance` has been given since any `reset`, and both windows end there.
 pub type Engine {
   ready: [Ready; 2] = nothing_ready,  // There's one for each window.
   short: Slider = Slider.empty(),
@@ -132,15 +132,19 @@ spec fn Engine.refusal_of(self, trade: Trade) -> Refusal? {
   none
 }
 
+// Each call's claims fix its answer by the setup and these three, and by nothing else. So two new
+// engines with the same setup answer alike from then on.
+spec fn Engine.is_new(self) -> Bool {
+  @accepted == [] and @dropped == [] and @now == Int.min_value()
+}
+
 // This is the only call that allocates.
 export fn Engine.new(setup: Setup) -> Engine fails BadSetup {
   claim succeeds == (setup.capacity >= 1 and 0 <= setup.price_scale <= 18)
   claim if fails :bad_capacity { setup.capacity < 1 }
   claim if fails :bad_scale { not 0 <= setup.price_scale <= 18 }
   claim if succeeds {
-    result.accepted == []
-      and result.dropped == []
-      and result.now == Int.min_value()
+    result.is_new()
       and result.capacity == setup.capacity
       and result.price_scale == setup.price_scale
   }
@@ -150,6 +154,24 @@ export fn Engine.new(setup: Setup) -> Engine fails BadSetup {
 
   price_scale = Scale.of(setup.price_scale) else fail :bad_scale
   Engine { price_scale, capacity, tape: Tape.new(capacity) }
+}
+
+// Forgets the trades, the drops and the clock, so that the engine answers as a new one would.
+export fn Engine.reset(edit self) {
+  claim @is_new() and @capacity == old @capacity and @price_scale == old @price_scale
+  claim never panics
+  claim never allocates
+  claim never frees
+  claim terminates
+
+  @ready = nothing_ready
+  @short = Slider.empty()
+  @long = Slider.empty()
+  @now = Int.min_value()
+  @latest_drop = none
+  @tape.clear()
+  @accepted = proof_only([])
+  @dropped = proof_only([])
 }
 
 // Moves the clock up to the trade's time, and adds the trade to each window that it's inside. A
@@ -299,8 +321,8 @@ inline fn withhold_incomplete(edit ready: [Ready; 2], latest_drop: Int?, now: In
   if is_incomplete(:one_minute, latest_drop, now) { ready[Int(Window.one_minute)] = Ready {} }
 }
 
-// Moves the clock up to `now`, and evicts the trades that have aged out. The clock never goes back,
-// so an earlier time does nothing.
+// Moves the clock up to `now`, and evicts the trades that have aged out. An earlier time does
+// nothing, since only `reset` takes the clock back.
 export fn Engine.advance(edit self, now: Int) {
   claim @now == max(old @now, now) and @accepted == old @accepted and @dropped == old @dropped
   claim never panics

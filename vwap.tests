@@ -263,6 +263,38 @@ test "a drop counts at either end of time, and comes before an average that can'
   expect engine.twap(window, scale) fails :incomplete
 }
 
+test "a reset recovers from a wild time" {
+  var engine = engine_with([trade_at(86_400, 100_00)], capacity: 2)
+  expect engine.add(trade_at(11, 101_00, 100)) fails :out_of_order
+  engine.reset()
+  window = each(Window.all)
+  expect engine.sums(window) == Sums { count: 0, volume: 0, notional: 0 }
+  expect engine.price_range(window) is none
+  expect_averages(engine, window, :withheld(:empty_window))
+
+  engine.add(trade_at(11, 101_00, 100))
+  engine.add(trade_at(41, 103_00, 300))
+  expect engine.vwap(window, 2) == 102_50 and engine.twap(window, 2) == 101_00
+  expect engine.price_range(window) == PriceRange { lowest: 101_00, highest: 103_00 }
+}
+
+test "a reset forgets the drops, and keeps the capacity" {
+  var engine = engine_with_a_drop()
+  engine.reset()
+  for price in [50_00, 52_00] { engine.add(trade_at(0, price)) }
+  window = each(Window.all)
+  expect engine.vwap(window, 2) == 51_00 and engine.twap(window, 2) == 52_00
+  expect engine.add(trade_at(0, 51_00)) fails :ring_full
+}
+
+test "a reset takes the clock all the way back" {
+  var engine = full_engine()
+  engine.advance(int_max)
+  engine.reset()
+  engine.add(Trade { time: int_min, price: 7, size: 1 })
+  expect_all_averages(engine, :average(7))
+}
+
 test "a bad setup is refused" {
   expect Engine.new(Setup { capacity: each(0, -1), price_scale: 2 }) fails :bad_capacity
   expect Engine.new(Setup { capacity: 1, price_scale: each(-1, 19) }) fails :bad_scale

@@ -164,6 +164,17 @@ pub fn Tape.new(slot_count: Int) -> Tape {
   Tape { small, words, spills, extremes, history: proof_only(History { small }) }
 }
 
+// Forgets every trade. No slot is read until it has been written again, so the slots stay as they
+// are, and the next trade goes wherever `end` is.
+pub fn Tape.clear(edit self) {
+  claim @slot_count() == (old self).slot_count() and @history.trades == []
+
+  @newest = no_trade
+  @totals = Totals {}
+  @quick_end = 0
+  @history = proof_only(History { small: @small })
+}
+
 pub fn Tape.slot_count(self) -> Size { @words.size }
 
 // Adds a trade if it's small, it's a small step from the newest, and `allow_quick` has left room.

@@ -302,6 +302,38 @@ void a_stock_agrees_with_a_recount(int64_t capacity, int64_t price, int64_t now)
   }
 }
 
+// This recovers as README.md says, by replaying the recent trades. The wild time comes at a
+// different place in the ring each round.
+void a_reset_recovers_from_a_wild_time(bool is_in_a_trade) {
+  Engine engine({.capacity = 500, .price_scale = 8});
+  std::deque<Trade> recent;
+  std::mt19937_64 random(1);
+  Trade trade = {.time = 0, .price = 250'0000, .size = 0};
+  for (long count = 1; count <= 20'000; count++) {
+    trade.time += second + random() % second;
+    trade.price += int64_t(random() % 201) - 100;
+    trade.size = 1 + random() % 5'000;
+    recent.push_back(trade);
+    while (trade.time - recent.front().time >= 300 * second) recent.pop_front();
+
+    if (count % 101 > 0) {
+      EXPECT(!engine.add(trade));
+    } else {
+      int64_t wild = trade.time + 86'400 * second;
+      if (is_in_a_trade) {
+        EXPECT(!engine.add({.time = wild, .price = 1, .size = 1}));
+      } else {
+        engine.advance(wild);
+      }
+      EXPECT(engine.add(trade) == (is_in_a_trade ? Refusal::out_of_order : Refusal::too_late));
+      engine.reset();
+      for (const Trade &again : recent) EXPECT(!engine.add(again));
+    }
+    expect_recount(engine, Window::one_minute, recent, trade.time);
+    expect_recount(engine, Window::five_minutes, recent, trade.time);
+  }
+}
+
 // The engine sums small trades in 64 bits. These are the largest that could pass for small, in a
 // ring that holds enough of them to overflow that.
 void a_huge_ring_of_small_trades_is_summed_exactly(int64_t size) {
@@ -332,6 +364,8 @@ void a_burst_touches_no_new_memory(int64_t size) {
   EXPECT(engine.add({.time = capacity, .price = 1, .size = 1}) == Refusal::ring_full);
   EXPECT(!engine.add({.time = 600 * second, .price = 1, .size = 1}));
   EXPECT(engine.sums(Window::five_minutes).count == 1);
+  engine.reset();
+  EXPECT(engine.sums(Window::five_minutes).count == 0);
   EXPECT(heap_calls == calls);
 
   // Slots that start-up had only reserved would fault thousands of times here.
@@ -367,6 +401,7 @@ int main() {
   for (int64_t start : {INT64_MIN, -1'000 * second, INT64_MAX - 1'000'000 * second}) {
     a_stock_agrees_with_a_recount(500, 250'0000, start);
   }
+  for (bool is_in_a_trade : {false, true}) a_reset_recovers_from_a_wild_time(is_in_a_trade);
   for (int64_t size : {60'000, 65'535}) a_huge_ring_of_small_trades_is_summed_exactly(size);
   std::puts("engine_test passed");
 }

@@ -64,7 +64,8 @@ struct Sums {
 #pragma GCC diagnostic push
 #pragma GCC diagnostic ignored "-Wattributes"
 
-// One instrument's engine. It has no lock, so no other thread may use it during `add` or `advance`.
+// One instrument's engine. It has no lock, so no other thread may use it during `add`, `advance`
+// or `reset`.
 class Engine {
  public:
   // Throws std::invalid_argument for a bad setting, and std::bad_alloc if the slots don't fit.
@@ -96,6 +97,8 @@ class Engine {
   }
 
   void advance(int64_t now) noexcept { vwap_Engine_advance(&engine_, now); }
+
+  void reset() noexcept { vwap_Engine_reset(&engine_); }
 
   Average vwap(Window window, int64_t scale) const noexcept {
     return to_average(vwap_Engine_vwap(&engine_, to_byte(window), scale));
