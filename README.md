@@ -113,16 +113,23 @@ These hold after any sequence of calls, for all prices, sizes, times and capacit
 - **Range.** `price_range` gives the lowest and the highest price of those same trades, and gives
   none just when there are none.
 - **Averages.** `vwap` and `twap` give the exact weighted average of those trades as of the clock,
-  rounded once, half to even, at the scale that was asked for. A window that has trades gives it
-  whenever the rounded number fits in 64 bits and is in the window's range, and otherwise the right
-  reason. At the prices' own scale it always gives one.
+  rounded once, half to even, at the scale that was asked for. A window that has trades and isn't
+  incomplete gives it whenever the rounded number fits in 64 bits and is in the window's range, and
+  otherwise the right reason. At the prices' own scale such a window always gives one.
+- **Drops.** At any valid scale, an average is `incomplete` just when some trade has been dropped,
+  and the clock isn't yet the window's whole length past its time.
 - **An average is never outside the window's range.** At the prices' scale or a finer one, that
   follows from the arithmetic. At a coarser one it's checked on every call, and the check is proved
   to give `outside_prices` only when the rounded average really is outside.
 - **Refusals.** `add` refuses a trade for the first of its five reasons that applies, and for no
-  other. So one that's stamped earlier than the last accepted one is refused, a good one that has
-  room is accepted, and a full ring never overwrites or grows. A refusal changes nothing.
+  other. So one that's stamped earlier than the last accepted one is refused, a good one that's in
+  time and has room is accepted, and a full ring never overwrites or grows. A drop changes only
+  which averages are `incomplete`, and any other refusal changes nothing.
+- **Every accepted trade joins the five-minute window.**
 - **The clock** is the latest time that `add` has accepted or `advance` has been given.
+- **Reset.** `reset` keeps the setup, and leaves no trades, no drops and a new engine's clock. Every
+  answer is fixed by those alone, so nothing from before affects one. The rules above then count
+  from the reset.
 - **No call panics.** After start-up, none allocates, frees or loops forever.
 
 The claims are in vwap.stet, and their words are defined there, in engine/recount.stet and by
@@ -137,7 +144,7 @@ They're about the Stet source. These are only tested:
   processors. test/hosts.sh and test/processors.sh run the same C++ tests on all three, and the
   second reports a skip if the machine can't run one. Those tests compare the engine with a recount,
   over a day of 17 million trades and at both ends of the clock. They also check that a burst of a
-  million, small or large, causes no heap call and almost no page faults.
+  million, small or large, causes no heap call and almost no page faults, and nor does a reset.
 - **The C++ wrapper and the demo.**
 
 These are checked at run time, and tested:
