@@ -13,7 +13,10 @@ pub table Window | span: Int {
 // The latest time that has left the window at `now`, or none if that would be before any Int.
 pub inline fn Window.cutoff(self, now: Int) -> Int? { now.checked_sub(@span) }
 
-pub inline fn Window.covers(self, time: Int, now: Int) -> Bool { i128(now) - time < @span }
+pub inline fn Window.covers(self, time: Int, now: Int) -> Bool {
+  cutoff = @cutoff(now) else return true
+  time > cutoff
+}
 
 pub data PriceRange { lowest: Int, highest: Int }
 
