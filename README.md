@@ -79,9 +79,9 @@ the good trades after it show that:
 A stale trade gets those refusals too. So if a refused trade's time agrees with your own clock, it's
 the engine's clock that's wrong.
 
-**To recover,** call `reset()`, which is safe on the hot thread. Then add the last five minutes' good
-trades again, in order, if you've kept them. If you haven't, the averages cover only the trades since
-the reset, and aren't marked `incomplete`, so wait a window's length before you rely on them.
+**To recover,** call `reset()`, which is safe on the hot thread. Then add the last five minutes'
+good trades again, in order, if you've kept them. If you haven't, the averages cover only the trades
+since the reset, and aren't marked `incomplete`, so wait a window's length before you rely on them.
 
 ## Speed
 Both benchmarks build as the demo does. These times are from a shared Xeon server, and were often
