@@ -4,24 +4,32 @@
 There are none.
 
 ## Rules that must always hold
-1. **The sums never drift.** After any adds and evictions, each window's sums equal a fresh recount
-   of exactly the accepted trades that are still inside it.
+1. **The sums never drift.** After any adds, cancels, corrections and evictions, each window's sums,
+   range and averages equal a fresh recount of exactly the trades that still stand in it, as
+   corrected.
 2. **An average is never rounded wrongly.** It's the exact quotient, rounded once, half to even, at
    the scale that was asked for.
 3. **An average is never below the window's lowest price, or above its highest.** One that would
    round to outside them is `outside_prices`.
-4. **A trade stamped earlier than the last accepted one is refused.**
+4. **A trade stamped earlier than the last accepted one is refused,** even if that one has been
+   cancelled.
 5. **No trade is lost silently.** A full ring is reported, and never grows or overwrites. So is a
    five minutes' volume that would pass 2^63 - 1 units. A trade that's refused for either is
-   *dropped*, which changes nothing but what rule 6 says. Any other refusal changes nothing at all,
-   and a good trade that's in time and has room is never refused.
+   *dropped*, which changes nothing but what rule 6 says. A correction that's refused for its volume
+   counts as a dropped trade, at the time of the trade that it named. Any other refusal changes
+   nothing at all, and a good trade that's in time and has room is never refused.
 6. **No average is given for a window that lacks a dropped trade, and none is withheld as
    `incomplete` otherwise.** A window lacks one until the clock is the window's whole length past
-   its time, even if it's stamped later than the clock, or is offered again and accepted.
+   its time, even if it's stamped later than the clock, or is offered again and accepted. No cancel
+   or correction ends that sooner.
 7. **Every accepted trade joins at least the five-minute window.** One that's five minutes or more
    behind the clock is `too_late`.
 8. **After `reset`, nothing from before affects any answer.** It can't fail.
-9. **Adding a trade, asking for an average or resetting never allocates or frees.**
+9. **Adding, cancelling or correcting a trade, asking for an average or resetting never allocates or
+   frees.**
+10. **A cancel or a correction that succeeds changes exactly one trade, and one that's refused
+    changes none.** Neither moves the clock. Both work on every trade in the five minutes, whatever
+    its price and size, any number of times.
 
 ## Other rules
 - A trade leaves a window at the moment that it's exactly one minute, or five minutes, old.
@@ -38,5 +46,12 @@ There are none.
 - The trades that a new one ages out make room for it, so they never cause `ring_full`.
 - If several refusals apply, the first of `bad_size`, `out_of_order`, `too_late`, `ring_full` and
   `volume_overflow` is given.
+- A cancel or a correction is refused for the first of `bad_size`, `too_late`, `not_found` and
+  `volume_overflow` that applies. Only a new size can be `bad_size`, so naming a trade by a size
+  that isn't positive is `not_found`.
+- A corrected trade keeps its place among the trades of the same time. So of several that match, the
+  one that was accepted last is chosen, and not the one that was corrected last.
+- Once a trade is cancelled, the price before it stands until the next remaining trade, or the
+  clock.
 - `bad_scale` comes before `incomplete`, which comes before every other reason for having no
   average.
