@@ -282,8 +282,13 @@ pub inline fn Tape.read(self, edit cursor: Cursor) -> Step {
   claim @has_cursor(cursor) and @index_at(cursor.slot) == at + 1
   claim result.leads(@history.trades[at], @history.trades[at + 1])
 
+  proof step_is_there(self, cursor.slot)
+  @read_slot(edit cursor)
+}
+
+// This also reads a step that the tape has forgotten, so long as nothing has overwritten it.
+inline fn Tape.read_slot(self, edit cursor: Cursor) -> Step {
   slot = cursor.slot
-  proof step_is_there(self, slot)
   word = @words[slot]
   step = if word >= 0 {
     small = SmallStep { word }
@@ -297,6 +302,47 @@ pub inline fn Tape.read(self, edit cursor: Cursor) -> Step {
   next = slot_after(slot, @words.size)
   cursor = Cursor { slot: next, time: cursor.time + step.gap, price: step.next_price }
   step
+}
+
+// How many trades after `oldest` the last one that equals `wanted` is.
+pub fn Tape.find_last(self, oldest: Cursor, wanted: Trade) -> Size? {
+  count = @trades_from(oldest.slot)
+  if @newest == wanted { return count - 1 }
+  var cursor = oldest, found: Size? = none
+  for n in 0..count - 1 {
+    Cursor { time, price, .. } = cursor
+    if time > wanted.time { break }
+    step = @read(edit cursor)
+    if wanted == (Trade { time, price, size: step.size }) { found = n }
+  }
+
+  found
+}
+
+// Keeps just the trades from `oldest` on, with `replacement` or nothing in place of the one that's
+// `at` after it. Returns where the first of them is now, if any are left.
+//
+// The tape is cleared, and each trade is read from the front of the ring and pushed at the back. A
+// push only takes a slot that's free or has been read, so this works in a full ring. It also leaves
+// the tape just as ordinary pushes would, so no other call has to know of it.
+pub fn Tape.rewrite(edit self, oldest: Cursor, at: Size, replacement: Trade?) -> Cursor? {
+  count = @trades_from(oldest.slot)
+  last = @newest
+  @clear()
+  var cursor = oldest, first: Cursor? = none
+  for n in 0..count {
+    var trade = last
+    if n < count - 1 {
+      Cursor { time, price, .. } = cursor
+      trade = Trade { time, price, size: @read_slot(edit cursor).size }
+    }
+
+    if n == at { trade = replacement else continue }
+    _ = @push(trade, follows: first is not none)
+    if first is none { first = @newest_cursor() }
+  }
+
+  first
 }
 
 // The words of a batch of steps from `slot` on, if there are that many before the ring's end, and

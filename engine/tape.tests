@@ -31,3 +31,59 @@ test "a tape goes around its slots" {
     expect cursor.price == (time - 1) << (2 * time - 2)
   }
 }
+
+// The steps between these are small, and too large for a word in each of the three ways.
+const mixed = [
+  Trade { time: 0, price: 100, size: 1 },
+  Trade { time: 0, price: 101, size: 1 << 40 },
+  Trade { time: 0, price: 100, size: 1 },
+  Trade { time: 5, price: Int.min_value(), size: 2 },
+  Trade { time: 6, price: 100, size: 3 },
+  Trade { time: 1 << 35, price: 99, size: 4 },
+]
+
+// Pushes the trades, and returns where the first is.
+fn Tape.start_with(edit self, trades: [Trade]) -> Cursor {
+  @clear()
+  _ = @push(trades[0], follows: false)
+  oldest = @newest_cursor()
+  for trade in trades[1..] { _ = @push(trade, follows: true) }
+  oldest
+}
+
+fn Tape.list_from(self, oldest: Cursor?) -> List<Trade> {
+  var cursor = oldest else return []
+  var trades = List<Trade>()
+  while cursor.slot != @end {
+    Cursor { time, price, .. } = cursor
+    trades.push(Trade { time, price, size: @read(edit cursor).size })
+  }
+
+  trades + [@newest]
+}
+
+test "the last trade that matches in time, price and size is found" {
+  var tape = Tape.new(mixed.size)
+  oldest = tape.start_with(mixed)
+  wanted = each(mixed)
+  expect tape.find_last(oldest, wanted) == mixed.find_last_where(trade => trade == wanted)
+  expect tape.find_last(oldest, Trade { ..wanted, time: 1 }) is none
+  expect tape.find_last(oldest, Trade { ..wanted, price: 1 }) is none
+  expect tape.find_last(oldest, Trade { ..wanted, size: 9 }) is none
+}
+
+test "any trade can be taken out or replaced, wherever a full ring starts" {
+  trades = mixed[..each(1..=mixed.size)]
+  var tape = Tape.new(trades.size)
+  _ = tape.start_with(trades[..each(1..=trades.size)])
+  oldest = tape.start_with(trades)
+
+  at = each(0..trades.size)
+  time = trades[at].time
+  replacement: Trade? =
+    each(none, Trade { time, price: 98, size: 7 }, Trade { time, price: -1, size: 7 })
+  var expected = copy trades
+  if replacement is some(trade) { expected[at] = trade } else { _ = expected.remove(at) }
+  first = tape.rewrite(oldest, at, replacement)
+  expect tape.list_from(first) == expected
+}
