@@ -59,14 +59,17 @@ pub type Engine {
   tape: Tape,
   capacity: Int,
 
-  // Only proofs keep these histories.
+  // Only proofs keep these histories. Order is judged by the trades that `add` has `accepted`, and
+  // the windows are made of those that are `standing`.
   accepted: ProofOnly<List<Trade>> = proof_only([]),
+  standing: ProofOnly<List<Trade>> = proof_only([]),
   dropped: ProofOnly<List<Trade>> = proof_only([]),
 }
-  claim every trade in @accepted { trade.size >= 1 }
-  claim is_in_order(@accepted) and @tape.newest.time <= @now
+  claim every trade in @standing { trade.size >= 1 }
+  claim is_in_order(@standing) and is_in_order(@accepted)
   claim @tape.newest.time == (@accepted.last()?.time else Int.min_value())
-  claim @tape.history.trades == @accepted and @tape.slot_count() == @capacity
+  claim @tape.newest.time <= @now
+  claim @tape.history.trades == @standing and @tape.slot_count() == @capacity
   // Each window starts just after the trades that have left it.
   claim @short.has_slid(@tape, edge(:one_minute, @now))
   claim @long.has_slid(@tape, edge(:five_minutes, @now))
@@ -88,11 +91,21 @@ pub type Engine {
     @price_scale == old @price_scale and @capacity == old @capacity
   }
 
-spec fn Engine.trades_in(self, window: Window) -> [Trade] { inside(@accepted, window, @now) }
+spec fn Engine.trades_in(self, window: Window) -> [Trade] { inside(@standing, window, @now) }
 
 // A dropped trade belongs in the window, or is stamped later than the clock.
 spec fn Engine.lacks_a_trade(self, window: Window) -> Bool {
   any trade in @dropped { recount.is_inside(trade.time, window, @now) }
+}
+
+spec fn Engine.has_trades_of(self, before: Engine) -> Bool {
+  @accepted == before.accepted and @standing == before.standing
+}
+
+spec fn Engine.has_added(self, trade: Trade, before: Engine) -> Bool {
+  @accepted == before.accepted + [trade]
+    and @standing == before.standing + [trade]
+    and @now == max(before.now, trade.time)
 }
 
 // This is `before`, except that it has dropped the trade.
@@ -123,7 +136,7 @@ spec fn Engine.is_among_prices(self, window: Window, average: Int, scale: Int) -
 
 // A trade is refused for the first of these reasons that applies, and for no other.
 spec fn Engine.refusal_of(self, trade: Trade) -> Refusal? {
-  staying = inside(@accepted, :five_minutes, max(@now, trade.time))
+  staying = inside(@standing, :five_minutes, max(@now, trade.time))
   if trade.size <= 0 { return :bad_size }
   if @accepted.last() is some(last) and trade.time < last.time { return :out_of_order }
   if not recount.is_inside(trade.time, :five_minutes, @now) { return :too_late }
@@ -132,10 +145,10 @@ spec fn Engine.refusal_of(self, trade: Trade) -> Refusal? {
   none
 }
 
-// Each call's claims fix its answer by the setup and these three, and by nothing else. So two new
+// Each call's claims fix its answer by the setup and these four, and by nothing else. So two new
 // engines with the same setup answer alike from then on.
 spec fn Engine.is_new(self) -> Bool {
-  @accepted == [] and @dropped == [] and @now == Int.min_value()
+  @accepted == [] and @standing == [] and @dropped == [] and @now == Int.min_value()
 }
 
 // This is the only call that allocates.
@@ -171,6 +184,7 @@ export fn Engine.reset(edit self) {
   @latest_drop = none
   @tape.clear()
   @accepted = proof_only([])
+  @standing = proof_only([])
   @dropped = proof_only([])
 }
 
@@ -180,10 +194,7 @@ export fn Engine.reset(edit self) {
 export simd fn Engine.add(edit self, trade: Trade) fails Refusal {
   spec refusal = (old self).refusal_of(trade)
   claim if refusal is some(reason) { fails reason }
-  claim if refusal is none {
-    succeeds and @accepted == old @accepted + [trade] and @now == max(old @now, trade.time)
-  }
-
+  claim if refusal is none { succeeds and @has_added(trade, old self) }
   claim if refusal is some(:ring_full | :volume_overflow) {
     @has_only_dropped(trade, old self)
   } else {
@@ -191,12 +202,9 @@ export simd fn Engine.add(edit self, trade: Trade) fails Refusal {
   }
 
   // Whatever that rule says, no trade is lost, let in out of order, or partly added.
-  claim if succeeds {
-    @accepted == old @accepted + [trade] and @now == max(old @now, trade.time)
-  }
-
+  claim if succeeds { @has_added(trade, old self) }
   claim if trade.size <= 0 or (any earlier in old @accepted { earlier.time > trade.time }) { fails }
-  claim if fails { @accepted == old @accepted and @now == old @now }
+  claim if fails { @has_trades_of(old self) and @now == old @now }
 
   // No window passes for whole without a trade that was turned away for lack of room.
   claim if fails :ring_full or fails :volume_overflow {
@@ -220,6 +228,7 @@ export simd fn Engine.add(edit self, trade: Trade) fails Refusal {
     proof quick_trade_is_good(old self, @tape)
     @now = trade.time
     @accepted = proof_only(@accepted + [trade])
+    @standing = proof_only(@standing + [trade])
     @ready[Int(Window.one_minute)] = @short.slide_to_newest(@tape, :one_minute)
     @ready[Int(Window.five_minutes)] = @long.slide_to_newest(@tape, :five_minutes)
     withhold_incomplete(edit @ready, @latest_drop, @now)
@@ -232,10 +241,7 @@ export simd fn Engine.add(edit self, trade: Trade) fails Refusal {
 fn Engine.add_any(edit self, trade: Trade) fails Refusal {
   spec refusal = (old self).refusal_of(trade)
   claim if refusal is some(reason) { fails reason }
-  claim if refusal is none {
-    succeeds and @accepted == old @accepted + [trade] and @now == max(old @now, trade.time)
-  }
-
+  claim if refusal is none { succeeds and @has_added(trade, old self) }
   claim if refusal is some(:ring_full | :volume_overflow) {
     @has_only_dropped(trade, old self)
   } else {
@@ -267,6 +273,7 @@ fn Engine.add_any(edit self, trade: Trade) fails Refusal {
   @long.take_in(@tape, previous, mark, :five_minutes, now)
   @tape.allow_quick(@capacity - held.count - 1, Int.max_value() - held.volume - trade.size)
   @accepted = proof_only(@accepted + [trade])
+  @standing = proof_only(@standing + [trade])
   if trade.time == now {
     @ready[Int(Window.one_minute)] = @short.slide_to_newest(@tape, :one_minute)
     @ready[Int(Window.five_minutes)] = @long.slide_to_newest(@tape, :five_minutes)
@@ -281,7 +288,7 @@ fn Engine.add_any(edit self, trade: Trade) fails Refusal {
 // at `now`.
 inline fn Engine.check_room(self, trade: Trade, now: Int) -> Sums fails Refusal {
   proved require now >= @now, trade.size >= 1
-  spec recent = inside(@accepted, :five_minutes, now)
+  spec recent = inside(@standing, :five_minutes, now)
   claim if recent.size >= @capacity {
     fails :ring_full
   } else if volume_of(recent) + trade.size > Int.max_value() {
@@ -293,7 +300,7 @@ inline fn Engine.check_room(self, trade: Trade, now: Int) -> Sums fails Refusal 
   }
 
   held = @sums_at(@long, :five_minutes, @now)
-  proof recount.windows_only_shrink(@accepted, :five_minutes, @now, now)
+  proof recount.windows_only_shrink(@standing, :five_minutes, @now, now)
   if @lack_of_room(trade, held) is none { return held }
 
   // The trades that this one ages out make room for it. They only leave if it's accepted.
@@ -324,7 +331,7 @@ inline fn withhold_incomplete(edit ready: [Ready; 2], latest_drop: Int?, now: In
 // Moves the clock up to `now`, and evicts the trades that have aged out. An earlier time does
 // nothing, since only `reset` takes the clock back.
 export fn Engine.advance(edit self, now: Int) {
-  claim @now == max(old @now, now) and @accepted == old @accepted and @dropped == old @dropped
+  claim @now == max(old @now, now) and @has_trades_of(old self) and @dropped == old @dropped
   claim never panics
   claim never allocates
   claim never frees
@@ -334,7 +341,7 @@ export fn Engine.advance(edit self, now: Int) {
 }
 
 inline fn Engine.move_clock(edit self, now: Int) {
-  claim @now == max(old @now, now) and @accepted == old @accepted and @dropped == old @dropped
+  claim @now == max(old @now, now) and @has_trades_of(old self) and @dropped == old @dropped
 
   if now <= @now { return }
 
@@ -488,7 +495,7 @@ export fn Engine.sums(self, window: Window) -> Sums {
 
 inline fn Engine.sums_at(self, slider: Slider, window: Window, now: Int) -> Sums {
   proved require slider.has_slid(@tape, edge(window, now)), now >= @now
-  spec recent = inside(@accepted, window, now)
+  spec recent = inside(@standing, window, now)
   claim result.count == recent.size <= result.volume
   claim result.volume == volume_of(recent) and result.notional == notional_of(recent)
 

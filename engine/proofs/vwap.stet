@@ -18,7 +18,7 @@ proof fn windows_are_the_ends(tape: Tape, now: Int) {
 // A trade that the tape took without a check is one that had room.
 proof fn quick_trade_is_good(before: Engine, tape: Tape) {
   spec trade = tape.newest
-  spec seen = before.accepted.size
+  spec seen = before.standing.size
 
   require tape.extends(before.tape, trade, true), trade.time >= before.now
   require tape.small.has(trade.price, trade.size), is_small_step(tape.history, seen - 1)
@@ -44,12 +44,12 @@ proof fn quick_trade_is_good(before: Engine, tape: Tape) {
   history.since_is_a_recount(past, passed(past.trades, was))
   history.since_is_bounded(past, passed(past.trades, was))
   history.trade_is_added(past, trade, true)
-  recount.windows_only_shrink(before.accepted, :five_minutes, before.now, trade.time)
+  recount.windows_only_shrink(before.standing, :five_minutes, before.now, trade.time)
 }
 
 // The long window's oldest trade, or else the newest, which the tape always holds.
 spec fn Engine.oldest_needed(self) -> Position {
-  Position { index: min(passed(@accepted, edge(:five_minutes, @now)), max(@accepted.size - 1, 0)) }
+  Position { index: min(passed(@standing, edge(:five_minutes, @now)), max(@standing.size - 1, 0)) }
 }
 
 proof fn long_window_is_held(engine: Engine) {
@@ -75,8 +75,8 @@ proof fn sliders_follow_push(before: Engine, released: Tape, tape: Tape) {
   require released.continues(before.tape), released.history.first == before.oldest_needed().index
   require tape.extends(released, tape.newest, follows)
 
-  claim before.short.follows(tape, edge(:one_minute, before.now), before.accepted.size)
-  claim before.long.follows(tape, edge(:five_minutes, before.now), before.accepted.size)
+  claim before.short.follows(tape, edge(:one_minute, before.now), before.standing.size)
+  claim before.long.follows(tape, edge(:five_minutes, before.now), before.standing.size)
   claim tape.history.held_volume()
     == tape.newest.size + if follows { released.history.held_volume() } else { 0 }
 
@@ -90,7 +90,7 @@ proof fn sliders_follow_push(before: Engine, released: Tape, tape: Tape) {
 
 // The range that a slider finds, if nothing stops its search.
 spec fn Engine.whole_range(self, window: Window) -> PriceRange {
-  history.range_of(@accepted, passed(@accepted, edge(window, @now)), @accepted.size)
+  history.range_of(@standing, passed(@standing, edge(window, @now)), @standing.size)
 }
 
 proof fn range_is_of_window(engine: Engine, window: Window) {
@@ -100,7 +100,7 @@ proof fn range_is_of_window(engine: Engine, window: Window) {
 
   windows_are_the_ends(engine.tape, engine.now)
   if recent.size > 0 {
-    history.range_is_exact(engine.accepted, passed(engine.accepted, edge(window, engine.now)))
+    history.range_is_exact(engine.standing, passed(engine.standing, edge(window, engine.now)))
   }
 }
 
