@@ -12,6 +12,7 @@ type Model {
   price_scale: Size,
   now: Int = Int.min_value(),
   accepted: List<Trade> = [],
+  standing: List<Trade> = [],
   dropped: List<Trade> = [],
 }
 
@@ -20,7 +21,7 @@ fn length_of(window: Window) -> Int {
 }
 
 fn Model.inside(self, window: Window) -> List<Trade> {
-  @accepted.filter(trade => trade.time > i128(@now) - length_of(window))
+  @standing.filter(trade => trade.time > i128(@now) - length_of(window))
 }
 
 fn Model.sums(self, window: Window) -> Sums {
@@ -81,7 +82,13 @@ fn Model.add(edit self, trade: Trade) fails Refusal {
   if trade.size < 1 { fail :bad_size }
   if @accepted.any(earlier => earlier.time > trade.time) { fail :out_of_order }
   if i128(@now) - trade.time >= 300 * second { fail :too_late }
-  next = Model { ..self, now: max(@now, trade.time), accepted: @accepted + [trade] }
+  next = Model {
+    ..self,
+    now: max(@now, trade.time),
+    accepted: @accepted + [trade],
+    standing: @standing + [trade],
+  }
+
   inside = next.inside(:five_minutes)
   var volume: i128 = 0
   for each in inside { volume += each.size }
@@ -89,6 +96,36 @@ fn Model.add(edit self, trade: Trade) fails Refusal {
   if inside.size > @capacity { fail :ring_full }
   if volume > Int.max_value() { fail :volume_overflow }
   self = next
+}
+
+fn Model.find(self, trade: Trade) -> Int fails Refusal {
+  if i128(@now) - trade.time >= 300 * second { fail :too_late }
+  @standing.find_last_where(each => each == trade) else fail :not_found
+}
+
+fn Model.cancel(edit self, trade: Trade) fails Refusal { _ = @standing.remove(@find(trade)) }
+
+// Which trade a cancel names. Those that were only accepted may have been cancelled since.
+type Source = standing | accepted | dropped | other_time | other_price | other_size
+
+// The trade that's `back` from the latest of its kind, or a made-up one if there are none.
+fn Model.pick(self, source: Source, back: Size) -> Trade {
+  trades = if source == :accepted {
+    @accepted
+  } else if source == :dropped {
+    @dropped
+  } else {
+    @standing
+  }
+
+  if trades.is_empty() { return Trade { time: @now, price: 1, size: 1 } }
+  trade = trades[trades.size - 1 - back % trades.size]
+  match source {
+    :standing | :accepted | :dropped => trade
+    :other_time => Trade { ..trade, time: trade.time ^ 1 }
+    :other_price => Trade { ..trade, price: trade.price ^ 1 }
+    :other_size => Trade { ..trade, size: trade.size ^ 1 }
+  }
 }
 
 // The gaps are chosen so that trades often tie, and often land on a window's very edge.
@@ -105,7 +142,7 @@ table Gap      | nanoseconds: Int {
 }
 
 type Small = Int where 1 <= it <= 30
-type Step = usual(Gap, Small, Small) | unusual(Gap, Int, Int) | advance(Gap)
+type Step = usual(Gap, Small, Small) | unusual(Gap, Int, Int) | advance(Gap) | cancel(Source, u8)
 type Places = Int where 0 <= it <= 18
 type Capacity = Int where 1 <= it <= 12
 
@@ -127,6 +164,17 @@ fn Trial.add(edit self, trade: Trade) {
 
   expect @engine.add(trade) succeeds
   expect @spared.add(trade) succeeds
+}
+
+fn Trial.cancel(edit self, trade: Trade) {
+  @model.cancel(trade) catch refusal {
+    expect @engine.cancel(trade) fails refusal
+    expect @spared.cancel(trade) fails refusal
+    return
+  }
+
+  expect @engine.cancel(trade) succeeds
+  expect @spared.cancel(trade) succeeds
 }
 
 fn Trial.advance(edit self, now: Int) {
@@ -168,12 +216,15 @@ fn Trial.follow(edit self, start: Int, steps: [Step], scale: Places) {
   price_scale = @model.price_scale
   var time = start
   for step in steps {
-    (:usual(gap, _, _) | :unusual(gap, _, _) | :advance(gap)) = step
-    time = time.saturating_add(gap.nanoseconds)
+    if step is (:usual(gap, _, _) | :unusual(gap, _, _) | :advance(gap)) {
+      time = time.saturating_add(gap.nanoseconds)
+    }
+
     match step {
       :usual(_, price, size) => @add(Trade { time, price, size })
       :unusual(_, price, size) => @add(Trade { time, price, size })
       :advance(_) => @advance(time)
+      :cancel(source, back) => @cancel(@model.pick(source, back))
     }
 
     for window in Window.all {
@@ -234,7 +285,15 @@ const first_prices = [
   Int.max_value(),
 ]
 
-fn Trial.trade_at_random(edit self, steps: Int) {
+// This favors the newest trade, and those at each window's edge.
+fn Model.any_trade(self) -> Trade {
+  count = @inside(sim.one_of(Window.all)).size
+  back = sim.one_of([0, max(count - 1, 0), count, Sim.below(count + 1)])
+  @pick(if Sim.below(4) == 0 { sim.one_of(Source.all) } else { :standing }, back)
+}
+
+// About one step in `odds_of_a_revision` also takes a trade back.
+fn Trial.trade_at_random(edit self, steps: Int, odds_of_a_revision: Int? = none) {
   var time = sim.one_of(first_times), price = sim.one_of(first_prices), usual = any_manner()
   for _ in 0..steps {
     if Sim.below(100) == 0 { usual = any_manner() }
@@ -246,6 +305,10 @@ fn Trial.trade_at_random(edit self, steps: Int) {
       price = price.saturating_add(any_sign() * any_up_to(manner.move_bits))
       size = any_up_to(manner.size_bits) + 1
       @add(Trade { time, price, size })
+    }
+
+    if odds_of_a_revision is some(odds) {
+      while Sim.below(odds) == 0 { @cancel(@model.any_trade()) }
     }
 
     for window in Window.all {
@@ -260,6 +323,12 @@ test "the engine agrees with the model over hundreds of trades" (price_scale: Pl
   set_time_limit(120s)
   var trial = Trial(sim.one_of(capacities), price_scale)
   trial.trade_at_random(500)
+}
+
+test "so does one whose trades are taken back, often or seldom" (price_scale: Places) {
+  set_time_limit(120s)
+  var trial = Trial(sim.one_of(capacities), price_scale)
+  trial.trade_at_random(500, odds_of_a_revision: sim.one_of([2, 5, 50]))
 }
 
 // A reset leaves the old trades in the slots, at other times and prices than the new ones.

@@ -10,7 +10,7 @@ import ./engine/decimal { Scale }
 import ./engine/history { Position, passed }
 import ./engine/recount { Fraction, are_priced_within, inside, is_in_order, notional_of, volume_of }
 import ./engine/slider as sliders { Ready, Slider }
-import ./engine/tape { Tape, is_small_step }
+import ./engine/tape { Cursor, Tape, is_small_step }
 import ./engine/trade as trades
 
 pub type Trade = trades.Trade
@@ -26,14 +26,15 @@ pub data Setup { capacity: Int, price_scale: Int }
 
 pub type BadSetup = bad_capacity | bad_scale
 
-// Why a trade was refused:
+// Why a trade or a cancel was refused:
 // - `bad_size`: its size is zero or negative.
 // - `out_of_order`: it's stamped earlier than the last trade that was accepted.
-// - `too_late`: it's five minutes or more behind the clock, so it would join no window.
+// - `too_late`: it's five minutes or more behind the clock, so it's in no window.
+// - `not_found`: no trade in the five minutes has the time, price and size that were named.
 // - `ring_full`: every slot holds a trade that's less than five minutes old.
 // - `volume_overflow`: it would take the volume of five minutes past 2^63 - 1.
 // A trade that's refused for either of the last two is *dropped*.
-pub type Refusal = bad_size | out_of_order | ring_full | volume_overflow | too_late
+pub type Refusal = bad_size | out_of_order | ring_full | volume_overflow | too_late | not_found
 
 // Why there's no average:
 // - `bad_scale`: the scale isn't from 0 to 18.
@@ -58,17 +59,20 @@ pub type Engine {
   latest_drop: Int? = none,  // The highest time of any dropped trade.
   tape: Tape,
   capacity: Int,
+  latest_cancel: Int = Int.min_value(),  // The highest time of any cancelled trade.
 
   // Only proofs keep these histories. Order is judged by the trades that `add` has `accepted`, and
-  // the windows are made of those that are `standing`.
+  // the windows are made of those that are `standing`. Those may leave out trades that have aged
+  // out of both.
   accepted: ProofOnly<List<Trade>> = proof_only([]),
   standing: ProofOnly<List<Trade>> = proof_only([]),
   dropped: ProofOnly<List<Trade>> = proof_only([]),
 }
   claim every trade in @standing { trade.size >= 1 }
   claim is_in_order(@standing) and is_in_order(@accepted)
-  claim @tape.newest.time == (@accepted.last()?.time else Int.min_value())
-  claim @tape.newest.time <= @now
+  // The last trade that was accepted is either the tape's newest, or has been cancelled.
+  claim max(@tape.newest.time, @latest_cancel) == (@accepted.last()?.time else Int.min_value())
+  claim @tape.newest.time <= @now and @latest_cancel <= @now
   claim @tape.history.trades == @standing and @tape.slot_count() == @capacity
   // Each window starts just after the trades that have left it.
   claim @short.has_slid(@tape, edge(:one_minute, @now))
@@ -182,6 +186,7 @@ export fn Engine.reset(edit self) {
   @long = Slider.empty()
   @now = Int.min_value()
   @latest_drop = none
+  @latest_cancel = Int.min_value()
   @tape.clear()
   @accepted = proof_only([])
   @standing = proof_only([])
@@ -249,7 +254,7 @@ fn Engine.add_any(edit self, trade: Trade) fails Refusal {
   }
 
   if trade.size <= 0 { fail :bad_size }
-  if trade.time < @tape.newest.time { fail :out_of_order }
+  if trade.time < max(@tape.newest.time, @latest_cancel) { fail :out_of_order }
   if not Window.five_minutes.covers(trade.time, @now) { fail :too_late }
   now = max(@now, trade.time)
   held = @check_room(trade, now) catch reason {
@@ -326,6 +331,40 @@ inline fn withhold_incomplete(edit ready: [Ready; 2], latest_drop: Int?, now: In
   if not is_incomplete(:five_minutes, latest_drop, now) { return }
   ready[Int(Window.five_minutes)] = Ready {}
   if is_incomplete(:one_minute, latest_drop, now) { ready[Int(Window.one_minute)] = Ready {} }
+}
+
+// Takes a trade out of each window that holds it. Of those in the five minutes with this time,
+// price and size, it's the one that was accepted last. This takes time in proportion to the trades
+// in the five minutes.
+export fn Engine.cancel(edit self, trade: Trade) fails Refusal {
+  claim never panics
+  claim never allocates
+  claim never frees
+  claim terminates
+
+  @revise(@find(trade), none)
+  @latest_cancel = max(@latest_cancel, trade.time)
+}
+
+// A trade that's `at` after the five minutes' oldest.
+data Found { oldest: Cursor, at: Size }
+
+fn Engine.find(self, trade: Trade) -> Found fails Refusal {
+  if not Window.five_minutes.covers(trade.time, @now) { fail :too_late }
+  if @long.is_empty { fail :not_found }
+  oldest = @long.oldest(@tape, Window.five_minutes.cutoff(@now))
+  at = @tape.find_last(oldest, trade) else fail :not_found
+  Found { oldest, at }
+}
+
+// Puts `replacement` or nothing in a trade's place, and counts both windows afresh.
+fn Engine.revise(edit self, found: Found, replacement: Trade?) {
+  first = @tape.rewrite(found.oldest, found.at, replacement)
+  @long = if first is some(cursor) { Slider.over(@tape, cursor) } else { Slider.empty() }
+  @short = @long
+  @short.slide(@tape, Window.one_minute.cutoff(@now))
+  @ready = nothing_ready
+  @standing = proof_only(@tape.history.trades)
 }
 
 // Moves the clock up to `now`, and evicts the trades that have aged out. An earlier time does

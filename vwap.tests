@@ -295,6 +295,102 @@ test "a reset takes the clock all the way back" {
   expect_all_averages(engine, :average(7))
 }
 
+// What a window that has trades says, with its prices in cents.
+data Reading { count: Int, volume: Int, lowest: Int, highest: Int, vwap: Int, twap: Int }
+
+fn expect_both_windows(engine: Engine, expected: Reading) {
+  for window in Window.all {
+    Sums { count, volume, .. } = engine.sums(window)
+    PriceRange { lowest, highest } = engine.price_range(window) else panic("the window is empty")
+    (vwap, twap) = (engine.vwap(window, 2), engine.twap(window, 2))
+    expect Reading { count, volume, lowest, highest, vwap, twap } == expected
+  }
+}
+
+const bad_print = trade_at(10, 10_00, 1000)
+
+fn engine_with_a_bad_print() -> Engine {
+  prints = [trade_at(0, 100_00, 100), bad_print, trade_at(20, 102_00, 100)]
+  var engine = engine_with(prints, capacity: 3)
+  engine.advance(40 * second)
+  engine
+}
+
+const without_the_bad_print = Reading {
+  count: 2,
+  volume: 200,
+  lowest: 100_00,
+  highest: 102_00,
+  vwap: 101_00,
+  twap: 101_00,
+}
+
+test "a cancel takes a bad print out of the sums, the range and the averages" {
+  var engine = engine_with_a_bad_print()
+  for window in Window.all { expect engine.vwap(window, 2) == 25_17 }
+  engine.cancel(bad_print)
+  expect_both_windows(engine, without_the_bad_print)
+  expect engine.cancel(bad_print) fails :not_found
+}
+
+fn engine_with_a_spread() -> Engine {
+  prints = [trade_at(0, 90_00, 100), trade_at(200, 100_00, 100), trade_at(250, 104_00, 100)]
+  var engine = engine_with(prints, capacity: 3)
+  engine.advance(270 * second)
+  engine
+}
+
+test "a trade can be cancelled until it leaves the five minutes" {
+  var engine = engine_with_a_spread()
+  engine.cancel(trade_at(0, 90_00, 100))
+  expect_averages(engine, :one_minute, :average(104_00))
+  expect engine.vwap(:five_minutes, 2) == 102_00 and engine.twap(:five_minutes, 2) == 101_14
+
+  engine.advance(500 * second)
+  expect engine.cancel(trade_at(200, 100_00, 100)) fails :too_late
+  expect engine.cancel(trade_at(each(201, 600), 100_00, 100)) fails :not_found
+  expect engine.cancel(trade_at(250, 104_00, 0)) fails :not_found
+  expect_averages(engine, :five_minutes, :average(104_00))
+}
+
+test "a cancelled trade still keeps out the earlier ones, until a reset" {
+  var engine = engine_with([trade_at(10, 100_00), trade_at(20, 105_00)], capacity: 3)
+  engine.cancel(trade_at(20, 105_00))
+  expect_all_averages(engine, :average(100_00))
+  expect engine.add(trade_at(15, 101_00)) fails :out_of_order
+
+  engine.cancel(trade_at(10, 100_00))
+  expect_all_averages(engine, :withheld(:empty_window))
+  for window in Window.all { expect engine.price_range(window) is none }
+  expect engine.add(trade_at(15, 101_00)) fails :out_of_order
+  engine.add(trade_at(20, 101_00))
+  expect_all_averages(engine, :average(101_00))
+
+  engine.reset()
+  expect engine.add(trade_at(15, 101_00)) succeeds
+}
+
+test "a cancel frees its slot at once, but doesn't make up for a drop" {
+  var engine = engine_with([trade_at(0, 100_00, 100), trade_at(1, 102_00, 100)], capacity: 2)
+  engine.cancel(trade_at(0, 100_00, 100))
+  engine.add(trade_at(2, 104_00, 100))
+  for window in Window.all { expect engine.vwap(window, 2) == 103_00 }
+
+  expect engine.add(trade_at(3, 90_00, 800)) fails :ring_full
+  expect engine.cancel(trade_at(3, 90_00, 800)) fails :not_found
+  engine.cancel(trade_at(1, 102_00, 100))
+  for window in Window.all { expect engine.sums(window).count == 1 }
+  expect_all_averages(engine, :withheld(:incomplete))
+}
+
+test "a cancel frees its volume at once, at either end of time" {
+  trade = Trade { time: each(int_min, int_max), price: each(int_min, int_max), size: int_max }
+  var engine = engine_with([trade])
+  engine.cancel(trade)
+  engine.add(Trade { ..trade, price: 7 })
+  expect_all_averages(engine, :average(7))
+}
+
 test "a bad setup is refused" {
   expect Engine.new(Setup { capacity: each(0, -1), price_scale: 2 }) fails :bad_capacity
   expect Engine.new(Setup { capacity: 1, price_scale: each(-1, 19) }) fails :bad_scale

@@ -78,6 +78,29 @@ pub fn Slider.empty() -> Slider {
   Slider {}
 }
 
+// A slider for a window that has all of the tape's trades, of which `first` is the oldest.
+pub fn Slider.over(tape: Tape, first: Cursor) -> Slider {
+  var large = LargeSums {}, cursor = first
+  for _ in 1..tape.trades_from(first.slot) {
+    price = cursor.price
+    step = tape.read(edit cursor)
+    if tape.small.has(price, step.size) { continue }
+    large.count += 1
+    large.notional += i128(price) * step.size
+    large.price_time += i128(price) * step.gap
+  }
+
+  newest = tape.newest
+  if not tape.small.has(newest.price, newest.size) {
+    large.count += 1
+    large.notional += i128(newest.price) * newest.size
+  }
+
+  var slider = Slider { large, is_empty: false }
+  slider.move_to(first, Totals {})
+  slider
+}
+
 // Adds the tape's newest trade, if it's inside the window. Call this just after `Tape.push`, with
 // the `mark` that it returned. `previous` was the newest trade until then.
 pub inline fn Slider.take_in(
@@ -294,6 +317,15 @@ pub inline fn Slider.sums(self, tape: Tape, start: Start) -> Totals {
 
 pub inline fn Slider.count(self, tape: Tape, start: Start) -> Int {
   last - start + tape.trades_from(@slot)
+}
+
+// Where the window's oldest trade is.
+pub fn Slider.oldest(self, tape: Tape, cutoff: Int?) -> Cursor {
+  start = @start(cutoff)
+  var price = @price
+  for back in 1..batch_size - start { price -= tape.small_step(@slot - back).move() }
+
+  Cursor { slot: @slot - (last - start), time: @oldest_time(start), price }
 }
 
 // The range of the window's prices, or of some of them if that `is_enough`.

@@ -23,6 +23,7 @@ const char *describe(vwap::Refusal refusal) {
     case vwap::Refusal::ring_full: return "the ring is full";
     case vwap::Refusal::volume_overflow: return "the volume is too large";
     case vwap::Refusal::too_late: return "it's too late for both windows";
+    case vwap::Refusal::not_found: return "no trade matches it";
   }
   __builtin_unreachable();
 }

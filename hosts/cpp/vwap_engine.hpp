@@ -24,6 +24,7 @@ enum class Refusal : vwap_Refusal {
   ring_full = vwap_Refusal_ring_full,
   volume_overflow = vwap_Refusal_volume_overflow,
   too_late = vwap_Refusal_too_late,
+  not_found = vwap_Refusal_not_found,
 };
 
 enum class NoAverage : vwap_NoAverage {
@@ -64,8 +65,8 @@ struct Sums {
 #pragma GCC diagnostic push
 #pragma GCC diagnostic ignored "-Wattributes"
 
-// One instrument's engine. It has no lock, so no other thread may use it during `add`, `advance`
-// or `reset`.
+// One instrument's engine. It has no lock, so no other thread may use it during a call that isn't
+// `const`.
 class Engine {
  public:
   // Throws std::invalid_argument for a bad setting, and std::bad_alloc if the slots don't fit.
@@ -90,10 +91,14 @@ class Engine {
 
   // Returns why the trade was refused, or nothing if it was accepted.
   [[nodiscard]] std::optional<Refusal> add(const Trade &trade) noexcept {
-    vwap_Trade c_trade = {.time = trade.time, .price = trade.price, .size = trade.size};
-    vwap_NothingOrRefusal added = vwap_Engine_add(&engine_, &c_trade);
-    if (added.kind == vwap_NothingOrRefusal_ok) return std::nullopt;
-    return Refusal{added.failed};
+    vwap_Trade c_trade = to_c(trade);
+    return to_refusal(vwap_Engine_add(&engine_, &c_trade));
+  }
+
+  // Returns why the cancel was refused, or nothing if the trade was taken out.
+  [[nodiscard]] std::optional<Refusal> cancel(const Trade &trade) noexcept {
+    vwap_Trade c_trade = to_c(trade);
+    return to_refusal(vwap_Engine_cancel(&engine_, &c_trade));
   }
 
   void advance(int64_t now) noexcept { vwap_Engine_advance(&engine_, now); }
@@ -127,6 +132,15 @@ class Engine {
     bool fits = vwap_TRY(&heap, vwap_Engine_new(&setup)) == vwap_RETURNED;
     vwap_free_heap(&heap);
     return fits;
+  }
+
+  static vwap_Trade to_c(const Trade &trade) {
+    return {.time = trade.time, .price = trade.price, .size = trade.size};
+  }
+
+  static std::optional<Refusal> to_refusal(vwap_NothingOrRefusal answer) {
+    if (answer.kind == vwap_NothingOrRefusal_ok) return std::nullopt;
+    return Refusal{answer.failed};
   }
 
   static vwap_Window to_byte(Window window) {
