@@ -105,7 +105,22 @@ fn Model.find(self, trade: Trade) -> Int fails Refusal {
 
 fn Model.cancel(edit self, trade: Trade) fails Refusal { _ = @standing.remove(@find(trade)) }
 
-// Which trade a cancel names. Those that were only accepted may have been cancelled since.
+fn Model.correct(edit self, trade: Trade, price: Int, size: Int) fails Refusal {
+  if size < 1 { fail :bad_size }
+  at = @find(trade)
+  var next = copy self
+  next.standing[at] = Trade { ..trade, price, size }
+  var volume: i128 = 0
+  for each in next.inside(:five_minutes) { volume += each.size }
+  if volume > Int.max_value() {
+    @dropped.push(trade)
+    fail :volume_overflow
+  }
+
+  self = next
+}
+
+// Which trade a cancel or a correction names. One that was accepted may have been changed since.
 type Source = standing | accepted | dropped | other_time | other_price | other_size
 
 // The trade that's `back` from the latest of its kind, or a made-up one if there are none.
@@ -142,12 +157,20 @@ table Gap      | nanoseconds: Int {
 }
 
 type Small = Int where 1 <= it <= 30
-type Step = usual(Gap, Small, Small) | unusual(Gap, Int, Int) | advance(Gap) | cancel(Source, u8)
+
+type Step =
+  | usual(Gap, Small, Small)
+  | unusual(Gap, Int, Int)
+  | advance(Gap)
+  | cancel(Source, u8)
+  | usual_correction(Source, u8, Small, Small)
+  | unusual_correction(Source, u8, Int, Int)
+
 type Places = Int where 0 <= it <= 18
 type Capacity = Int where 1 <= it <= 12
 
 // A small ring's averages are often `incomplete`, which could hide a wrong one. So `spared` gets
-// the same calls as `engine`, except for the trades that are dropped.
+// the same calls as `engine`, except for the trades and corrections that are dropped.
 type Trial { model: Model, engine: Engine, spared: Engine }
 
 fn Trial.new(capacity: Int, price_scale: Places) -> Trial {
@@ -175,6 +198,17 @@ fn Trial.cancel(edit self, trade: Trade) {
 
   expect @engine.cancel(trade) succeeds
   expect @spared.cancel(trade) succeeds
+}
+
+fn Trial.correct(edit self, trade: Trade, price: Int, size: Int) {
+  @model.correct(trade, price, size) catch refusal {
+    expect @engine.correct(trade, price, size) fails refusal
+    if refusal != :volume_overflow { expect @spared.correct(trade, price, size) fails refusal }
+    return
+  }
+
+  expect @engine.correct(trade, price, size) succeeds
+  expect @spared.correct(trade, price, size) succeeds
 }
 
 fn Trial.advance(edit self, now: Int) {
@@ -225,6 +259,10 @@ fn Trial.follow(edit self, start: Int, steps: [Step], scale: Places) {
       :unusual(_, price, size) => @add(Trade { time, price, size })
       :advance(_) => @advance(time)
       :cancel(source, back) => @cancel(@model.pick(source, back))
+      :usual_correction(source, back, price, size) =>
+        @correct(@model.pick(source, back), price, size)
+      :unusual_correction(source, back, price, size) =>
+        @correct(@model.pick(source, back), price, size)
     }
 
     for window in Window.all {
@@ -292,7 +330,24 @@ fn Model.any_trade(self) -> Trade {
   @pick(if Sim.below(4) == 0 { sim.one_of(Source.all) } else { :standing }, back)
 }
 
-// About one step in `odds_of_a_revision` also takes a trade back.
+fn Trial.revise_at_random(edit self) {
+  trade = @model.any_trade()
+  if Sim.below(2) == 0 { return @cancel(trade) }
+  manner = any_manner()
+  price = trade.price.saturating_add(any_sign() * any_up_to(manner.move_bits))
+
+  // Some sizes just fill the five minutes' volume, or pass it by one.
+  room = (Int.max_value() - @model.sums(:five_minutes).volume).saturating_add(trade.size)
+  size = if Sim.below(20) == 0 {
+    room.saturating_add(Sim.below(2))
+  } else {
+    any_up_to(manner.size_bits)
+  }
+
+  @correct(trade, price, size)
+}
+
+// About one step in `odds_of_a_revision` also cancels or corrects a trade.
 fn Trial.trade_at_random(edit self, steps: Int, odds_of_a_revision: Int? = none) {
   var time = sim.one_of(first_times), price = sim.one_of(first_prices), usual = any_manner()
   for _ in 0..steps {
@@ -308,7 +363,7 @@ fn Trial.trade_at_random(edit self, steps: Int, odds_of_a_revision: Int? = none)
     }
 
     if odds_of_a_revision is some(odds) {
-      while Sim.below(odds) == 0 { @cancel(@model.any_trade()) }
+      while Sim.below(odds) == 0 { @revise_at_random() }
     }
 
     for window in Window.all {
@@ -325,7 +380,7 @@ test "the engine agrees with the model over hundreds of trades" (price_scale: Pl
   trial.trade_at_random(500)
 }
 
-test "so does one whose trades are taken back, often or seldom" (price_scale: Places) {
+test "so does one whose trades are cancelled and corrected, often or seldom" (price_scale: Places) {
   set_time_limit(120s)
   var trial = Trial(sim.one_of(capacities), price_scale)
   trial.trade_at_random(500, odds_of_a_revision: sim.one_of([2, 5, 50]))

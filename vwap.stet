@@ -26,14 +26,14 @@ pub data Setup { capacity: Int, price_scale: Int }
 
 pub type BadSetup = bad_capacity | bad_scale
 
-// Why a trade or a cancel was refused:
-// - `bad_size`: its size is zero or negative.
+// Why a trade, a cancel or a correction was refused:
+// - `bad_size`: its size, or a correction's new one, is zero or negative.
 // - `out_of_order`: it's stamped earlier than the last trade that was accepted.
 // - `too_late`: it's five minutes or more behind the clock, so it's in no window.
 // - `not_found`: no trade in the five minutes has the time, price and size that were named.
 // - `ring_full`: every slot holds a trade that's less than five minutes old.
 // - `volume_overflow`: it would take the volume of five minutes past 2^63 - 1.
-// A trade that's refused for either of the last two is *dropped*.
+// A trade or a correction that's refused for either of the last two is *dropped*.
 pub type Refusal = bad_size | out_of_order | ring_full | volume_overflow | too_late | not_found
 
 // Why there's no average:
@@ -258,9 +258,7 @@ fn Engine.add_any(edit self, trade: Trade) fails Refusal {
   if not Window.five_minutes.covers(trade.time, @now) { fail :too_late }
   now = max(@now, trade.time)
   held = @check_room(trade, now) catch reason {
-    @latest_drop = max(@latest_drop else trade.time, trade.time)
-    @dropped = proof_only(@dropped + [trade])
-    @ready = nothing_ready
+    @drop(trade)
     fail reason
   }
 
@@ -323,6 +321,12 @@ inline fn Engine.lack_of_room(self, trade: Trade, held: Sums) -> Refusal? {
   none
 }
 
+inline fn Engine.drop(edit self, trade: Trade) {
+  @latest_drop = max(@latest_drop else trade.time, trade.time)
+  @dropped = proof_only(@dropped + [trade])
+  @ready = nothing_ready
+}
+
 inline fn is_incomplete(window: Window, latest_drop: Int?, now: Int) -> Bool {
   latest_drop is some(time) and window.covers(time, now)
 }
@@ -344,6 +348,27 @@ export fn Engine.cancel(edit self, trade: Trade) fails Refusal {
 
   @revise(@find(trade), none)
   @latest_cancel = max(@latest_cancel, trade.time)
+}
+
+// Gives a new price and size to the trade that `cancel` would take out, and takes about as long.
+// The trade keeps its time and its place. If the volume would overflow, it stays as it was, and the
+// corrected trade counts as dropped.
+export fn Engine.correct(edit self, trade: Trade, new_price: Int, new_size: Int) fails Refusal {
+  claim never panics
+  claim never allocates
+  claim never frees
+  claim terminates
+
+  if new_size <= 0 { fail :bad_size }
+  found = @find(trade)
+  corrected = Trade { time: trade.time, price: new_price, size: new_size }
+  other_volume = @sums(:five_minutes).volume - trade.size
+  if new_size > Int.max_value() - other_volume {
+    @drop(corrected)
+    fail :volume_overflow
+  }
+
+  @revise(found, corrected)
 }
 
 // A trade that's `at` after the five minutes' oldest.

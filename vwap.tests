@@ -333,21 +333,37 @@ test "a cancel takes a bad print out of the sums, the range and the averages" {
   expect engine.cancel(bad_print) fails :not_found
 }
 
-fn engine_with_a_spread() -> Engine {
+test "a correction needs no free slot, and the trade is then known by its new price and size" {
+  var engine = engine_with_a_bad_print()
+  engine.correct(bad_print, 101_00, 200)
+  expect_both_windows(engine, Reading {
+    count: 3,
+    volume: 400,
+    lowest: 100_00,
+    highest: 102_00,
+    vwap: 101_00,
+    twap: 101_25,
+  })
+
+  expect engine.cancel(bad_print) fails :not_found
+  expect engine.cancel(trade_at(10, 101_00, 199)) fails :not_found
+  engine.cancel(trade_at(10, 101_00, 200))
+  expect_both_windows(engine, without_the_bad_print)
+}
+
+test "a trade can be cancelled or corrected until it leaves the five minutes" {
   prints = [trade_at(0, 90_00, 100), trade_at(200, 100_00, 100), trade_at(250, 104_00, 100)]
   var engine = engine_with(prints, capacity: 3)
   engine.advance(270 * second)
-  engine
-}
-
-test "a trade can be cancelled until it leaves the five minutes" {
-  var engine = engine_with_a_spread()
   engine.cancel(trade_at(0, 90_00, 100))
   expect_averages(engine, :one_minute, :average(104_00))
   expect engine.vwap(:five_minutes, 2) == 102_00 and engine.twap(:five_minutes, 2) == 101_14
 
   engine.advance(500 * second)
   expect engine.cancel(trade_at(200, 100_00, 100)) fails :too_late
+  expect engine.correct(trade_at(200, 100_00, 100), 101_00, 100) fails :too_late
+  expect engine.correct(trade_at(200, 100_00, 100), 101_00, 0) fails :bad_size
+  expect engine.correct(trade_at(201, 100_00, 100), 101_00, int_max) fails :not_found
   expect engine.cancel(trade_at(each(201, 600), 100_00, 100)) fails :not_found
   expect engine.cancel(trade_at(250, 104_00, 0)) fails :not_found
   expect_averages(engine, :five_minutes, :average(104_00))
@@ -368,6 +384,44 @@ test "a cancelled trade still keeps out the earlier ones, until a reset" {
 
   engine.reset()
   expect engine.add(trade_at(15, 101_00)) succeeds
+}
+
+test "of the trades that match, the one that was accepted last is changed" {
+  var engine = engine_with([100_00, 101_00, 100_00].map(price => trade_at(0, price)), capacity: 3)
+  window = each(Window.all)
+  engine.correct(trade_at(0, 100_00), 99_00, 1)
+  expect engine.vwap(window, 2) == 100_00 and engine.twap(window, 2) == 99_00
+
+  engine.correct(trade_at(0, 99_00), 100_00, 1)
+  engine.cancel(trade_at(0, 100_00))
+  expect engine.sums(window).count == 2
+  expect engine.vwap(window, 2) == 100_50 and engine.twap(window, 2) == 101_00
+}
+
+test "a corrected trade keeps its place among those of the same time" {
+  var engine = engine_with([100_00, 101_00, 102_00].map(price => trade_at(0, price)))
+  engine.correct(trade_at(0, 100_00), 102_00, 1)
+  engine.cancel(trade_at(0, 102_00))
+  expect engine.twap(:one_minute, 2) == 101_00
+}
+
+test "a correction that would overflow the volume counts as a drop at the trade's time" {
+  var engine = engine_with([trade_at(0, 100_00), trade_at(100, 100_00, int_max - 1)], capacity: 3)
+  engine.correct(trade_at(0, 100_00), 101_00, 1)
+  expect engine.correct(trade_at(0, 101_00), 102_00, 2) fails :volume_overflow
+  expect engine.price_range(:five_minutes) == PriceRange { lowest: 100_00, highest: 101_00 }
+  expect_averages(engine, :five_minutes, :withheld(:incomplete))
+  expect_averages(engine, :one_minute, :average(100_00))
+  engine.advance(300 * second)
+  expect_averages(engine, :five_minutes, :average(100_00))
+}
+
+test "a correction that succeeds doesn't make up for one that was dropped" {
+  var engine = engine_with([trade_at(0, 100_00), trade_at(1, 100_00)])
+  expect engine.correct(trade_at(0, 100_00), 100_00, int_max) fails :volume_overflow
+  engine.correct(trade_at(0, 100_00), 100_00, int_max - 1)
+  expect engine.sums(:one_minute).volume == int_max
+  expect_all_averages(engine, :withheld(:incomplete))
 }
 
 test "a cancel frees its slot at once, but doesn't make up for a drop" {

@@ -101,6 +101,13 @@ class Engine {
     return to_refusal(vwap_Engine_cancel(&engine_, &c_trade));
   }
 
+  // Returns why the correction was refused, or nothing if the trade has its new price and size.
+  [[nodiscard]] std::optional<Refusal> correct(const Trade &trade, int64_t new_price,
+                                               int64_t new_size) noexcept {
+    vwap_Trade c_trade = to_c(trade);
+    return to_refusal(vwap_Engine_correct(&engine_, &c_trade, new_price, new_size));
+  }
+
   void advance(int64_t now) noexcept { vwap_Engine_advance(&engine_, now); }
 
   void reset() noexcept { vwap_Engine_reset(&engine_); }
