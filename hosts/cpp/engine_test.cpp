@@ -147,6 +147,19 @@ void each_refusal_is_reported() {
   EXPECT(engine.add({.time = 5, .price = 1, .size = 1}) == Refusal::too_late);
 }
 
+void each_refusal_of_a_cancel_or_a_correction_is_reported() {
+  Engine engine({.capacity = 2, .price_scale = 2});
+  Trade trade = {.time = 5, .price = 7, .size = 1}, unknown = {.time = 5, .price = 1, .size = 7};
+  EXPECT(!engine.add(trade) && !engine.add(trade));
+  EXPECT(engine.cancel(unknown) == Refusal::not_found);
+  EXPECT(engine.correct(unknown, 1, 1) == Refusal::not_found);
+  EXPECT(engine.correct(trade, 1, 0) == Refusal::bad_size);
+  EXPECT(engine.correct(trade, 1, INT64_MAX) == Refusal::volume_overflow);
+  engine.advance(5 + 300 * second);
+  EXPECT(engine.cancel(trade) == Refusal::too_late);
+  EXPECT(engine.correct(trade, 1, 1) == Refusal::too_late);
+}
+
 void each_missing_average_is_explained() {
   Engine engine({.capacity = 1, .price_scale = 2});
   EXPECT(engine.vwap(Window::one_minute, 2) == Average{NoAverage::empty_window});
@@ -302,6 +315,75 @@ void a_stock_agrees_with_a_recount(int64_t capacity, int64_t price, int64_t now)
   }
 }
 
+// The trades come so often that the ring is often full, and one is then cancelled to make room.
+// Corrections turn small trades into large ones and back. Every call is checked against a recount.
+void cancels_and_corrections_agree_with_a_recount(int64_t capacity, int64_t now) {
+  Engine engine({.capacity = capacity, .price_scale = 8});
+  std::deque<Trade> recent;
+  std::mt19937_64 random(capacity);
+  auto any_trade_at = [&](int64_t time) {
+    bool is_outsized = random() % 30 == 0;
+    int64_t price = is_outsized ? int64_t(random()) >> 24 : 250'0000 + random() % 3 * 100;
+    return Trade{time, price, int64_t(1 + random() % (is_outsized ? 200'000 : 2))};
+  };
+
+  for (long count = 0; count < 20'000; count++) {
+    bool is_full = std::ssize(recent) == capacity;
+    if (!recent.empty() && (is_full || random() % 20 == 0)) {
+      Trade named = recent[random() % recent.size()];
+      auto found = std::find_if(recent.rbegin(), recent.rend(), [&](const Trade &trade) {
+        return trade.time == named.time && trade.price == named.price && trade.size == named.size;
+      });
+      if (random() % 2 == 0) {
+        EXPECT(!engine.cancel(named));
+        recent.erase(std::next(found).base());
+      } else {
+        *found = any_trade_at(named.time);
+        EXPECT(!engine.correct(named, found->price, found->size));
+      }
+    } else {
+      if (random() % 2 == 0) now += random() % (1'200 * second / capacity);
+      recent.push_back(any_trade_at(now));
+      EXPECT(!engine.add(recent.back()));
+      while (now - recent.front().time >= 300 * second) recent.pop_front();
+    }
+    expect_recount(engine, Window::one_minute, recent, now);
+    expect_recount(engine, Window::five_minutes, recent, now);
+  }
+}
+
+void one_bad_print_in_a_million_is_taken_back(bool is_corrected_first) {
+  constexpr int64_t capacity = 1'000'000, price = 100'00;
+  Engine engine({.capacity = capacity, .price_scale = 2});
+  Trade bad = {.time = 50 * second, .price = INT64_MIN, .size = 1};
+  for (int64_t count = 0; count < capacity; count++) {
+    int64_t time = count * 100'000;
+    EXPECT(!engine.add(time == bad.time ? bad : Trade{.time = time, .price = price, .size = 1}));
+  }
+
+  long calls = heap_calls, faults = page_faults();
+  if (is_corrected_first) {
+    EXPECT(!engine.correct(bad, INT64_MAX, INT64_MAX - (capacity - 1)));
+    bad = {.time = bad.time, .price = INT64_MAX, .size = INT64_MAX - (capacity - 1)};
+    EXPECT(engine.sums(Window::five_minutes).volume == INT64_MAX);
+  }
+  EXPECT(!engine.cancel(bad));
+  EXPECT(heap_calls == calls);
+  EXPECT(page_faults() - faults < 100);
+
+  EXPECT(engine.sums(Window::five_minutes).count == capacity - 1);
+  std::optional<vwap::PriceRange> range = engine.price_range(Window::five_minutes);
+  EXPECT(range && range->lowest == price && range->highest == price);
+  for (Window window : {Window::one_minute, Window::five_minutes}) {
+    EXPECT(engine.vwap(window, 2) == Average{price} && engine.twap(window, 2) == Average{price});
+  }
+
+  Trade next = {.time = 100 * second, .price = price, .size = 1};
+  EXPECT(!engine.add(next));
+  engine.reset();
+  EXPECT(engine.cancel(next) == Refusal::not_found);
+}
+
 // This recovers as README.md says, by replaying the recent trades. The wild time comes at a
 // different place in the ring each round.
 void a_reset_recovers_from_a_wild_time(bool is_in_a_trade) {
@@ -385,6 +467,7 @@ int main() {
   }
   a_smaller_ring_fits_after_a_larger_one_did_not();
   each_refusal_is_reported();
+  each_refusal_of_a_cancel_or_a_correction_is_reported();
   each_missing_average_is_explained();
   for (int64_t number : {int64_t{2}, 300 * second}) a_bad_window_aborts(number);
   for (int bit = 1; bit < 64; bit++) {
@@ -401,6 +484,12 @@ int main() {
   for (int64_t start : {INT64_MIN, -1'000 * second, INT64_MAX - 1'000'000 * second}) {
     a_stock_agrees_with_a_recount(500, 250'0000, start);
   }
+  for (int64_t capacity : {1, 7, 64, 100, 1'016}) {
+    for (int64_t start : {INT64_MIN, 1'799'332'200 * second}) {
+      cancels_and_corrections_agree_with_a_recount(capacity, start);
+    }
+  }
+  for (bool is_corrected : {false, true}) one_bad_print_in_a_million_is_taken_back(is_corrected);
   for (bool is_in_a_trade : {false, true}) a_reset_recovers_from_a_wild_time(is_in_a_trade);
   for (int64_t size : {60'000, 65'535}) a_huge_ring_of_small_trades_is_summed_exactly(size);
   std::puts("engine_test passed");
