@@ -14,6 +14,12 @@ The demo prints four averages after each trade, such as:
 ```text
 ACME  vwap1m 101.5000  twap1m 101.0000  vwap5m 101.1250  twap5m 100.6000
 ```
+A line of its input adds a trade, cancels one or corrects one:
+```text
+NANOSECONDS SYMBOL PRICE_IN_CENTS SIZE
+cancel NANOSECONDS SYMBOL PRICE_IN_CENTS SIZE
+correct NANOSECONDS SYMBOL PRICE_IN_CENTS SIZE NEW_PRICE_IN_CENTS NEW_SIZE
+```
 
 ## Use it
 Include [hosts/cpp/vwap_engine.hpp](hosts/cpp/vwap_engine.hpp), and link as above.

@@ -28,6 +28,31 @@ ACME  vwap1m 101.5000  twap1m 101.0000  vwap5m 101.1250  twap5m 100.6000
 ACME  vwap1m 102.0000  twap1m 102.0000  vwap5m 101.7857  twap5m 102.2589
 END
 
+# A symbol may be any word, even one that starts a line.
+$out/handler ACME cancel > $out/averages.txt <<END
+0 ACME 10000 100
+10000000000 ACME 1000 1000
+20000000000 ACME 10200 100
+correct 10000000000 ACME 1000 1000 10100 200
+cancel 10000000000 ACME 1000 1000
+correct 10000000000 ACME 10100 200 10100 0
+cancel 10000000000 OTHER 10100 200
+cancel 10000000000 ACME 10100 200
+0 cancel 500 1
+cancel 0 cancel 500 1
+END
+diff - $out/averages.txt <<END
+ACME  vwap1m 100.0000  twap1m 100.0000  vwap5m 100.0000  twap5m 100.0000
+ACME  vwap1m 18.1818  twap1m 100.0000  vwap5m 18.1818  twap5m 100.0000
+ACME  vwap1m 25.1667  twap1m 55.0000  vwap5m 25.1667  twap5m 55.0000
+ACME  vwap1m 101.0000  twap1m 100.5000  vwap5m 101.0000  twap5m 100.5000
+ACME  refused: no trade matches it
+ACME  refused: its size isn't positive
+ACME  vwap1m 101.0000  twap1m 100.0000  vwap5m 101.0000  twap5m 100.0000
+cancel  vwap1m 5.0000  twap1m 5.0000  vwap5m 5.0000  twap5m 5.0000
+cancel  vwap1m none  twap1m none  vwap5m none  twap5m none
+END
+
 handler_fails_with() {
   status=0
   $out/handler ACME 2> $out/error.txt || status=$?
@@ -38,6 +63,13 @@ handler_fails_with() {
 }
 
 for line in "0 ACME 100.25 7" "0 ACME 100+5" "0.5 10000 7"; do
+  echo "$line" | handler_fails_with "line 1 isn't a trade"
+done
+
+# Each kind of line has its own number of fields.
+for line in "" cancel "0 ACME 100 7 101 8" "cancel 0 ACME 100" "cancel 0 ACME 100 7 101 8" \
+  "correct 0 ACME 100 7" "correct 0 ACME 100 7 101" "correct 0 ACME 100 7 101 8 9" \
+  "correct 0 ACME 100 7 101-8" "cancel0 ACME 100 7" "bust 0 ACME 100 7"; do
   echo "$line" | handler_fails_with "line 1 isn't a trade"
 done
 

@@ -1,5 +1,8 @@
 // A small market-data handler. It reads trades in the instruments that its arguments name, and
-// prints the averages after each one. A line is `NANOSECONDS SYMBOL PRICE_IN_CENTS SIZE`.
+// prints the averages after each one. A line adds a trade, cancels one or corrects one:
+//   NANOSECONDS SYMBOL PRICE_IN_CENTS SIZE
+//   cancel NANOSECONDS SYMBOL PRICE_IN_CENTS SIZE
+//   correct NANOSECONDS SYMBOL PRICE_IN_CENTS SIZE NEW_PRICE_IN_CENTS NEW_SIZE
 #include <cctype>
 #include <cstdio>
 #include <cstdlib>
@@ -15,6 +18,15 @@ namespace {
 constexpr vwap::Setup setup = {.capacity = 100'000, .price_scale = 2};
 constexpr int shown_scale = 4;
 constexpr int64_t shown_unit = 10'000;
+
+enum class Action { add, cancel, correct };
+
+struct Message {
+  Action action = Action::add;
+  std::string symbol;
+  vwap::Trade trade = {};
+  int64_t new_price = 0, new_size = 0;  // Only a correction has these.
+};
 
 const char *describe(vwap::Refusal refusal) {
   switch (refusal) {
@@ -33,6 +45,38 @@ bool read_number(std::istream &fields, int64_t &number) {
   return fields >> number && (fields.eof() || std::isspace(fields.peek()));
 }
 
+std::optional<Message> parse(const std::string &line) {
+  Message message;
+  std::istringstream fields(line);
+  std::string word;
+  fields >> word;
+  if (word == "cancel") {
+    message.action = Action::cancel;
+  } else if (word == "correct") {
+    message.action = Action::correct;
+  } else {
+    fields.seekg(0);
+  }
+
+  vwap::Trade &trade = message.trade;
+  bool has_fields = read_number(fields, trade.time) && fields >> message.symbol &&
+                    read_number(fields, trade.price) && read_number(fields, trade.size);
+  if (has_fields && message.action == Action::correct) {
+    has_fields = read_number(fields, message.new_price) && read_number(fields, message.new_size);
+  }
+  if (!has_fields || fields >> word) return std::nullopt;
+  return message;
+}
+
+std::optional<vwap::Refusal> carry_out(const Message &message, vwap::Engine &engine) {
+  switch (message.action) {
+    case Action::add: return engine.add(message.trade);
+    case Action::cancel: return engine.cancel(message.trade);
+    case Action::correct: return engine.correct(message.trade, message.new_price, message.new_size);
+  }
+  __builtin_unreachable();
+}
+
 void print_average(const char *label, vwap::Average average) {
   const int64_t *units = std::get_if<int64_t>(&average);
   if (!units) {
@@ -43,9 +87,9 @@ void print_average(const char *label, vwap::Average average) {
               shown_scale, std::llabs(*units % shown_unit));
 }
 
-void on_trade(const std::string &symbol, vwap::Engine &engine, const vwap::Trade &trade) {
-  std::printf("%s", symbol.c_str());
-  if (std::optional<vwap::Refusal> refusal = engine.add(trade)) {
+void on_message(const Message &message, vwap::Engine &engine) {
+  std::printf("%s", message.symbol.c_str());
+  if (std::optional<vwap::Refusal> refusal = carry_out(message, engine)) {
     std::printf("  refused: %s\n", describe(*refusal));
     return;
   }
@@ -68,18 +112,15 @@ int main(int argc, char **argv) {
   std::map<std::string, vwap::Engine> engines;
   for (int i = 1; i < argc; i++) engines.try_emplace(argv[i], setup);
 
-  std::string line, symbol, extra;
+  std::string line;
   for (long number = 1; std::getline(std::cin, line) && !std::ferror(stdin); number++) {
-    std::istringstream fields(line);
-    vwap::Trade trade;
-    bool has_fields = read_number(fields, trade.time) && fields >> symbol &&
-                      read_number(fields, trade.price) && read_number(fields, trade.size);
-    if (!has_fields || fields >> extra) {
+    std::optional<Message> message = parse(line);
+    if (!message) {
       std::fprintf(stderr, "line %ld isn't a trade\n", number);
       return 1;
     }
-    auto found = engines.find(symbol);
-    if (found != engines.end()) on_trade(symbol, found->second, trade);
+    auto found = engines.find(message->symbol);
+    if (found != engines.end()) on_message(*message, found->second);
     if (std::fflush(stdout) != 0 || std::ferror(stdout)) {
       std::fputs("can't write the averages\n", stderr);
       return 1;
