@@ -8,7 +8,9 @@ must not panic
 import cpu/simd512
 import ./engine/decimal { Scale }
 import ./engine/history { Position, passed }
-import ./engine/recount { Fraction, are_priced_within, inside, is_in_order, notional_of, volume_of }
+import ./engine/recount {
+  Fraction, are_priced_within, can_revise, inside, is_in_order, notional_of, revised, volume_of,
+}
 import ./engine/slider as sliders { Ready, Slider }
 import ./engine/tape { Cursor, Tape, is_small_step }
 import ./engine/trade as trades
@@ -120,6 +122,17 @@ spec fn Engine.has_only_dropped(self, trade: Trade, before: Engine) -> Bool {
     latest_drop: @latest_drop,
     ready: @ready,
   })
+}
+
+// Each window has the trades that it had `before`, less any of `lost` and plus any of `gained` that
+// are inside it. Equal trades are counted, so one can't stand in for two.
+spec fn Engine.has_only_swapped(self, lost: [Trade], gained: [Trade], before: Engine) -> Bool {
+  every window: Window {
+    every trade: Trade {
+      @trades_in(window).count_of(trade) + inside(lost, window, @now).count_of(trade)
+        == before.trades_in(window).count_of(trade) + inside(gained, window, @now).count_of(trade)
+    }
+  }
 }
 
 spec fn Engine.rounds_to(self, exact: Fraction, average: Int, scale: Int) -> Bool {
@@ -341,19 +354,73 @@ inline fn withhold_incomplete(edit ready: [Ready; 2], latest_drop: Int?, now: In
 // price and size, it's the one that was accepted last. This takes time in proportion to the trades
 // in the five minutes.
 export fn Engine.cancel(edit self, trade: Trade) fails Refusal {
+  spec recent = (old self).trades_in(:five_minutes)
+  claim if not recount.is_inside(trade.time, :five_minutes, old @now) {
+    fails :too_late
+  } else if recent.find_last_where(each => each == trade) is some(at) {
+    succeeds and @standing == recent.without(at)
+  } else {
+    fails :not_found
+  }
+
+  claim @now == old @now and @accepted == old @accepted and @dropped == old @dropped
+  claim if fails { identical(self, old self) }
+
+  // Whatever that rule says, each window loses just the trade that was named, if it held it.
+  claim if succeeds { @has_only_swapped([trade], [], old self) }
+
   claim never panics
   claim never allocates
   claim never frees
   claim terminates
 
-  @revise(@find(trade), none)
+  found = @find(trade)
   @latest_cancel = max(@latest_cancel, trade.time)
+  @revise(found, none)
 }
 
 // Gives a new price and size to the trade that `cancel` would take out, and takes about as long.
 // The trade keeps its time and its place. If the volume would overflow, it stays as it was, and the
 // corrected trade counts as dropped.
 export fn Engine.correct(edit self, trade: Trade, new_price: Int, new_size: Int) fails Refusal {
+  spec recent = (old self).trades_in(:five_minutes)
+  spec wanted = Trade { time: trade.time, price: new_price, size: new_size }
+  claim if new_size <= 0 {
+    fails :bad_size
+  } else if not recount.is_inside(trade.time, :five_minutes, old @now) {
+    fails :too_late
+  } else if recent.find_last_where(each => each == trade) is some(at) {
+    if volume_of(recent.with_item_at(at, wanted)) > Int.max_value() {
+      fails :volume_overflow
+    } else {
+      succeeds and @standing == recent.with_item_at(at, wanted)
+    }
+  } else {
+    fails :not_found
+  }
+
+  claim @now == old @now and @accepted == old @accepted
+  claim if fails :volume_overflow {
+    @has_only_dropped(wanted, old self)
+  } else {
+    @dropped == old @dropped and (succeeds or identical(self, old self))
+  }
+
+  // Whatever that rule says, each window that held the named trade has the corrected one instead,
+  // and no other trade changes.
+  claim if succeeds {
+    @has_only_swapped([trade], [wanted], old self)
+  } else {
+    @has_trades_of(old self)
+  }
+
+  // No window passes for whole with a trade that's known to be wrong.
+  claim if fails :volume_overflow {
+    every window: Window {
+      if recount.is_inside(trade.time, window, @now) { @lacks_a_trade(window) }
+    }
+  }
+
   claim never panics
   claim never allocates
   claim never frees
@@ -375,6 +442,17 @@ export fn Engine.correct(edit self, trade: Trade, new_price: Int, new_size: Int)
 data Found { oldest: Cursor, at: Size }
 
 fn Engine.find(self, trade: Trade) -> Found fails Refusal {
+  spec recent = @trades_in(:five_minutes)
+  claim if not recount.is_inside(trade.time, :five_minutes, @now) {
+    fails :too_late
+  } else if recent.find_last_where(each => each == trade) is some(at) {
+    succeeds and result.at == at and @is_oldest(result.oldest)
+  } else {
+    fails :not_found
+  }
+
+  proof range_is_of_window(self, :five_minutes)
+  proof windows_are_the_ends(@tape, @now)
   if not Window.five_minutes.covers(trade.time, @now) { fail :too_late }
   if @long.is_empty { fail :not_found }
   oldest = @long.oldest(@tape, Window.five_minutes.cutoff(@now))
@@ -384,8 +462,17 @@ fn Engine.find(self, trade: Trade) -> Found fails Refusal {
 
 // Puts `replacement` or nothing in a trade's place, and counts both windows afresh.
 fn Engine.revise(edit self, found: Found, replacement: Trade?) {
+  spec recent = (old self).trades_in(:five_minutes)
+  proved require @is_oldest(found.oldest), can_revise(recent, found.at, replacement)
+  proved require replacement is not none or recent[found.at].time <= @latest_cancel
+  claim @standing == revised(recent, found.at, replacement)
+  claim @now == old @now and @accepted == old @accepted and @dropped == old @dropped
+
+  proof windows_are_the_ends(@tape, @now)
   first = @tape.rewrite(found.oldest, found.at, replacement)
   @long = if first is some(cursor) { Slider.over(@tape, cursor) } else { Slider.empty() }
+  proof sliders.stays_slid(@long, @tape, sliders.edge_of(none), edge(:five_minutes, @now))
+  proof sliders.follows_later(@long, @tape, edge(:five_minutes, @now), edge(:one_minute, @now))
   @short = @long
   @short.slide(@tape, Window.one_minute.cutoff(@now))
   @ready = nothing_ready

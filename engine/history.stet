@@ -209,6 +209,24 @@ pub proof fn since_is_bounded(history: History, from: Int) {
   product_is_bounded(trades[trades.size - 1].price, trades[trades.size - 1].size)
 }
 
+// The trades from `from` on are still fit for a tape once one of them is revised.
+pub proof fn revision_fits(history: History, from: Int, at: Int, replacement: Trade?) {
+  require history.is_sound(), history.first <= from < history.trades.size
+
+  spec trades = history.trades[from..]
+
+  require history.held_volume() <= Int.max_value(), recount.can_revise(trades, at, replacement)
+
+  spec kept = recount.revised(trades, at, replacement)
+  claim is_in_order(kept) and volume_of(kept) <= Int.max_value()
+  claim every trade in kept {
+    trade.size >= 1 and trades[0].time <= trade.time <= trades[trades.size - 1].time
+  }
+
+  since_is_a_recount(history, from)
+  since_is_bounded(history, from)
+}
+
 // How many of the trades are stamped at `edge` or before.
 pub spec fn passed(trades: [Trade], edge: Int) -> Int {
   opaque

@@ -29,6 +29,22 @@ pub spec fn price_time_of(trades: [Trade], until: Int) -> Int {
   price_time_of(trades[..trades.size - 1], last.time) + last.price * (until - last.time)
 }
 
+// The trades, with `replacement` or nothing in place of the one at `at`.
+pub spec fn revised(trades: [Trade], at: Int, replacement: Trade?) -> [Trade] {
+  if not 0 <= at < trades.size { return trades }
+  if replacement is some(trade) { trades.with_item_at(at, trade) } else { trades.without(at) }
+}
+
+// A replacement has the time of the trade that it replaces, and leaves the volume within its limit.
+pub spec fn can_revise(trades: [Trade], at: Int, replacement: Trade?) -> Bool {
+  0 <= at < trades.size
+    and if replacement is some(trade) {
+      trade.time == trades[at].time
+        and trade.size >= 1
+        and volume_of(trades) - trades[at].size + trade.size <= Int.max_value()
+    }
+}
+
 // An average before it's divided, in units of the prices' scale.
 pub spec data Fraction { total: Int, weight: Int }
 

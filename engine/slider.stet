@@ -80,16 +80,27 @@ pub fn Slider.empty() -> Slider {
 
 // A slider for a window that has all of the tape's trades, of which `first` is the oldest.
 pub fn Slider.over(tape: Tape, first: Cursor) -> Slider {
+  proved require tape.starts_at(first), tape.newest.time - first.time <= weight_limit
+  claim result.has_slid(tape, edge_of(none))
+
+  spec past = tape.history
   var large = LargeSums {}, cursor = first
-  for _ in 1..tape.trades_from(first.slot) {
+  for count in 1..tape.trades_from(first.slot) {
+    invariant tape.has_cursor(cursor) and tape.index_at(cursor.slot) == count - 1
+    invariant large.are_those_of(past.tallies[count - 1])
+
     price = cursor.price
     step = tape.read(edit cursor)
+    proof history.step_adds_up(past, count - 1)
+    proof history.steps_are_bounded(past, 0, count)
+    proof history.since_is_bounded(past, count)
     if tape.small.has(price, step.size) { continue }
     large.count += 1
     large.notional += i128(price) * step.size
     large.price_time += i128(price) * step.gap
   }
 
+  proof history.since_is_bounded(past, 0)
   newest = tape.newest
   if not tape.small.has(newest.price, newest.size) {
     large.count += 1
@@ -98,6 +109,7 @@ pub fn Slider.over(tape: Tape, first: Cursor) -> Slider {
 
   var slider = Slider { large, is_empty: false }
   slider.move_to(first, Totals {})
+  proof spent_marks_lead_up(slider.times, slider.marks, slider.slot, past, 0, edge_of(none))
   slider
 }
 
@@ -321,9 +333,21 @@ pub inline fn Slider.count(self, tape: Tape, start: Start) -> Int {
 
 // Where the window's oldest trade is.
 pub fn Slider.oldest(self, tape: Tape, cutoff: Int?) -> Cursor {
+  spec edge = edge_of(cutoff)
+  proved require @has_slid(tape, edge), not @is_empty
+  claim tape.has_cursor(result) and tape.index_at(result.slot) == passed(tape.history.trades, edge)
+
+  spec at = tape.index_at(@slot)
   start = @start(cutoff)
+  proof start_is_oldest(self, tape, edge, start)
+  proof history.passed_come_first(tape.history.trades, edge)
   var price = @price
-  for back in 1..batch_size - start { price -= tape.small_step(@slot - back).move() }
+  for back in 1..batch_size - start {
+    invariant price == tape.history.trades[at - back + 1].price and @slot >= back - 1
+
+    proof mark_is_there(@times, @marks, @slot, tape.history, at, edge, last - back)
+    price -= tape.small_step(@slot - back).move()
+  }
 
   Cursor { slot: @slot - (last - start), time: @oldest_time(start), price }
 }

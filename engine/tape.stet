@@ -7,7 +7,8 @@ part proofs/tape
 import ./extremes { Extremes }
 import ./history { History, Position, range_of }
 import ./ranges { is_part_of, joined }
-import ./totals { Small, Totals, weight_limit }
+import ./recount { can_revise, revised, volume_of }
+import ./totals { Small, Tally, Totals, weight_limit }
 import ./trade { PriceRange, Trade }
 
 // Two trades in one window are less than five minutes apart, and 2^39 nanoseconds is over nine.
@@ -129,6 +130,17 @@ pub spec fn Tape.has_cursor(self, cursor: Cursor) -> Bool {
     and cursor.price == @history.trades[@index_at(cursor.slot)].price
 }
 
+// The cursor is at the first trade since the tape was cleared, and the totals count from there.
+pub spec fn Tape.starts_at(self, cursor: Cursor) -> Bool {
+  @has_cursor(cursor) and @index_at(cursor.slot) == 0 and @history.tallies[0] == Tally {}
+}
+
+// The trades from the cursor's to the newest.
+pub spec fn Tape.trades_since(self, cursor: Cursor) -> [Trade] {
+  if not @holds(cursor.slot) { return [] }
+  @history.trades[@index_at(cursor.slot)..]
+}
+
 // The step from the trade at this index is kept in one word.
 pub spec fn is_small_step(history: History, at: Int) -> Bool {
   0 <= at < history.trades.size - 1
@@ -152,6 +164,15 @@ pub spec fn Tape.continues(self, before: Tape) -> Bool {
     and @end == before.end
 }
 
+// The slots are as they were `before`, except that a trade which `follows` takes the free one.
+pub spec fn Tape.keeps_slots_of(self, before: Tape, follows: Bool) -> Bool {
+  @words.size == before.words.size
+    and (follows or @end == before.end)
+    and every slot in 0..@words.size {
+      (follows and slot == before.end) or has_same_slot(self, before, slot)
+    }
+}
+
 // The fillers aren't zero, so that the slots' pages are touched now and not on the hot thread.
 pub fn Tape.new(slot_count: Int) -> Tape {
   require slot_count >= 1
@@ -168,6 +189,7 @@ pub fn Tape.new(slot_count: Int) -> Tape {
 // are, and the next trade goes wherever `end` is.
 pub fn Tape.clear(edit self) {
   claim @slot_count() == (old self).slot_count() and @history.trades == []
+  claim @keeps_slots_of(old self, false)
 
   @newest = no_trade
   @totals = Totals {}
@@ -227,7 +249,7 @@ pub inline fn Tape.push(edit self, trade: Trade, follows: Bool) -> Totals {
       and trade.time - @newest.time < 1 << 39
   }
 
-  claim @extends(old self, trade, follows)
+  claim @extends(old self, trade, follows) and @keeps_slots_of(old self, follows)
   claim result == @history.tallies[@history.trades.size - 1].totals()
 
   if follows {
@@ -282,13 +304,20 @@ pub inline fn Tape.read(self, edit cursor: Cursor) -> Step {
   claim @has_cursor(cursor) and @index_at(cursor.slot) == at + 1
   claim result.leads(@history.trades[at], @history.trades[at + 1])
 
-  proof step_is_there(self, cursor.slot)
-  @read_slot(edit cursor)
+  @read_slot(edit cursor, proof_only(self))
 }
 
-// This also reads a step that the tape has forgotten, so long as nothing has overwritten it.
-inline fn Tape.read_slot(self, edit cursor: Cursor) -> Step {
+// Reads a step that the tape held `earlier`. It may have been cleared since, so long as nothing has
+// overwritten the slot.
+inline fn Tape.read_slot(self, edit cursor: Cursor, earlier: ProofOnly<Tape>) -> Step {
+  spec at = earlier.index_at(old cursor.slot)
+  proved require earlier.has_cursor(cursor), at < earlier.history.trades.size - 1
+  proved require has_same_slot(self, earlier, cursor.slot)
+  claim earlier.has_cursor(cursor) and earlier.index_at(cursor.slot) == at + 1
+  claim result.leads(earlier.history.trades[at], earlier.history.trades[at + 1])
+
   slot = cursor.slot
+  proof step_is_there(earlier, slot)
   word = @words[slot]
   step = if word >= 0 {
     small = SmallStep { word }
@@ -306,10 +335,18 @@ inline fn Tape.read_slot(self, edit cursor: Cursor) -> Step {
 
 // How many trades after `oldest` the last one that equals `wanted` is.
 pub fn Tape.find_last(self, oldest: Cursor, wanted: Trade) -> Size? {
+  spec trades = @trades_since(oldest)
+  proved require @has_cursor(oldest)
+  claim result == trades.find_last_where(each => each == wanted)
+
   count = @trades_from(oldest.slot)
   if @newest == wanted { return count - 1 }
   var cursor = oldest, found: Size? = none
   for n in 0..count - 1 {
+    invariant @has_cursor(cursor) and @index_at(cursor.slot) == @index_at(oldest.slot) + n
+    invariant if found is some(at) { at < n and trades[at] == wanted }
+    invariant every i in (found else -1) + 1..n { trades[i] != wanted }
+
     Cursor { time, price, .. } = cursor
     if time > wanted.time { break }
     step = @read(edit cursor)
@@ -326,18 +363,46 @@ pub fn Tape.find_last(self, oldest: Cursor, wanted: Trade) -> Size? {
 // push only takes a slot that's free or has been read, so this works in a full ring. It also leaves
 // the tape just as ordinary pushes would, so no other call has to know of it.
 pub fn Tape.rewrite(edit self, oldest: Cursor, at: Size, replacement: Trade?) -> Cursor? {
+  spec before = old self
+  spec trades = before.trades_since(oldest)
+  spec kept = revised(trades, at, replacement)
+  proved require @has_cursor(oldest), can_revise(trades, at, replacement)
+  proved require @newest.time - oldest.time < 1 << 39
+  claim @history.trades == kept and @history.first == 0 and @slot_count() == before.slot_count()
+  claim if result is some(first) { @starts_at(first) } else { kept == [] }
+
+  proof history.revision_fits(@history, @index_at(oldest.slot), at, replacement)
   count = @trades_from(oldest.slot)
   last = @newest
   @clear()
   var cursor = oldest, first: Cursor? = none
   for n in 0..count {
+    spec pushed = if n > at and replacement is none { n - 1 } else { n }
+
+    invariant @history.trades == kept[..pushed] and @history.first == 0
+    invariant @history.held_volume() == volume_of(kept[..pushed])
+    invariant if first is some(start) {
+      @starts_at(start) and start.slot == before.end
+    } else {
+      pushed == 0 and @end == before.end
+    }
+
+    invariant n == count
+      or (before.has_cursor(cursor)
+        and before.index_at(cursor.slot) == before.index_at(oldest.slot) + n)
+    invariant has_unread_slots(self, before, before.index_at(oldest.slot) + n)
+
     var trade = last
     if n < count - 1 {
       Cursor { time, price, .. } = cursor
-      trade = Trade { time, price, size: @read_slot(edit cursor).size }
+      trade = Trade { time, price, size: @read_slot(edit cursor, proof_only(before)).size }
     }
 
     if n == at { trade = replacement else continue }
+    prove trade == kept[pushed]
+    prove volume_of(kept[..pushed + 1]) == volume_of(kept[..pushed]) + trade.size
+    prove volume_of(kept[..pushed + 1]) <= volume_of(kept)
+    proof history.trade_is_added(@history, trade, first is not none)
     _ = @push(trade, follows: first is not none)
     if first is none { first = @newest_cursor() }
   }

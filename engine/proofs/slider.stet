@@ -225,3 +225,12 @@ pub proof fn sums_are_exact(slider: Slider, tape: Tape, edge: Int, start: Start)
   totals.difference_is_exact(past.total().notional, past.tallies[oldest].notional)
   totals.difference_is_exact(past.total().price_time, past.tallies[oldest].price_time)
 }
+
+// There's nothing to evict while all of the tape's trades are after the edge.
+pub proof fn stays_slid(slider: Slider, tape: Tape, edge: Int, later: Int) {
+  require slider.has_slid(tape, edge), edge <= later < Int.max_value()
+  require every trade in tape.history.trades { trade.time > later }
+  claim slider.has_slid(tape, later)
+
+  follows_later(slider, tape, edge, later)
+}

@@ -44,6 +44,22 @@ spec fn has_steps(
   }
 }
 
+spec fn has_same_slot(tape: Tape, earlier: Tape, slot: Int) -> Bool {
+  tape.words.size == earlier.words.size
+    and 0 <= slot < tape.words.size
+    and tape.words[slot] == earlier.words[slot]
+    and identical(tape.spills[slot], earlier.spills[slot])
+}
+
+// The steps that the `earlier` tape held, from the trade at `from` on, are still in their slots.
+spec fn has_unread_slots(tape: Tape, earlier: Tape, from: Int) -> Bool {
+  tape.words.size == earlier.words.size and every slot in 0..tape.words.size {
+    if from <= earlier.index_at(slot) < earlier.history.trades.size - 1 {
+      has_same_slot(tape, earlier, slot)
+    }
+  }
+}
+
 proof fn step_is_there(tape: Tape, slot: Int) {
   spec at = tape.index_at(slot)
   spec trades = tape.history.trades

@@ -88,6 +88,11 @@ proof fn sliders_follow_push(before: Engine, released: Tape, tape: Tape) {
   sliders.follows_push(before.long, released, tape, follows, edge(:five_minutes, before.now))
 }
 
+spec fn Engine.is_oldest(self, cursor: Cursor) -> Bool {
+  @tape.has_cursor(cursor)
+    and @tape.index_at(cursor.slot) == passed(@standing, edge(:five_minutes, @now))
+}
+
 // The range that a slider finds, if nothing stops its search.
 spec fn Engine.whole_range(self, window: Window) -> PriceRange {
   history.range_of(@standing, passed(@standing, edge(window, @now)), @standing.size)
