@@ -451,7 +451,6 @@ fn Engine.find(self, trade: Trade) -> Found fails Refusal {
     fails :not_found
   }
 
-  proof range_is_of_window(self, :five_minutes)
   proof windows_are_the_ends(@tape, @now)
   if not Window.five_minutes.covers(trade.time, @now) { fail :too_late }
   if @long.is_empty { fail :not_found }
@@ -690,6 +689,8 @@ inline fn Engine.quick_average(self, total: u64, weight: u64, scale: Int) -> Int
   }
 
   average = try decimal.quick_quotient(total, weight, @price_scale, try Scale.of(scale))
+
+  // No other number rounds from the same quotient.
   proof decimal.rounding_is_unique(average, total * pow10(scale), weight * pow10(@price_scale))
   average
 }

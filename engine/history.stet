@@ -154,6 +154,8 @@ proof fn steps_are_a_recount(history: History, from: Int, to: Int) {
 
   if from < to {
     steps_are_a_recount(history, from, to - 1)
+
+    // The last step adds the same to the tallies as to the recount.
     step_adds_up(history, to - 1)
   }
 }

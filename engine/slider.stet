@@ -216,6 +216,8 @@ simd fn Slider.read_ahead(edit self, tape: Tape, cutoff: ProofOnly<Int>) -> Bool
   for n in 0..batch_size {
     invariant time == past.trades[at + n].time and price == past.trades[at + n].price
     invariant mark == past.tallies[at + n].totals()
+
+    // Small steps leave the large sums as they were.
     invariant every k in 0..n + 1 { has_same_large_sums(past, at, at + k) }
 
     // Each mark so far is that of the next trade along.
@@ -340,7 +342,6 @@ pub fn Slider.oldest(self, tape: Tape, cutoff: Int?) -> Cursor {
   spec at = tape.index_at(@slot)
   start = @start(cutoff)
   proof start_is_oldest(self, tape, edge, start)
-  proof history.passed_come_first(tape.history.trades, edge)
   var price = @price
   for back in 1..batch_size - start {
     invariant price == tape.history.trades[at - back + 1].price and @slot >= back - 1

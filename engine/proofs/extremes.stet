@@ -200,5 +200,4 @@ proof fn run_is_in_pieces(extremes: Extremes, first: Int) {
 
   node_is_current(extremes.nodes, finished, open, oldest + 1, 0)
   joined_splits(finished, oldest * block_size, first, oldest_end)
-  prove held[first..oldest_end] == finished[first..oldest_end]
 }

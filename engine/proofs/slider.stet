@@ -231,6 +231,4 @@ pub proof fn stays_slid(slider: Slider, tape: Tape, edge: Int, later: Int) {
   require slider.has_slid(tape, edge), edge <= later < Int.max_value()
   require every trade in tape.history.trades { trade.time > later }
   claim slider.has_slid(tape, later)
-
-  follows_later(slider, tape, edge, later)
 }

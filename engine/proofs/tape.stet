@@ -138,7 +138,6 @@ proof fn extremes_are_of_trades(tape: Tape, slot: Int, count: Int) {
     history.range_splits(trades, from, tape.index_at(0), newest)
   }
 
-  history.range_of_one(trades, from)
   history.range_splits(trades, from, from + 1, trades.size)
   run_is_of_trades(tape, slot, count)
   history.range_splits(trades, from, from + count + 1, trades.size)

@@ -63,6 +63,7 @@ proof fn long_window_is_held(engine: Engine) {
     0 < recent.size == past.trades.size - first and volume_of(recent) == past.since(first).volume
   }
 
+  // The long slider is empty just when its window is.
   long_edge = edge(:five_minutes, engine.now)
   sliders.is_empty_if_all_passed(engine.long, engine.tape, long_edge)
   windows_are_the_ends(engine.tape, engine.now)
