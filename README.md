@@ -50,6 +50,8 @@ That prints 1006667 and 1002500, which are 100.6667 and 100.2500.
 | Call | What it does |
 |-|-|
 | `add(trade)` | Moves the engine's clock up to the trade, evicts, and adds it. Or it refuses, with `bad_size`, `out_of_order`, `too_late`, `ring_full` or `volume_overflow`. |
+| `cancel(trade)` | Takes the trade out of each window that holds it. Or it refuses, with `too_late` or `not_found`. |
+| `correct(trade, new_price, new_size)` | Gives the trade a new price and size. Or it refuses, with `bad_size`, `too_late`, `not_found` or `volume_overflow`. |
 | `advance(now)` | Moves the clock up, and evicts. Every answer is as of this clock. |
 | `reset()` | Forgets the trades, the drops and the clock, so that the engine answers as a new one would. It can't fail, and takes the same short time at any capacity. |
 | `vwap(window, scale)` | Weights each price by its size. |
@@ -65,11 +67,31 @@ That prints 1006667 and 1002500, which are 100.6667 and 100.2500.
   the window's range, as 100.2 would if every trade were at 100.25.
 - A trade that's refused with `ring_full` or `volume_overflow` is *dropped*. A window's averages are
   then `incomplete` until the clock is the window's whole length past that trade's time, even if you
-  offer it again and it's accepted. `sums` and `price_range` still describe the accepted trades.
+  offer it again and it's accepted. `sums` and `price_range` still describe the trades that stand.
 - A refused trade doesn't move the clock, so keep calling `advance` while the ring is full.
 - `capacity` is the most trades that any five minutes may have. A slot takes 21.5 bytes, and the
   engine itself 960.
 - An engine has no lock, so give each to one thread.
+
+## Cancel or correct a trade
+Both calls name a trade in the five minutes by its time, price and size. If several match, they act
+on the one that was accepted last. To carry on from the example above:
+```cpp
+vwap::Trade trade = {.time = 30 * second, .price = 101'00, .size = 200};
+if (engine.correct(trade, 102'00, 300)) std::puts("refused");  // The VWAPs are now 101.5000.
+
+// A corrected trade is known by its new price and size only.
+trade = {.time = 30 * second, .price = 102'00, .size = 300};
+if (engine.cancel(trade)) std::puts("refused");  // All four averages are now 100.0000.
+```
+- Sums, ranges and averages are then those of the trades that stand, as corrected. A cancelled
+  trade's slot and volume are free at once. A corrected one keeps its time and its place, and needs
+  no free slot.
+- A correction that's refused with `volume_overflow` leaves a trade that's known to be wrong. So it
+  counts as a dropped trade with that trade's time. Any other refusal changes nothing.
+- Neither call moves the clock or ends an `incomplete` spell, and a dropped trade can't be matched.
+- `add` still refuses anything that's stamped earlier than a cancelled trade. So cancelling a trade
+  with a wild timestamp doesn't recover from it.
 
 ## A wild timestamp
 The engine can't tell a wild time from a long quiet spell, so there's no limit on how far its clock
@@ -109,8 +131,16 @@ after each. That takes about 1.1 s, or 37 ns a trade, in 34 MB.
   An `add` that needs their room reads them once more, first. If it's then refused with
   `volume_overflow`, they stay, and each such refusal pays again until `advance` or a good trade
   evicts them.
+- **`cancel` and `correct` rewrite all of the five minutes' trades,** whichever one they change, and
+  both take the time below. They leave nothing behind that slows later calls.
 
-hosts/cpp/bench.cpp times that eviction, and a day of 86 million trades that aren't small.
+| Trades in the five minutes | If they're small | If they aren't |
+|-|-|-|
+| 10,000 | 0.16 ms | 0.2 ms |
+| 1,000,000 | 18 ms | 31 ms |
+
+hosts/cpp/bench.cpp times those two calls, that eviction, and a day of 86 million trades that aren't
+small.
 
 ## What's proved
 These hold after any sequence of calls, for all prices, sizes, times and capacities:

@@ -1,7 +1,9 @@
-// Times the engine on a day of 86 million trades, and on its slowest single call.
+// Times the engine on a day of 86 million trades, and on its slowest single calls.
+#include <algorithm>
 #include <chrono>
 #include <cstdio>
 #include <cstdlib>
+#include <vector>
 
 #include "vwap_engine.hpp"
 
@@ -60,6 +62,37 @@ void time_a_full_eviction() {
   std::printf("%-48s %6.1f ms\n", "evicting a million trades in one call", elapsed / 1e6);
 }
 
+// The window is full, and the trade that's named is one of its newest, which take longest to find.
+// A size of a million makes every trade large.
+void time_cancels_and_corrections(int64_t count, int64_t size) {
+  Engine engine({.capacity = count, .price_scale = 2});
+  Trade trade = {.time = 0, .price = 100'00, .size = size};
+  std::vector<Trade> trades;
+  for (int64_t n = 0; n < count; n++) {
+    trade.time += 300 * second / count;
+    trade.price += n % 3 - 1;
+    if (engine.add(trade)) std::abort();
+    trades.push_back(trade);
+  }
+
+  constexpr int rounds = 21;
+  std::vector<double> corrections, cancels;
+  for (int round = 0; round < rounds; round++) {
+    Trade named = trades[count - 2 - round];
+    corrections.push_back(nanoseconds_for([&] {
+      if (engine.correct(named, named.price + 1, size)) std::abort();
+    }));
+    named.price++;
+    cancels.push_back(nanoseconds_for([&] {
+      if (engine.cancel(named)) std::abort();
+    }));
+  }
+  std::ranges::sort(corrections);
+  std::ranges::sort(cancels);
+  std::printf("%7ld trades of size %-7ld  cancel %6.3f ms, correct %6.3f ms (medians)\n", count, size,
+              cancels[rounds / 2] / 1e6, corrections[rounds / 2] / 1e6);
+}
+
 }  // namespace
 
 int main() {
@@ -69,4 +102,7 @@ int main() {
   time_a_day("add, and four averages at a coarser scale",
              [](const Engine &engine) { return all_averages(engine, 2); });
   time_a_full_eviction();
+  for (int64_t count : {10'000, 1'000'000}) {
+    for (int64_t size : {100, 1'000'000}) time_cancels_and_corrections(count, size);
+  }
 }
