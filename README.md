@@ -145,22 +145,28 @@ small.
 ## What's proved
 These hold after any sequence of calls, for all prices, sizes, times and capacities:
 - **Sums.** Each window's count, volume and sum of price times size equal a recount of exactly the
-  accepted trades that are still inside it, however often the 64-bit totals have wrapped.
+  accepted trades that are still inside it, less those cancelled and as corrected, however often the
+  64-bit totals have wrapped.
 - **Range.** `price_range` gives the lowest and the highest price of those same trades, and gives
   none just when there are none.
 - **Averages.** `vwap` and `twap` give the exact weighted average of those trades as of the clock,
   rounded once, half to even, at the scale that was asked for. A window that has trades and isn't
   incomplete gives it whenever the rounded number fits in 64 bits and is in the window's range, and
   otherwise the right reason. At the prices' own scale such a window always gives one.
-- **Drops.** At any valid scale, an average is `incomplete` just when some trade has been dropped,
-  and the clock isn't yet the window's whole length past its time.
+- **Drops.** At any valid scale, an average is `incomplete` just when some trade or correction has
+  been dropped, and the clock isn't yet the window's whole length past its time.
 - **An average is never outside the window's range.** At the prices' scale or a finer one, that
   follows from the arithmetic. At a coarser one it's checked on every call, and the check is proved
   to give `outside_prices` only when the rounded average really is outside.
 - **Refusals.** `add` refuses a trade for the first of its five reasons that applies, and for no
-  other. So one that's stamped earlier than the last accepted one is refused, a good one that's in
-  time and has room is accepted, and a full ring never overwrites or grows. A drop changes only
-  which averages are `incomplete`, and any other refusal changes nothing.
+  other. So one that's stamped earlier than the last accepted one is refused, even if that was
+  cancelled. A good one that's in time and has room is accepted, and a full ring never overwrites or
+  grows. A drop changes only which averages are `incomplete`, and any other refusal changes nothing.
+- **Cancels and corrections.** One that succeeds takes out or replaces just the last matching trade
+  in the five minutes, and the others stay as they were, in their order. Each call is refused for
+  the first of its reasons that applies, and for no other. A correction's `volume_overflow` is a
+  drop at the trade's time, and any other refusal changes nothing. Neither call moves the clock or
+  forgets a drop.
 - **Every accepted trade joins the five-minute window.**
 - **The clock** is the latest time that `add` has accepted or `advance` has been given.
 - **Reset.** `reset` keeps the setup, and leaves no trades, no drops and a new engine's clock. Every
@@ -180,7 +186,8 @@ They're about the Stet source. These are only tested:
   processors. test/hosts.sh and test/processors.sh run the same C++ tests on all three, and the
   second reports a skip if the machine can't run one. Those tests compare the engine with a recount,
   over a day of 17 million trades and at both ends of the clock. They also check that a burst of a
-  million, small or large, causes no heap call and almost no page faults, and nor does a reset.
+  million, small or large, causes no heap call and almost no page faults. Nor does a reset, or a
+  cancel or a correction among a million trades.
 - **The C++ wrapper and the demo.**
 
 These are checked at run time, and tested:
