@@ -89,8 +89,8 @@ void time_cancels_and_corrections(int64_t count, int64_t size) {
   }
   std::ranges::sort(corrections);
   std::ranges::sort(cancels);
-  std::printf("%7ld trades of size %-7ld  cancel %6.3f ms, correct %6.3f ms (medians)\n", count, size,
-              cancels[rounds / 2] / 1e6, corrections[rounds / 2] / 1e6);
+  std::printf("%7ld trades of size %-7ld  cancel %6.3f ms, correct %6.3f ms (medians)\n", count,
+              size, cancels[rounds / 2] / 1e6, corrections[rounds / 2] / 1e6);
 }
 
 }  // namespace
