@@ -8,9 +8,11 @@ There are none.
    range and averages equal a fresh recount of exactly the trades that still stand in it, as
    corrected.
 2. **An average is never rounded wrongly.** It's the exact quotient, rounded once, half to even, at
-   the scale that was asked for.
+   the scale that was asked for. One on a tick is a whole number of ticks, rounded once in the same
+   way, so a tie goes to an even number of ticks.
 3. **An average is never below the window's lowest price, or above its highest.** One that would
-   round to outside them is `outside_prices`.
+   round to outside them is `outside_prices`. That holds on a tick too, even if a multiple that's
+   further from the exact average is inside them.
 4. **A trade stamped earlier than the last accepted one is refused,** even if that one has been
    cancelled.
 5. **No trade is lost silently.** A full ring is reported, and never grows or overwrites. So is a
@@ -30,6 +32,9 @@ There are none.
 10. **A cancel or a correction that succeeds changes exactly one trade, and one that's refused
     changes none.** Neither moves the clock. Both work on every trade in the five minutes, whatever
     its price and size, any number of times.
+11. **On a tick of 1, an average is the same as at the prices' own scale,** and so is the reason for
+    having none.
+12. **Asking for an average never changes the engine.**
 
 ## Other rules
 - A trade leaves a window at the moment that it's exactly one minute, or five minutes, old.
@@ -53,5 +58,7 @@ There are none.
   one that was accepted last is chosen, and not the one that was corrected last.
 - Once a trade is cancelled, the price before it stands until the next remaining trade, or the
   clock.
-- `bad_scale` comes before `incomplete`, which comes before every other reason for having no
-  average.
+- `bad_scale` or `bad_tick` comes before `incomplete`, which comes before every other reason for
+  having no average.
+- A rounded average that doesn't fit in 64 bits is `too_large`, and not `outside_prices`, at a scale
+  or on a tick.
