@@ -551,15 +551,23 @@ export fn Engine.vwap(self, window: Window, scale: Int) -> Int fails NoAverage {
 fn Engine.any_vwap(self, window: Window, scale: Int) -> Int fails NoAverage {
   proof window_has_averages(self, window, scale)
   places = Scale.of(scale) else fail :bad_scale
+  @rounded_vwap(window, (total, weight) => @average(window, total, weight, places))
+}
+
+// Gives the window's exact total and weight to `round`. Returning them instead is slower, since
+// each branch's rounding is compiled for what that branch knows.
+inline fn Engine.rounded_vwap(
+  self,
+  window: Window,
+  round: fn(i128, Int) -> Int fails NoAverage,
+) -> Int fails NoAverage {
   if is_incomplete(window, @latest_drop, @now) { fail :incomplete }
   ready = @ready[Int(window)]
-  if ready.volume > 0 {
-    return @average(window, ready.notional, Int(ready.volume), places)
-  }
+  if ready.volume > 0 { return round(ready.notional, Int(ready.volume)) }
 
   sums = @sums_at(@slider(window), window, @now)
   if sums.count == 0 { fail :empty_window }
-  @average(window, sums.notional, sums.volume, places)
+  round(sums.notional, sums.volume)
 }
 
 // The time-weighted average price, rounded half to even at `scale` decimal places. Each price in
@@ -607,11 +615,18 @@ export fn Engine.twap(self, window: Window, scale: Int) -> Int fails NoAverage {
 fn Engine.any_twap(self, window: Window, scale: Int) -> Int fails NoAverage {
   proof window_has_averages(self, window, scale)
   places = Scale.of(scale) else fail :bad_scale
+  @rounded_twap(window, (total, weight) => @average(window, total, weight, places))
+}
+
+// This is `rounded_vwap` for the time-weighted average.
+inline fn Engine.rounded_twap(
+  self,
+  window: Window,
+  round: fn(i128, Int) -> Int fails NoAverage,
+) -> Int fails NoAverage {
   if is_incomplete(window, @latest_drop, @now) { fail :incomplete }
   ready = @ready[Int(window)]
-  if ready.elapsed > 0 {
-    return @average(window, ready.price_time, Int(ready.elapsed), places)
-  }
+  if ready.elapsed > 0 { return round(ready.price_time, Int(ready.elapsed)) }
 
   slider = @slider(window)
   proof range_is_of_window(self, window)
@@ -623,11 +638,11 @@ fn Engine.any_twap(self, window: Window, scale: Int) -> Int fails NoAverage {
   newest = @tape.newest
 
   // If no time has passed, the newest price is what the average will be a moment later.
-  if elapsed == 0 { return @average(window, newest.price, 1, places) }
+  if elapsed == 0 { return round(newest.price, 1) }
   prove 0 <= @now - newest.time < Window.five_minutes.span
   prove -(1 << 102) <= newest.price * (@now - newest.time) <= 1 << 102
   until_newest = slider.large.price_time + slider.sums(@tape, start).price_time
-  @average(window, until_newest + i128(newest.price) * (@now - newest.time), elapsed, places)
+  round(until_newest + i128(newest.price) * (@now - newest.time), elapsed)
 }
 
 // The running sums of a window, which always equal a recount of its trades.
