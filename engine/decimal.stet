@@ -1,4 +1,4 @@
-// Turns an exact quotient into a fixed-point decimal.
+// Turns an exact quotient into a fixed-point decimal, or into a whole number of ticks.
 
 import u128
 
@@ -15,6 +15,12 @@ pub spec fn is_half_even(rounded: Int, numerator: Int, denominator: Int) -> Bool
   } else {
     -denominator < twice_the_error < denominator
   }
+}
+
+// `rounded` is the multiple of `tick` that's nearest to `numerator / denominator`, or the even
+// number of ticks in a tie.
+pub spec fn is_nearest_tick(rounded: Int, numerator: Int, denominator: Int, tick: Int) -> Bool {
+  tick >= 1 and rounded % tick == 0 and is_half_even(rounded / tick, numerator, denominator * tick)
 }
 
 // Takes `total / weight` from the scale `from` to the scale `to`, and rounds it once, half to even.
@@ -56,6 +62,17 @@ pub inline fn quick_quotient(total: u64, weight: u64, from: Scale, to: Scale) ->
   (whole, rest) = dividend.high.div_wide(dividend.low, weight)
   if whole >= 1 << 62 { return none }
   Int(whole + u64(rest + (whole & 1) > weight - rest))
+}
+
+// Rounds `total / weight` once, to a multiple of `tick`. Returns none if that's beyond an Int.
+pub inline fn quotient_on_tick(total: i128, weight: Int, tick: Int) -> Int? {
+  require total > i128.min_value(), weight >= 1, tick >= 1
+  claim every rounded: Int {
+    (result == rounded) == is_nearest_tick(rounded, total, weight, tick)
+  }
+
+  ticks = try divide(total, 1, i128(weight) * tick)
+  ticks.checked_mul(tick)
 }
 
 // The same number, written with more decimal places.

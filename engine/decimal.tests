@@ -70,6 +70,40 @@ test "a quick quotient agrees with the general one" (
   expect quick == exact or (quick is none and not is_quick)
 }
 
+test quotient_on_tick {
+  // Ties go to the even number of ticks, on both sides of zero.
+  20025, 2, 25   => some(10000)
+  20075, 2, 25   => some(10050)
+  -75, 2, 25     => some(-50)
+  -25, 2, 25     => some(0)
+  15, 1, 10      => some(20)
+  25, 1, 10      => some(20)
+
+  // 10005.4 would become 10000 if it were rounded to 10005 first.
+  100054, 10, 10 => some(10010)
+  int_max, 1, 2  => none
+  int_min, 1, 2  => some(int_min)
+  int_min, 1, 3  => none
+}
+
+test "the largest tick works with the largest weight" {
+  half = i128(int_max) * int_max / 2
+  expect quotient_on_tick(half, int_max, int_max) == 0
+  expect quotient_on_tick(half + 1, int_max, int_max) == int_max
+  expect quotient_on_tick(i128(int_min) * int_max, int_max, int_max) == -int_max
+}
+
+test "a quotient on a tick agrees with big integers" (
+  a: Int,
+  b: Int,
+  weight: Weight,
+  tick: Weight,
+) {
+  divisor = Integer.from_int(weight).mul_int(tick)
+  ticks = Integer.from_int(a).mul_int(b).div_rounded(divisor, :half_even)
+  expect quotient_on_tick(i128(a) * b, weight, tick) == ticks?.mul_int(tick).to_int()
+}
+
 test rescale {
   1002, 1, 2      => 10020
   -1002, 1, 1     => -1002
