@@ -40,13 +40,14 @@ pub type Refusal = bad_size | out_of_order | ring_full | volume_overflow | too_l
 
 // Why there's no average:
 // - `bad_scale`: the scale isn't from 0 to 18.
+// - `bad_tick`: the tick is zero or negative.
 // - `incomplete`: the clock isn't yet the window's whole length past the time of a dropped trade.
 // - `empty_window`: the window has no trades.
-// - `too_large`: the average doesn't fit in 64 bits at this scale.
-// - `outside_prices`: at this scale, the average rounds to below the window's lowest price or above
-//   its highest.
-// At the prices' own scale, only `incomplete` and `empty_window` can happen.
-pub type NoAverage = bad_scale | empty_window | too_large | outside_prices | incomplete
+// - `too_large`: the average doesn't fit in 64 bits at this scale, or on this tick.
+// - `outside_prices`: at this scale or on this tick, the average rounds to below the window's
+//   lowest price or above its highest.
+// At the prices' own scale, or on a tick of 1, only `incomplete` and `empty_window` can happen.
+pub type NoAverage = bad_scale | empty_window | too_large | outside_prices | incomplete | bad_tick
 
 const nothing_ready = [Ready {}; 2]
 
@@ -149,6 +150,15 @@ spec fn Engine.is_among_prices(self, window: Window, average: Int, scale: Int) -
   recent = @trades_in(window)
   (any trade in recent { trade.price * pow10(scale) <= average * pow10(@price_scale) })
     and (any trade in recent { trade.price * pow10(scale) >= average * pow10(@price_scale) })
+}
+
+spec fn rounds_to_tick(exact: Fraction, average: Int, tick: Int) -> Bool {
+  decimal.is_nearest_tick(average, exact.total, exact.weight, tick)
+}
+
+// The nearest multiple of the tick fits in an Int.
+spec fn fits_on_tick(exact: Fraction, tick: Int) -> Bool {
+  any average: Int { rounds_to_tick(exact, average, tick) }
 }
 
 // A trade is refused for the first of these reasons that applies, and for no other.
@@ -645,6 +655,85 @@ inline fn Engine.rounded_twap(
   round(until_newest + i128(newest.price) * (@now - newest.time), elapsed)
 }
 
+// The multiple of `tick` that's nearest to the exact volume-weighted average, or the even number of
+// ticks in a tie. The tick and the answer are in the prices' own units.
+export fn Engine.vwap_on_tick(self, window: Window, tick: Int) -> Int fails NoAverage {
+  spec recent = @trades_in(window)
+  spec exact = recount.volume_weighted(recent)
+  claim if tick <= 0 {
+    fails :bad_tick
+  } else if @lacks_a_trade(window) {
+    fails :incomplete
+  } else if recent.size == 0 {
+    fails :empty_window
+  } else {
+    every average: Int {
+      (succeeds and result == average)
+        == (rounds_to_tick(exact, average, tick)
+          and @is_among_prices(window, average, @price_scale))
+    }
+  }
+
+  claim if tick > 0 and not @lacks_a_trade(window) and recent.size > 0 and fails {
+    if fits_on_tick(exact, tick) { fails :outside_prices } else { fails :too_large }
+  }
+
+  // No order is priced off the tick, beyond the window's prices, or without a dropped trade.
+  claim if succeeds { result % tick == 0 and inside(@dropped, window, @now) == [] }
+  claim if succeeds {
+    (any trade in recent { trade.price <= result })
+      and (any trade in recent { trade.price >= result })
+  }
+
+  claim never panics
+  claim never allocates
+  claim never frees
+  claim terminates
+
+  proof window_has_averages(self, window, @price_scale)
+  if tick <= 0 { fail :bad_tick }
+  @rounded_vwap(window, (total, weight) => @average_on_tick(window, total, weight, tick))
+}
+
+// The time-weighted average price, rounded to a multiple of `tick` as in `vwap_on_tick`.
+export fn Engine.twap_on_tick(self, window: Window, tick: Int) -> Int fails NoAverage {
+  spec recent = @trades_in(window)
+  spec exact = recount.time_weighted(recent, @now)
+  claim if tick <= 0 {
+    fails :bad_tick
+  } else if @lacks_a_trade(window) {
+    fails :incomplete
+  } else if recent.size == 0 {
+    fails :empty_window
+  } else {
+    every average: Int {
+      (succeeds and result == average)
+        == (rounds_to_tick(exact, average, tick)
+          and @is_among_prices(window, average, @price_scale))
+    }
+  }
+
+  claim if tick > 0 and not @lacks_a_trade(window) and recent.size > 0 and fails {
+    if fits_on_tick(exact, tick) { fails :outside_prices } else { fails :too_large }
+  }
+
+  // No order is priced off the tick, beyond the window's prices, or without a dropped trade.
+  claim if succeeds { result % tick == 0 and inside(@dropped, window, @now) == [] }
+  claim if succeeds {
+    (any trade in recent { trade.price <= result })
+      and (any trade in recent { trade.price >= result })
+  }
+
+  claim never panics
+  claim never allocates
+  claim never frees
+  claim terminates
+
+  proof window_has_averages(self, window, @price_scale)
+  if tick <= 0 { fail :bad_tick }
+  @rounded_twap(window, (total, weight) => @average_on_tick(window, total, weight, tick))
+}
+
 // The running sums of a window, which always equal a recount of its trades.
 export fn Engine.sums(self, window: Window) -> Sums {
   spec recent = @trades_in(window)
@@ -740,6 +829,26 @@ inline fn Engine.average(self, window: Window, total: i128, weight: Int, scale: 
   proof if scale >= @price_scale { finer_average_is_among_prices(self, window, exact, scale) }
   if scale >= @price_scale { return average }
   if not @has_prices_around(window, average, scale) { fail :outside_prices }
+  average
+}
+
+// Rounds a weighted average of the window's prices to a multiple of `tick`.
+fn Engine.average_on_tick(self, window: Window, total: i128, weight: Int, tick: Int) -> Int
+    fails NoAverage {
+  spec exact = Fraction { total, weight }
+  proved require @trades_in(window).size > 0, exact.is_average_of(@trades_in(window)), tick >= 1
+  claim every average: Int {
+    (succeeds and result == average)
+      == (rounds_to_tick(exact, average, tick) and @is_among_prices(window, average, @price_scale))
+  }
+
+  claim if fails {
+    if fits_on_tick(exact, tick) { fails :outside_prices } else { fails :too_large }
+  }
+
+  prove are_priced_within(@trades_in(window), Int.min_value(), Int.max_value())
+  average = decimal.quotient_on_tick(total, weight, tick) else fail :too_large
+  if not @has_prices_around(window, average, @price_scale) { fail :outside_prices }
   average
 }
 

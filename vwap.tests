@@ -445,6 +445,98 @@ test "a cancel frees its volume at once, at either end of time" {
   expect_all_averages(engine, :average(7))
 }
 
+fn expect_on_tick(engine: Engine, window: Window, tick: Int, expected: Answer) {
+  expect answer(() => engine.vwap_on_tick(window, tick)) == expected
+  expect answer(() => engine.twap_on_tick(window, tick)) == expected
+}
+
+fn expect_all_on_tick(engine: Engine, tick: Int, expected: Answer) {
+  for window in Window.all { expect_on_tick(engine, window, tick, expected) }
+}
+
+test "an average is given on the tick that's asked for" {
+  var engine = engine_with([trade_at(0, 100_00, 100), trade_at(30, 101_00, 200)], capacity: 3)
+  engine.advance(40 * second)
+  window = each(Window.all)
+  (tick, vwap, twap) =
+    each((25, 100_75, 100_25), (5, 100_65, 100_25), (1, 100_67, 100_25), (1_00, 101_00, 100_00))
+
+  expect engine.vwap_on_tick(window, tick) == vwap and engine.twap_on_tick(window, tick) == twap
+}
+
+test "an average that's halfway between two ticks goes to the even number of them" {
+  (first, last, even) = each((100_00, 100_25, 100_00), (100_25, 100_50, 100_50), (-25, -50, -50))
+  var engine = engine_with([trade_at(0, first), trade_at(10, last)], capacity: 3)
+  engine.advance(20 * second)
+  expect_all_on_tick(engine, 25, :average(even))
+}
+
+test "an average on a tick is rounded only once" {
+  var engine = engine_with([trade_at(0, 100_00, 46), trade_at(46, 100_10, 54)], capacity: 3)
+  engine.advance(100 * second)
+  expect_on_tick(engine, :five_minutes, 1, :average(100_05))
+  expect_on_tick(engine, :five_minutes, 10, :average(100_10))
+  expect_on_tick(engine, :one_minute, each(1, 10), :average(100_10))
+}
+
+test "a bad tick comes before any other reason for having no average" {
+  bad_tick = each(0, -5, int_min)
+  var engine = engine_with([], capacity: 1)
+  expect_all_on_tick(engine, 5, :withheld(:empty_window))
+  expect_all_on_tick(engine, bad_tick, :withheld(:bad_tick))
+
+  engine.add(trade_at(0, 100_00))
+  expect engine.add(trade_at(1, 100_00)) fails :ring_full
+  expect_all_on_tick(engine, each(5, 7), :withheld(:incomplete))
+  expect_all_on_tick(engine, bad_tick, :withheld(:bad_tick))
+}
+
+test "an average on a tick follows a correction" {
+  var engine = engine_with_a_bad_print()
+  window = each(Window.all)
+  expect engine.vwap_on_tick(window, 50) == 25_00 and engine.twap_on_tick(window, 50) == 78_50
+  engine.correct(bad_print, 101_00, 200)
+  expect_on_tick(engine, window, 50, :average(101_00))
+  expect engine.twap_on_tick(window, 25) == 101_25
+}
+
+test "a huge tick works with a huge volume" {
+  tick = 4_500_000_000_000_000_000
+  var engine = Engine.new(Setup { capacity: 3, price_scale: 0 })
+  engine.add(trade_at(0, 0, 1 << 61))
+  engine.add(trade_at(0, 2 * tick, 1 << 62))
+  window = each(Window.all)
+  expect engine.vwap_on_tick(window, tick) == tick and engine.twap_on_tick(window, tick) == 2 * tick
+}
+
+test "an average is withheld if the nearest tick is outside the window's prices" {
+  expect_all_on_tick(
+    engine_with([trade_at(0, each(100_02, 100_03))]),
+    5,
+    :withheld(:outside_prices),
+  )
+  expect_all_on_tick(engine_with([trade_at(0, 100_00)]), int_max, :withheld(:outside_prices))
+
+  // 100.25 is among these prices, but isn't the nearest tick.
+  lopsided = engine_with([trade_at(0, 100_25), trade_at(0, 100_01, 100)])
+  expect_all_on_tick(lopsided, 25, :withheld(:outside_prices))
+
+  // Only the long window has a price as low as 100.00.
+  engine = engine_with([trade_at(0, 100_00), trade_at(60, 100_02)])
+  expect_on_tick(engine, :five_minutes, 5, :average(100_00))
+  expect_on_tick(engine, :one_minute, 5, :withheld(:outside_prices))
+}
+
+test "the nearest tick may be at either end of 64 bits, but not beyond" {
+  highest = engine_with([trade_at(0, int_max, int_max)])
+  expect_all_on_tick(highest, each(1, 7, int_max), :average(int_max))
+  expect_all_on_tick(highest, 2, :withheld(:too_large))
+
+  lowest = engine_with([trade_at(0, int_min, int_max)])
+  expect_all_on_tick(lowest, each(1, 1 << 62), :average(int_min))
+  expect_all_on_tick(lowest, 3, :withheld(:too_large))
+}
+
 test "a bad setup is refused" {
   expect Engine.new(Setup { capacity: each(0, -1), price_scale: 2 }) fails :bad_capacity
   expect Engine.new(Setup { capacity: 1, price_scale: each(-1, 19) }) fails :bad_scale
