@@ -61,9 +61,13 @@ fn shifted(number: Int, places: Size) -> Integer {
   Integer.from_int(number).mul(Integer.from_int(10).pow(places))
 }
 
+fn Model.is_incomplete(self, window: Window) -> Bool {
+  not @dropped.all(trade => @now >= i128(trade.time) + length_of(window))
+}
+
 fn Model.average(self, window: Window, prices: [Weighted], scale: Int) -> Int fails NoAverage {
   if not 0 <= scale <= 18 { fail :bad_scale }
-  if not @dropped.all(trade => @now >= i128(trade.time) + length_of(window)) { fail :incomplete }
+  if @is_incomplete(window) { fail :incomplete }
   if prices.is_empty() { fail :empty_window }
 
   var total = Integer.from_int(0), weight = Integer.from_int(0)
@@ -75,6 +79,25 @@ fn Model.average(self, window: Window, prices: [Weighted], scale: Int) -> Int fa
   average = total.div_rounded(weight, :half_even)?.to_int() else fail :too_large
   orders = prices.map(each => shifted(average, @price_scale).compare(shifted(each.price, scale)))
   if orders.all(order => order < 0) or orders.all(order => order > 0) { fail :outside_prices }
+  average
+}
+
+fn Model.average_on_tick(self, window: Window, prices: [Weighted], tick: Int) -> Int
+    fails NoAverage {
+  if tick < 1 { fail :bad_tick }
+  if @is_incomplete(window) { fail :incomplete }
+  if prices.is_empty() { fail :empty_window }
+
+  var total = Integer.from_int(0), weight = Integer.from_int(0)
+  for each in prices {
+    total = total.add(Integer.from_int(each.price).mul_int(each.weight))
+    weight = weight.add(Integer.from_int(each.weight))
+  }
+
+  ticks = total.div_rounded(weight.mul_int(tick), :half_even) else panic("there's no weight")
+  average = ticks.mul_int(tick).to_int() else fail :too_large
+  if prices.all(each => each.price < average) { fail :outside_prices }
+  if prices.all(each => each.price > average) { fail :outside_prices }
   average
 }
 
@@ -224,10 +247,10 @@ fn Trial.reset(edit self) {
   @spared.reset()
 }
 
-fn Trial.check(self, window: Window, scale: Int) {
-  expect_same_answers(@engine, @model, window, scale)
+fn Trial.check(self, window: Window, scale: Int, tick: Int) {
+  expect_same_answers(@engine, @model, window, scale, tick)
   if @model.dropped.is_empty() { return }
-  expect_same_answers(@spared, Model { ..@model, dropped: [] }, window, scale)
+  expect_same_answers(@spared, Model { ..@model, dropped: [] }, window, scale, tick)
 }
 
 type Answer = average(Int) | withheld(NoAverage)
@@ -236,18 +259,24 @@ fn answer(average: fn() -> Int fails NoAverage) -> Answer {
   :average(average() catch reason { return :withheld(reason) })
 }
 
-fn expect_same_answers(engine: Engine, model: Model, window: Window, scale: Int) {
+fn expect_same_answers(engine: Engine, model: Model, window: Window, scale: Int, tick: Int) {
   expect engine.sums(window) == model.sums(window)
   expect engine.price_range(window) == model.price_range(window)
   expect answer(() => engine.vwap(window, scale))
     == answer(() => model.average(window, model.by_volume(window), scale))
   expect answer(() => engine.twap(window, scale))
     == answer(() => model.average(window, model.by_time(window), scale))
+  expect answer(() => engine.vwap_on_tick(window, tick))
+    == answer(() => model.average_on_tick(window, model.by_volume(window), tick))
+  expect answer(() => engine.twap_on_tick(window, tick))
+    == answer(() => model.average_on_tick(window, model.by_time(window), tick))
 }
 
-// Each step is checked at the scales around the prices' own, and at `scale`.
-fn Trial.follow(edit self, start: Int, steps: [Step], scale: Places) {
+// Each step is checked at the scales around the prices' own and on some small ticks, and also at
+// `scale` and on `tick`.
+fn Trial.follow(edit self, start: Int, steps: [Step], scale: Places, tick: Int) {
   price_scale = @model.price_scale
+  roundings = [(price_scale - 1, 2), (price_scale, 1), (price_scale + 1, 5), (scale, tick)]
   var time = start
   for step in steps {
     if step is (:usual(gap, _, _) | :unusual(gap, _, _) | :advance(gap)) {
@@ -266,19 +295,26 @@ fn Trial.follow(edit self, start: Int, steps: [Step], scale: Places) {
     }
 
     for window in Window.all {
-      for asked in [price_scale - 1, price_scale, price_scale + 1, scale] { @check(window, asked) }
+      for (asked_scale, asked_tick) in roundings { @check(window, asked_scale, asked_tick) }
     }
   }
 }
 
-type Case { capacity: Capacity, price_scale: Places, scale: Places, start: Int, steps: List<Step> }
+type Case {
+  capacity: Capacity,
+  price_scale: Places,
+  scale: Places,
+  tick: Int,
+  start: Int,
+  steps: List<Step>,
+}
 
 test "the engine agrees with the model, before a reset and after" (case: Case, later: List<Step>) {
   var trial = Trial(case.capacity, case.price_scale)
-  trial.follow(case.start, case.steps, case.scale)
+  trial.follow(case.start, case.steps, case.scale, case.tick)
   trial.reset()
-  for window in Window.all { trial.check(window, case.scale) }
-  trial.follow(case.start, later, case.scale)
+  for window in Window.all { trial.check(window, case.scale, case.tick) }
+  trial.follow(case.start, later, case.scale, case.tick)
 }
 
 // A stretch of trading in one manner. The engine may store and evict trades differently by how far
@@ -300,6 +336,8 @@ fn any_up_to(bits: Int) -> Int {
 }
 
 fn any_sign() -> Int { sim.one_of([-1, 1]) }
+
+fn any_tick() -> Int { any_up_to(sim.one_of([2, 5, 8, 13, 40, 62])) }
 
 const capacities = [1, 9, 20, 56, 57, 120, 130, 200, 333]
 
@@ -369,7 +407,9 @@ fn Trial.trade_at_random(edit self, steps: Int, odds_of_a_revision: Int? = none)
     for window in Window.all {
       expect @engine.sums(window) == @model.sums(window)
       expect @engine.price_range(window) == @model.price_range(window)
-      if Sim.below(40) == 0 { @check(window, @model.price_scale + Sim.below(7) - 3) }
+      if Sim.below(40) == 0 {
+        @check(window, @model.price_scale + Sim.below(7) - 3, any_tick())
+      }
     }
   }
 }
