@@ -172,6 +172,35 @@ void each_missing_average_is_explained() {
   EXPECT(engine.vwap(Window::one_minute, 3) == Average{NoAverage::incomplete});
 }
 
+void each_missing_average_on_a_tick_is_explained() {
+  Engine engine({.capacity = 1, .price_scale = 2});
+  auto both_are = [&](int64_t tick, Average expected) {
+    return engine.vwap_on_tick(Window::one_minute, tick) == expected &&
+           engine.twap_on_tick(Window::one_minute, tick) == expected;
+  };
+  EXPECT(both_are(0, NoAverage::bad_tick));
+  EXPECT(both_are(5, NoAverage::empty_window));
+  EXPECT(!engine.add({.time = 0, .price = INT64_MAX, .size = INT64_MAX}));
+  EXPECT(both_are(INT64_MAX, INT64_MAX));
+  EXPECT(both_are(2, NoAverage::too_large));
+  EXPECT(both_are(5, NoAverage::outside_prices));
+  EXPECT(engine.add({.time = 0, .price = 1, .size = 1}) == Refusal::ring_full);
+  EXPECT(both_are(5, NoAverage::incomplete));
+  EXPECT(both_are(INT64_MIN, NoAverage::bad_tick));
+}
+
+// The volume times the tick needs 125 bits.
+void a_huge_tick_works_with_a_huge_volume() {
+  constexpr int64_t tick = 4'500'000'000'000'000'000;
+  Engine engine({.capacity = 3, .price_scale = 0});
+  EXPECT(!engine.add({.time = 0, .price = 0, .size = int64_t{1} << 61}));
+  EXPECT(!engine.add({.time = 0, .price = 2 * tick, .size = int64_t{1} << 62}));
+  for (Window window : {Window::one_minute, Window::five_minutes}) {
+    EXPECT(engine.vwap_on_tick(window, tick) == Average{tick});
+    EXPECT(engine.twap_on_tick(window, tick) == Average{2 * tick});
+  }
+}
+
 template <class Call>
 bool aborts(Call call) {
   pid_t child = fork();
@@ -194,6 +223,8 @@ void a_bad_window_aborts(int64_t number) {
   Window window = static_cast<Window>(number);
   EXPECT(aborts([&] { engine.vwap(window, 2); }));
   EXPECT(aborts([&] { engine.twap(window, 2); }));
+  EXPECT(aborts([&] { engine.vwap_on_tick(window, 5); }));
+  EXPECT(aborts([&] { engine.twap_on_tick(window, 5); }));
   EXPECT(aborts([&] { engine.sums(window); }));
   EXPECT(aborts([&] { engine.price_range(window); }));
 }
@@ -204,6 +235,14 @@ bool is_rounded(Average average, __int128 total, __int128 weight) {
   int64_t units = std::get<int64_t>(average);
   __int128 miss = 2 * (units * weight - total);
   return units % 2 == 0 ? -weight <= miss && miss <= weight : -weight < miss && miss < weight;
+}
+
+// The nearest multiple of the tick is given just if it's among the window's prices.
+Average nearest_tick(__int128 total, __int128 weight, int64_t tick, vwap::PriceRange range) {
+  int64_t ticks = total / weight / tick - 1;
+  while (!is_rounded(ticks, total, weight * tick)) ticks++;
+  if (ticks * tick < range.lowest || ticks * tick > range.highest) return NoAverage::outside_prices;
+  return ticks * tick;
 }
 
 void expect_recount(const Engine &engine, Window window, const std::deque<Trade> &recent,
@@ -236,10 +275,20 @@ void expect_recount(const Engine &engine, Window window, const std::deque<Trade>
   bool is_incomplete = latest_drop && now - *latest_drop < span;
   EXPECT((engine.vwap(window, 8) == Average{NoAverage::incomplete}) == is_incomplete);
   EXPECT((engine.twap(window, 8) == Average{NoAverage::incomplete}) == is_incomplete);
+  EXPECT(engine.vwap_on_tick(window, 1) == engine.vwap(window, 8));
+  EXPECT(engine.twap_on_tick(window, 1) == engine.twap(window, 8));
   if (!range || is_incomplete) return;
   EXPECT(is_rounded(engine.vwap(window, 8), recount.notional, recount.volume));
   EXPECT(is_rounded(engine.vwap(window, 12), recount.notional * 10'000, recount.volume));
   if (since < now) EXPECT(is_rounded(engine.twap(window, 8), price_time, now - since));
+
+  constexpr int64_t tick = 250;
+  EXPECT(engine.vwap_on_tick(window, tick) ==
+         nearest_tick(recount.notional, recount.volume, tick, *range));
+  if (since < now) {
+    EXPECT(engine.twap_on_tick(window, tick) ==
+           nearest_tick(price_time, now - since, tick, *range));
+  }
 
   // At a coarser scale, the rounded average is given just if it's among the window's prices.
   int64_t below = recount.notional / recount.volume / 1'000 - 1;
@@ -442,6 +491,8 @@ void a_burst_touches_no_new_memory(int64_t size) {
     EXPECT(!engine.add({.time = time, .price = time, .size = size}));
     EXPECT(is_rounded(engine.vwap(Window::one_minute, 0), time, 200));
     EXPECT(std::holds_alternative<int64_t>(engine.twap(Window::five_minutes, 4)));
+    EXPECT(engine.vwap_on_tick(Window::one_minute, 25) == nearest_tick(time, 2, 25, {0, time}));
+    EXPECT(std::holds_alternative<int64_t>(engine.twap_on_tick(Window::five_minutes, 25)));
   }
   EXPECT(engine.add({.time = capacity, .price = 1, .size = 1}) == Refusal::ring_full);
   EXPECT(!engine.add({.time = 600 * second, .price = 1, .size = 1}));
@@ -469,6 +520,8 @@ int main() {
   each_refusal_is_reported();
   each_refusal_of_a_cancel_or_a_correction_is_reported();
   each_missing_average_is_explained();
+  each_missing_average_on_a_tick_is_explained();
+  a_huge_tick_works_with_a_huge_volume();
   for (int64_t number : {int64_t{2}, 300 * second}) a_bad_window_aborts(number);
   for (int bit = 1; bit < 64; bit++) {
     for (int64_t window : {0, 1}) a_bad_window_aborts(window | int64_t{1} << bit);

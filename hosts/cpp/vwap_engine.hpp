@@ -33,6 +33,7 @@ enum class NoAverage : vwap_NoAverage {
   too_large = vwap_NoAverage_too_large,
   outside_prices = vwap_NoAverage_outside_prices,
   incomplete = vwap_NoAverage_incomplete,
+  bad_tick = vwap_NoAverage_bad_tick,
 };
 
 // These aren't aliases, since vwap.h hides its types, and gcc warns of a class that holds one.
@@ -52,7 +53,8 @@ struct PriceRange {
   int64_t highest;
 };
 
-// A price in units of the scale that was asked for, or the reason that there's none.
+// A price, or the reason that there's none. It's in units of the scale that was asked for, or in
+// the prices' own if it's on a tick.
 using Average = std::variant<int64_t, NoAverage>;
 
 struct Sums {
@@ -118,6 +120,14 @@ class Engine {
 
   Average twap(Window window, int64_t scale) const noexcept {
     return to_average(vwap_Engine_twap(&engine_, to_byte(window), scale));
+  }
+
+  Average vwap_on_tick(Window window, int64_t tick) const noexcept {
+    return to_average(vwap_Engine_vwap_on_tick(&engine_, to_byte(window), tick));
+  }
+
+  Average twap_on_tick(Window window, int64_t tick) const noexcept {
+    return to_average(vwap_Engine_twap_on_tick(&engine_, to_byte(window), tick));
   }
 
   Sums sums(Window window) const noexcept {
