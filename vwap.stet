@@ -639,20 +639,30 @@ inline fn Engine.rounded_twap(
   if ready.elapsed > 0 { return round(ready.price_time, Int(ready.elapsed)) }
 
   slider = @slider(window)
-  proof range_is_of_window(self, window)
   if slider.is_empty { fail :empty_window }
-  start = slider.start(window.cutoff(@now))
-  proof windows_are_the_ends(@tape, @now)
-  proof sliders.sums_are_exact(slider, @tape, edge(window, @now), start)
-  elapsed = @now - slider.oldest_time(start)
+  (until_newest, elapsed) = @time_sums(slider, window)
   newest = @tape.newest
 
   // If no time has passed, the newest price is what the average will be a moment later.
   if elapsed == 0 { return round(newest.price, 1) }
-  prove 0 <= @now - newest.time < Window.five_minutes.span
-  prove -(1 << 102) <= newest.price * (@now - newest.time) <= 1 << 102
-  until_newest = slider.large.price_time + slider.sums(@tape, start).price_time
   round(until_newest + i128(newest.price) * (@now - newest.time), elapsed)
+}
+
+// The sum of price times time up to the newest trade, and the time from the oldest to the clock.
+inline fn Engine.time_sums(self, slider: Slider, window: Window) -> (i128, Int) {
+  proved require slider.has_slid(@tape, edge(window, @now)), not slider.is_empty
+  spec recent = @trades_in(window)
+  spec newest = @tape.newest
+  claim recent.last() == newest and 0 <= @now - newest.time < Window.five_minutes.span
+  claim result.0 == recount.price_time_of(recent, newest.time) and result.1 == @now - recent[0].time
+  claim -(1 << 103) <= result.0 <= 1 << 103
+  claim -(1 << 102) <= newest.price * (@now - newest.time) <= 1 << 102
+
+  start = slider.start(window.cutoff(@now))
+  proof windows_are_the_ends(@tape, @now)
+  proof sliders.sums_are_exact(slider, @tape, edge(window, @now), start)
+  until_newest = slider.large.price_time + slider.sums(@tape, start).price_time
+  (until_newest, @now - slider.oldest_time(start))
 }
 
 // The multiple of `tick` that's nearest to the exact volume-weighted average, or the even number of
@@ -732,6 +742,22 @@ export fn Engine.twap_on_tick(self, window: Window, tick: Int) -> Int fails NoAv
   proof window_has_averages(self, window, @price_scale)
   if tick <= 0 { fail :bad_tick }
   @rounded_twap(window, (total, weight) => @average_on_tick(window, total, weight, tick))
+}
+
+// On a tick of 1, each call gives the average that's given at the prices' own scale, or the same
+// reason for having none.
+pub fn tick_of_one_is_the_prices_scale(engine: Engine, window: Window) -> Bool {
+  claim result
+
+  scale = engine.price_scale
+  outcome(() => engine.vwap_on_tick(window, 1)) == outcome(() => engine.vwap(window, scale))
+    and outcome(() => engine.twap_on_tick(window, 1)) == outcome(() => engine.twap(window, scale))
+}
+
+type Outcome = average(Int) | withheld(NoAverage)
+
+inline fn outcome(average: fn() -> Int fails NoAverage) -> Outcome {
+  :average(average() catch reason { return :withheld(reason) })
 }
 
 // The running sums of a window, which always equal a recount of its trades.
@@ -848,6 +874,7 @@ fn Engine.average_on_tick(self, window: Window, total: i128, weight: Int, tick: 
 
   prove are_priced_within(@trades_in(window), Int.min_value(), Int.max_value())
   average = decimal.quotient_on_tick(total, weight, tick) else fail :too_large
+  prove rounds_to_tick(exact, average, tick)
   if not @has_prices_around(window, average, @price_scale) { fail :outside_prices }
   average
 }
