@@ -132,6 +132,7 @@ proof fn extremes_are_of_trades(tape: Tape, slot: Int, count: Int) {
 
   newest = trades.size - 1
   if slot <= tape.end {
+    // The ring hasn't wrapped since this slot, so one run holds all of its trades.
     run_is_of_trades(tape, slot, tape.end - slot)
   } else {
     run_is_of_trades(tape, 0, tape.end)
