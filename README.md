@@ -56,6 +56,7 @@ That prints 1006667 and 1002500, which are 100.6667 and 100.2500.
 | `reset()` | Forgets the trades, the drops and the clock, so that the engine answers as a new one would. It can't fail, and takes the same short time at any capacity. |
 | `vwap(window, scale)` | Weights each price by its size. |
 | `twap(window, scale)` | Weights each price by the time until the next trade, and the newest by the time until the clock. |
+| `vwap_on_tick(window, tick)`, `twap_on_tick(window, tick)` | Give the same averages, rounded to a whole number of ticks. |
 | `sums(window)` | Gives the count, the volume and the 128-bit sum of price times size. |
 | `price_range(window)` | Gives the lowest and the highest price. |
 
@@ -72,6 +73,23 @@ That prints 1006667 and 1002500, which are 100.6667 and 100.2500.
 - `capacity` is the most trades that any five minutes may have. A slot takes 21.5 bytes, and the
   engine itself 960.
 - An engine has no lock, so give each to one thread.
+
+## An average on a tick
+To price an order, ask for the average on the instrument's tick. Rounding the answer of `vwap` or
+`twap` again can land on the wrong one. To carry on from the example above:
+```cpp
+// Prices are in cents, so a tick of 25 is 0.25, and 10075 is 100.75.
+vwap::Average by_volume = engine.vwap_on_tick(vwap::Window::one_minute, 25);  // 10075
+vwap::Average by_time = engine.twap_on_tick(vwap::Window::one_minute, 25);    // 10025
+```
+- The answer is the multiple of the tick that's nearest to the exact average. Halfway between two,
+  it's the even number of ticks, for negative prices too.
+- The tick and the answer are in the prices' own units. Any positive 64-bit tick is allowed, and it
+  may differ from call to call.
+- A tick that isn't positive gets `bad_tick`, before any other reason. Otherwise you may get
+  `incomplete`, `empty_window`, `too_large` or `outside_prices`.
+- The last two can only happen if the window has a price that's off the tick. If every trade were at
+  100.03, a tick of 0.05 would give `outside_prices`, since 100.05 is above them all.
 
 ## Cancel or correct a trade
 Both calls name a trade in the five minutes by its time, price and size. If several match, they act
@@ -125,8 +143,8 @@ after each. That takes about 1.1 s, or 37 ns a trade, in 34 MB.
 - **An average is quickest just after an `add`,** at the prices' scale or a finer one. Any average
   at those scales takes constant time.
 - **`price_range` searches,** through about 70 slots at most and a tree over the rest, and so may an
-  average at a coarser scale. A session takes two to three times as long with either after each
-  trade.
+  average at a coarser scale or on a tick. A session takes two to three times as long with any of
+  those after each trade.
 - **`add` and `advance` pay for the trades that they evict.** A million at once took about 5 ms.
   An `add` that needs their room reads them once more, first. If it's then refused with
   `volume_overflow`, they stay, and each such refusal pays again until `advance` or a good trade
@@ -153,11 +171,15 @@ These hold after any sequence of calls, for all prices, sizes, times and capacit
   rounded once, half to even, at the scale that was asked for. A window that has trades and isn't
   incomplete gives it whenever the rounded number fits in 64 bits and is in the window's range, and
   otherwise the right reason. At the prices' own scale such a window always gives one.
-- **Drops.** At any valid scale, an average is `incomplete` just when some trade or correction has
-  been dropped, and the clock isn't yet the window's whole length past its time.
+- **Averages on a tick.** `vwap_on_tick` and `twap_on_tick` give the multiple of the tick that's
+  nearest to that same exact average, or the even number of ticks in a tie. They give it for any
+  positive tick, on the same conditions, and otherwise the right reason. On a tick of 1, each gives
+  just what `vwap` or `twap` does at the prices' own scale, whether that's an average or a reason.
+- **Drops.** At any valid scale or tick, an average is `incomplete` just when some trade or
+  correction has been dropped, and the clock isn't yet the window's whole length past its time.
 - **An average is never outside the window's range.** At the prices' scale or a finer one, that
-  follows from the arithmetic. At a coarser one it's checked on every call, and the check is proved
-  to give `outside_prices` only when the rounded average really is outside.
+  follows from the arithmetic. At a coarser one, or on a tick, it's checked on every call, and the
+  check is proved to give `outside_prices` only when the rounded average really is outside.
 - **Refusals.** `add` refuses a trade for the first of its five reasons that applies, and for no
   other. So one that's stamped earlier than the last accepted one is refused, even if that was
   cancelled. A good one that's in time and has room is accepted, and a full ring never overwrites or
@@ -172,11 +194,14 @@ These hold after any sequence of calls, for all prices, sizes, times and capacit
 - **Reset.** `reset` keeps the setup, and leaves no trades, no drops and a new engine's clock. Every
   answer is fixed by those alone, so nothing from before affects one. The rules above then count
   from the reset.
+- **Asking for an average can't change the engine,** since the compiler only lets those calls read
+  it.
 - **No call panics.** After start-up, none allocates, frees or loops forever.
 
 The claims are in vwap.stet, and their words are defined there, in engine/recount.stet and by
-`is_half_even` in engine/decimal.stet. Those definitions share no code with the engine. The other
-claims in engine/ are steps toward them, and engine/history.stet is the place to start reading.
+`is_half_even` and `is_nearest_tick` in engine/decimal.stet. Those definitions share no code with
+the engine. The other claims in engine/ are steps toward them, and engine/history.stet is the place
+to start reading.
 
 ## Where the proofs stop
 They're about the Stet source. These are only tested:

@@ -52,6 +52,15 @@ uint64_t all_averages(const Engine &engine, int64_t scale) {
   return checksum;
 }
 
+uint64_t all_averages_on_tick(const Engine &engine, int64_t tick) {
+  uint64_t checksum = 0;
+  for (Window window : {Window::one_minute, Window::five_minutes}) {
+    checksum += std::get<int64_t>(engine.vwap_on_tick(window, tick));
+    checksum += std::get<int64_t>(engine.twap_on_tick(window, tick));
+  }
+  return checksum;
+}
+
 // Large trades are the slowest to evict. One trade stays, since emptying a window is quicker.
 void time_a_full_eviction() {
   Engine engine(setup);
@@ -101,6 +110,8 @@ int main() {
              [](const Engine &engine) { return all_averages(engine, 8); });
   time_a_day("add, and four averages at a coarser scale",
              [](const Engine &engine) { return all_averages(engine, 2); });
+  time_a_day("add, and four averages on a tick of a cent",
+             [](const Engine &engine) { return all_averages_on_tick(engine, 1'000'000); });
   time_a_full_eviction();
   for (int64_t count : {10'000, 1'000'000}) {
     for (int64_t size : {100, 1'000'000}) time_cancels_and_corrections(count, size);
