@@ -161,42 +161,48 @@ hosts/cpp/bench.cpp times those two calls, that eviction, and a day of 86 millio
 small.
 
 ## What's proved
-These hold after any sequence of calls, for all prices, sizes, times and capacities:
-- **Sums.** Each window's count, volume and sum of price times size equal a recount of exactly the
-  accepted trades that are still inside it, less those cancelled and as corrected, however often the
-  64-bit totals have wrapped.
-- **Range.** `price_range` gives the lowest and the highest price of those same trades, and gives
-  none just when there are none.
-- **Averages.** `vwap` and `twap` give the exact weighted average of those trades as of the clock,
-  rounded once, half to even, at the scale that was asked for. A window that has trades and isn't
-  incomplete gives it whenever the rounded number fits in 64 bits and is in the window's range, and
-  otherwise the right reason. At the prices' own scale such a window always gives one.
-- **Averages on a tick.** `vwap_on_tick` and `twap_on_tick` give the multiple of the tick that's
-  nearest to that same exact average, or the even number of ticks in a tie. They give it for any
-  positive tick, on the same conditions, and otherwise the right reason. On a tick of 1, each gives
-  just what `vwap` or `twap` does at the prices' own scale, whether that's an average or a reason.
-- **Drops.** At any valid scale or tick, an average is `incomplete` just when some trade or
-  correction has been dropped, and the clock isn't yet the window's whole length past its time.
+These hold after any sequence of calls, for all prices, sizes, times and capacities. A window's
+*trades* are those that `add` accepted and that are still inside it, as corrected, and without any
+that were cancelled.
+- **Sums never drift.** A window's count, volume and sum of price times size always equal a recount
+  of its trades.
+- **The range is exact.** `price_range` gives the lowest and the highest price of the window's
+  trades, and gives nothing only if there are none.
+- **Averages are rounded once.** `vwap` and `twap` give the exact average of the window's trades,
+  rounded half to even at the scale that was asked for. Time weighting runs from the window's oldest
+  trade to the clock, so a price from before the window doesn't count. If no time has passed since
+  that trade, `twap` gives the newest price.
+- **So are averages on a tick.** `vwap_on_tick` and `twap_on_tick` give the multiple of the tick
+  that's nearest to the same exact average, or the even number of ticks in a tie. On a tick of 1,
+  they answer just as `vwap` and `twap` do at the prices' own scale.
 - **An average is never outside the window's range.** At the prices' scale or a finer one, that
-  follows from the arithmetic. At a coarser one, or on a tick, it's checked on every call, and the
-  check is proved to give `outside_prices` only when the rounded average really is outside.
-- **Refusals.** `add` refuses a trade for the first of its five reasons that applies, and for no
-  other. So one that's stamped earlier than the last accepted one is refused, even if that was
-  cancelled. A good one that's in time and has room is accepted, and a full ring never overwrites or
-  grows. A drop changes only which averages are `incomplete`, and any other refusal changes nothing.
-- **Cancels and corrections.** One that succeeds takes out or replaces just the last matching trade
-  in the five minutes, and the others stay as they were, in their order. Each call is refused for
-  the first of its reasons that applies, and for no other. A correction's `volume_overflow` is a
-  drop at the trade's time, and any other refusal changes nothing. Neither call moves the clock or
-  forgets a drop.
-- **Every accepted trade joins the five-minute window.**
+  follows from the arithmetic. At a coarser one, or on a tick, it's checked on every call.
+- **An average is only withheld for a true reason.** Either the scale or the tick is bad, the window
+  is incomplete or empty, or the rounded average is too large for 64 bits or outside the range. You
+  get the first of those that applies. The last two never happen at the prices' own scale.
+- **A window that lacks a dropped trade gives no average.** A window is incomplete from the moment
+  that a trade or a correction is dropped until the clock is the window's whole length past that
+  trade's time, and at no other time. A drop changes nothing else, and any other refusal changes
+  nothing at all.
+- **Refusals.** `add`, `cancel` and `correct` each refuse for the first reason that applies, in the
+  order of the table above, and for no other. So a trade that's stamped earlier than the last
+  accepted one is refused, even if that one was cancelled. A full ring never overwrites or grows.
+- **A good trade that's in time and has room is accepted,** and joins at least the five-minute
+  window.
+- **A cancel or a correction changes just one trade,** the last in the five minutes that matches.
+  The others stay as they were, in their order. Neither call moves the clock or ends an `incomplete`
+  spell.
 - **The clock** is the latest time that `add` has accepted or `advance` has been given.
-- **Reset.** `reset` keeps the setup, and leaves no trades, no drops and a new engine's clock. Every
-  answer is fixed by those alone, so nothing from before affects one. The rules above then count
-  from the reset.
+- **After `reset`, nothing from before affects any answer.** The engine keeps its capacity and its
+  scale, and these rules start afresh.
 - **Asking for an average can't change the engine,** since the compiler only lets those calls read
   it.
-- **No call panics.** After start-up, none allocates, frees or loops forever.
+- **Once an engine is made, no call panics, allocates, frees or loops forever.** Its memory is freed
+  when it's destroyed.
+
+An average that's given may still lack some of the market's trades. Only a drop makes a window
+incomplete, so a trade that was refused as `out_of_order` or `too_late`, or forgotten by `reset`,
+leaves no mark on the averages. Check what `add` returns, and see "A wild timestamp" above.
 
 The claims are in vwap.stet, and their words are defined there, in engine/recount.stet and by
 `is_half_even` and `is_nearest_tick` in engine/decimal.stet. Those definitions share no code with
@@ -210,9 +216,9 @@ They're about the Stet source. These are only tested:
 - **The machine code.** On x86-64 the library has versions for AVX-512, for AVX2 and for older
   processors. test/hosts.sh and test/processors.sh run the same C++ tests on all three, and the
   second reports a skip if the machine can't run one. Those tests compare the engine with a recount,
-  over a day of 17 million trades and at both ends of the clock. They also check that a burst of a
-  million, small or large, causes no heap call and almost no page faults. Nor does a reset, or a
-  cancel or a correction among a million trades.
+  over a day of 17 million trades and at both ends of the clock. They also check that there's no
+  heap call, and almost no page fault, in a burst of a million trades, or in a reset, a cancel or a
+  correction that follows one.
 - **The C++ wrapper and the demo.**
 
 These are checked at run time, and tested:
