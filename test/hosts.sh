@@ -16,6 +16,9 @@ compile() {
 compile engine_test -Wl,--wrap=malloc,--wrap=calloc,--wrap=realloc,--wrap=free
 $out/engine_test
 
+compile argument_test
+$out/argument_test
+
 compile handler
 $out/handler ACME OIL < hosts/cpp/trades.txt > $out/averages.txt
 diff - $out/averages.txt <<END

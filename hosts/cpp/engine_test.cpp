@@ -13,6 +13,7 @@
 #include <random>
 #include <ranges>
 
+#include "expect.hpp"
 #include "vwap_engine.hpp"
 
 using vwap::Average;
@@ -21,14 +22,6 @@ using vwap::NoAverage;
 using vwap::Refusal;
 using vwap::Trade;
 using vwap::Window;
-
-#define EXPECT(condition)                                                   \
-  do {                                                                      \
-    if (!(condition)) {                                                     \
-      std::fprintf(stderr, "line %d: expected %s\n", __LINE__, #condition); \
-      std::exit(1);                                                         \
-    }                                                                       \
-  } while (false)
 
 // The linker's --wrap sends the library's heap calls through these. A test sets `memory_limit` to
 // stand for a machine that's short of memory.
