@@ -35,6 +35,9 @@ There are none.
 11. **On a tick of 1, an average is the same as at the prices' own scale,** and so is the reason for
     having none.
 12. **Asking for an average never changes the engine.**
+13. **No call silently cuts the fraction off an argument.** Passing a floating-point number to a
+    call of `vwap::Engine` doesn't compile, and passing any integer does. A trade's and a setup's
+    fields are plain integers, which that doesn't cover.
 
 ## Other rules
 - A trade leaves a window at the moment that it's exactly one minute, or five minutes, old.

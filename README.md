@@ -63,6 +63,10 @@ That prints 1006667 and 1002500, which are 100.6667 and 100.2500.
 - Times are in nanoseconds. Prices and sizes are 64-bit counts of their last decimal place. A price
   may be zero or negative. A size has to be positive, and five minutes' sizes have to add up to less
   than 2^63. A scale is from 0 to 18.
+- A call that's given a floating-point price, size, time, scale or tick doesn't compile, even if
+  the number is whole. **That check doesn't reach the fields of a `Trade` or a `Setup`,** which are
+  plain integers, so `trade.price = 102.75` stores 102. Nor does it reach the C functions in vwap.h.
+  gcc's `-Wfloat-conversion` warns of those.
 - In place of an average you may get `bad_scale`, `incomplete`, `empty_window`, `too_large` or
   `outside_prices`. The last means that rounding to fewer places than the prices have would leave
   the window's range, as 100.2 would if every trade were at 100.25.

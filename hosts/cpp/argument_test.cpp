@@ -23,6 +23,12 @@ struct Holder {
   operator Number() const { return number; }
 };
 
+// Only a cast would make this an integer.
+struct Real {
+  operator double() const;
+  explicit operator int64_t() const;
+};
+
 template <class T>
 concept is_taken_by_a_call =
     requires(Engine engine, T n) { engine.correct(Trade{}, n, 1); } ||
@@ -42,6 +48,7 @@ constexpr bool is_refused =
     !is_taken_by_a_call<std::reference_wrapper<Float>>;
 
 static_assert(is_taken_by_a_call<int>);
+static_assert(!is_taken_by_a_call<Real>);
 static_assert(is_refused<float>);
 static_assert(is_refused<double>);
 static_assert(is_refused<long double>);

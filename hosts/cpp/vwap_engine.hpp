@@ -6,6 +6,8 @@
 #include <new>
 #include <optional>
 #include <stdexcept>
+#include <type_traits>
+#include <utility>
 #include <variant>
 
 #include "vwap.h"
@@ -51,6 +53,39 @@ struct Trade {
 struct PriceRange {
   int64_t lowest;
   int64_t highest;
+};
+
+// A number that's passed to a call. It takes whatever an int64_t would, except a floating-point
+// number, whose fraction C++ would cut off with no warning.
+class Integer {
+  // Braces only allow a conversion that can't lose anything.
+  template <class T, class Wide, class = void>
+  struct Fits : std::false_type {};
+  template <class T, class Wide>
+  struct Fits<T, Wide, decltype(std::declval<void(Wide)>()({std::declval<T>()}))>
+      : std::true_type {};
+
+  template <class T>
+  static constexpr bool is_integer =
+      Fits<T, int64_t>::value || Fits<T, __int128>::value || Fits<T, unsigned __int128>::value;
+
+  template <class T, class Bare = std::remove_reference_t<T>>
+  static constexpr bool is_holder = std::is_class_v<Bare> || std::is_union_v<Bare>;
+
+  template <bool condition>
+  using If = std::enable_if_t<condition, int>;
+
+ public:
+  constexpr Integer(int64_t number = 0) noexcept : value(number) {}
+
+  // This is for a class that converts to an integer, as a std::atomic does.
+  template <class T, If<is_holder<T> && is_integer<T>> = 0>
+  constexpr Integer(T &&holder) : value(std::forward<T>(holder)) {}
+
+  template <class T, If<std::is_convertible_v<T, int64_t> && !is_integer<T>> = 0>
+  Integer(T &&floating_point) = delete;  // Pass a count of the last decimal place, such as cents.
+
+  int64_t value;
 };
 
 // A price, or the reason that there's none. It's in units of the scale that was asked for, or in
@@ -104,30 +139,30 @@ class Engine {
   }
 
   // Returns why the correction was refused, or nothing if the trade has its new price and size.
-  [[nodiscard]] std::optional<Refusal> correct(const Trade &trade, int64_t new_price,
-                                               int64_t new_size) noexcept {
+  [[nodiscard]] std::optional<Refusal> correct(const Trade &trade, Integer new_price,
+                                               Integer new_size) noexcept {
     vwap_Trade c_trade = to_c(trade);
-    return to_refusal(vwap_Engine_correct(&engine_, &c_trade, new_price, new_size));
+    return to_refusal(vwap_Engine_correct(&engine_, &c_trade, new_price.value, new_size.value));
   }
 
-  void advance(int64_t now) noexcept { vwap_Engine_advance(&engine_, now); }
+  void advance(Integer now) noexcept { vwap_Engine_advance(&engine_, now.value); }
 
   void reset() noexcept { vwap_Engine_reset(&engine_); }
 
-  Average vwap(Window window, int64_t scale) const noexcept {
-    return to_average(vwap_Engine_vwap(&engine_, to_byte(window), scale));
+  Average vwap(Window window, Integer scale) const noexcept {
+    return to_average(vwap_Engine_vwap(&engine_, to_byte(window), scale.value));
   }
 
-  Average twap(Window window, int64_t scale) const noexcept {
-    return to_average(vwap_Engine_twap(&engine_, to_byte(window), scale));
+  Average twap(Window window, Integer scale) const noexcept {
+    return to_average(vwap_Engine_twap(&engine_, to_byte(window), scale.value));
   }
 
-  Average vwap_on_tick(Window window, int64_t tick) const noexcept {
-    return to_average(vwap_Engine_vwap_on_tick(&engine_, to_byte(window), tick));
+  Average vwap_on_tick(Window window, Integer tick) const noexcept {
+    return to_average(vwap_Engine_vwap_on_tick(&engine_, to_byte(window), tick.value));
   }
 
-  Average twap_on_tick(Window window, int64_t tick) const noexcept {
-    return to_average(vwap_Engine_twap_on_tick(&engine_, to_byte(window), tick));
+  Average twap_on_tick(Window window, Integer tick) const noexcept {
+    return to_average(vwap_Engine_twap_on_tick(&engine_, to_byte(window), tick.value));
   }
 
   Sums sums(Window window) const noexcept {
