@@ -56,6 +56,35 @@ cancel  vwap1m 5.0000  twap1m 5.0000  vwap5m 5.0000  twap5m 5.0000
 cancel  vwap1m none  twap1m none  vwap5m none  twap5m none
 END
 
+# Gives the handler two trades in ACME, and then the other lines.
+ends_with() {
+  expected=$1
+  shift
+  printf '%s\n' "0 ACME 10000 100" "10000000000 ACME 10100 100" "$@" |
+    $out/handler ACME OIL > $out/averages.txt
+  if [ "$(tail -n 1 $out/averages.txt)" != "$expected" ]; then
+    echo "expected \"$expected\", but got \"$(tail -n 1 $out/averages.txt)\"" >&2
+    exit 1
+  fi
+}
+
+# A cancel is answered as of the feed's latest trade, even one that's refused or isn't followed.
+for other in "OIL 5000 1" "OTHER 5000 1" "OIL 5000 0"; do
+  ends_with "ACME  refused: it's too late for both windows" \
+    "900000000000 $other" "cancel 10000000000 ACME 10100 100"
+  ends_with "ACME  vwap1m none  twap1m none  vwap5m 100.0000  twap5m 100.0000" \
+    "100000000000 $other" "cancel 10000000000 ACME 10100 100"
+done
+
+# The latest trade needn't be the last, and a cancel's own time moves no clock.
+ends_with "ACME  vwap1m 101.0000  twap1m 101.5000  vwap5m 101.0000  twap5m 101.5000" \
+  "40000000000 OIL 5000 1" "20000000000 OIL 5000 1" "cancel 900000000000 OIL 5000 1" \
+  "correct 10000000000 ACME 10100 100 10200 100"
+
+# A trade is answered as of its own instrument's clock.
+ends_with "ACME  vwap1m 101.2500  twap1m 100.5000  vwap5m 101.2500  twap5m 100.5000" \
+  "900000000000 OIL 5000 1" "20000000000 ACME 10200 200"
+
 handler_fails_with() {
   status=0
   $out/handler ACME 2> $out/error.txt || status=$?
