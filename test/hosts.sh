@@ -85,6 +85,14 @@ ends_with "ACME  vwap1m 101.0000  twap1m 101.5000  vwap5m 101.0000  twap5m 101.5
 ends_with "ACME  vwap1m 101.2500  twap1m 100.5000  vwap5m 101.2500  twap5m 100.5000" \
   "900000000000 OIL 5000 1" "20000000000 ACME 10200 200"
 
+# Every answer to a random feed agrees with a recount.
+compile random_feed
+for seed in $(seq 20); do
+  $out/random_feed $seed $out/expected.txt > $out/feed.txt
+  $out/handler ACME OIL < $out/feed.txt > $out/averages.txt
+  diff $out/expected.txt $out/averages.txt
+done
+
 handler_fails_with() {
   status=0
   $out/handler ACME 2> $out/error.txt || status=$?
