@@ -38,6 +38,8 @@ There are none.
 13. **No call silently cuts the fraction off an argument.** Passing a floating-point number to a
     call of `vwap::Engine` doesn't compile, and passing any integer does. A trade's and a setup's
     fields are plain integers, which that doesn't cover.
+14. **The demo answers a cancel or a correction as of the feed's latest trade,** which is the latest
+    time on any line so far that adds one, in any instrument, accepted or not.
 
 ## Other rules
 - A trade leaves a window at the moment that it's exactly one minute, or five minutes, old.

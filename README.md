@@ -20,6 +20,13 @@ NANOSECONDS SYMBOL PRICE_IN_CENTS SIZE
 cancel NANOSECONDS SYMBOL PRICE_IN_CENTS SIZE
 correct NANOSECONDS SYMBOL PRICE_IN_CENTS SIZE NEW_PRICE_IN_CENTS NEW_SIZE
 ```
+- Before a cancel or a correction, the demo brings that instrument's clock up to the latest time on
+  any line so far that adds a trade. That line counts whatever its instrument, named or not, and
+  even if it was refused. The time on a cancel or a correction only names a trade, and moves no
+  clock. A line that adds a trade is answered as of its own instrument's clock.
+- So the input is taken as one feed, and **a wild time in one instrument can reach another.** After
+  a trade that's stamped far ahead, a cancel or a correction in any instrument empties that one's
+  windows, and its good trades are then refused as too late. The demo never resets an engine.
 
 ## Use it
 Include [hosts/cpp/vwap_engine.hpp](hosts/cpp/vwap_engine.hpp), and link as above.

@@ -3,6 +3,7 @@
 //   NANOSECONDS SYMBOL PRICE_IN_CENTS SIZE
 //   cancel NANOSECONDS SYMBOL PRICE_IN_CENTS SIZE
 //   correct NANOSECONDS SYMBOL PRICE_IN_CENTS SIZE NEW_PRICE_IN_CENTS NEW_SIZE
+#include <algorithm>
 #include <cctype>
 #include <cstdio>
 #include <cstdlib>
@@ -87,7 +88,10 @@ void print_average(const char *label, vwap::Average average) {
               shown_scale, std::llabs(*units % shown_unit));
 }
 
-void on_message(const Message &message, vwap::Engine &engine) {
+void on_message(const Message &message, int64_t feed_time, vwap::Engine &engine) {
+  // The time on a cancel or a correction only names a trade, so the feed says how late it is.
+  if (message.action != Action::add) engine.advance(feed_time);
+
   std::printf("%s", message.symbol.c_str());
   if (std::optional<vwap::Refusal> refusal = carry_out(message, engine)) {
     std::printf("  refused: %s\n", describe(*refusal));
@@ -112,6 +116,7 @@ int main(int argc, char **argv) {
   std::map<std::string, vwap::Engine> engines;
   for (int i = 1; i < argc; i++) engines.try_emplace(argv[i], setup);
 
+  int64_t feed_time = INT64_MIN;  // The latest time on any line that adds a trade.
   std::string line;
   for (long number = 1; std::getline(std::cin, line) && !std::ferror(stdin); number++) {
     std::optional<Message> message = parse(line);
@@ -119,8 +124,9 @@ int main(int argc, char **argv) {
       std::fprintf(stderr, "line %ld isn't a trade\n", number);
       return 1;
     }
+    if (message->action == Action::add) feed_time = std::max(feed_time, message->trade.time);
     auto found = engines.find(message->symbol);
-    if (found != engines.end()) on_message(*message, found->second);
+    if (found != engines.end()) on_message(*message, feed_time, found->second);
     if (std::fflush(stdout) != 0 || std::ferror(stdout)) {
       std::fputs("can't write the averages\n", stderr);
       return 1;
