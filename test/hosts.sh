@@ -120,6 +120,18 @@ for joint in "" + - . , : x; do
   done
 done
 
+# A last line with no newline isn't carried out, whatever it holds.
+for line in "1 ACME 20000 1" "1 ACME 200" "1 OTHER 20000 100" " "; do
+  printf '0 ACME 10000 100\n%s' "$line" |
+    handler_fails_with "line 2 is cut short" > $out/averages.txt
+  echo "ACME  vwap1m 100.0000  twap1m 100.0000  vwap5m 100.0000  twap5m 100.0000" |
+    diff - $out/averages.txt
+done
+
+# Empty input is fine.
+$out/handler ACME OIL < /dev/null > $out/averages.txt 2>&1
+diff /dev/null $out/averages.txt
+
 handler_fails_with "can't write the averages" < hosts/cpp/trades.txt > /dev/full
 handler_fails_with "can't read the trades" < hosts
 
