@@ -128,6 +128,21 @@ for line in "1 ACME 20000 1" "1 ACME 200" "1 OTHER 20000 100" " "; do
     diff - $out/averages.txt
 done
 
+# Wherever the input is cut, just its whole lines are answered, and any more is reported.
+printf '%b\n' "0 ACME 10000 100" "10 ACME -200 25\r" "correct 10 ACME -200 25 10100 250" \
+  "cancel 0 ACME 10000 100 " "20 ACME 10200 75" > $out/feed.txt
+$out/handler ACME < $out/feed.txt > $out/expected.txt
+for size in $(seq "$(wc -c < $out/feed.txt)"); do
+  head -c "$size" $out/feed.txt > $out/cut.txt
+  whole=$(wc -l < $out/cut.txt)
+  if head -n "$whole" $out/feed.txt | cmp -s - $out/cut.txt; then
+    $out/handler ACME
+  else
+    handler_fails_with "line $((whole + 1)) is cut short"
+  fi < $out/cut.txt > $out/averages.txt
+  head -n "$whole" $out/expected.txt | diff - $out/averages.txt
+done
+
 # Empty input is fine.
 $out/handler ACME OIL < /dev/null > $out/averages.txt 2>&1
 diff /dev/null $out/averages.txt
