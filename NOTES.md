@@ -40,6 +40,8 @@ There are none.
     fields are plain integers, which that doesn't cover.
 14. **The demo answers a cancel or a correction as of the feed's latest trade,** which is the latest
     time on any line so far that adds one, in any instrument, accepted or not.
+15. **The demo answers only whole lines.** A last line with no newline is reported, and never
+    carried out.
 
 ## Other rules
 - A trade leaves a window at the moment that it's exactly one minute, or five minutes, old.

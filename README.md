@@ -20,6 +20,8 @@ NANOSECONDS SYMBOL PRICE_IN_CENTS SIZE
 cancel NANOSECONDS SYMBOL PRICE_IN_CENTS SIZE
 correct NANOSECONDS SYMBOL PRICE_IN_CENTS SIZE NEW_PRICE_IN_CENTS NEW_SIZE
 ```
+- Every line needs its newline. A last line without one isn't carried out: the demo answers the
+  earlier lines, writes `line N is cut short` on standard error, and exits with 1.
 - Before a cancel or a correction, the demo brings that instrument's clock up to the latest time on
   any line so far that adds a trade. That line counts whatever its instrument, named or not, and
   even if it was refused. The time on a cancel or a correction only names a trade, and moves no

@@ -119,6 +119,10 @@ int main(int argc, char **argv) {
   int64_t feed_time = INT64_MIN;  // The latest time on any line that adds a trade.
   std::string line;
   for (long number = 1; std::getline(std::cin, line) && !std::ferror(stdin); number++) {
+    if (std::cin.eof()) {  // The input ended before the line's newline.
+      std::fprintf(stderr, "line %ld is cut short\n", number);
+      return 1;
+    }
     std::optional<Message> message = parse(line);
     if (!message) {
       std::fprintf(stderr, "line %ld isn't a trade\n", number);
