@@ -19,6 +19,9 @@ $out/engine_test
 compile argument_test
 $out/argument_test
 
+compile startup_test
+$out/startup_test
+
 compile handler
 $out/handler ACME OIL < hosts/cpp/trades.txt > $out/averages.txt
 diff - $out/averages.txt <<END
