@@ -24,8 +24,8 @@ using vwap::Trade;
 using vwap::Window;
 
 // The linker's --wrap sends the library's heap calls through these. A test sets `memory_limit` to
-// stand for a machine that's short of memory.
-static long heap_calls = 0;
+// stand for a machine that's short of memory, or `refused_call` to have just that call fail.
+static long heap_calls = 0, refused_call = 0;
 static size_t bytes_held = 0, memory_limit = SIZE_MAX;
 
 extern "C" {
@@ -34,7 +34,7 @@ void __real_free(void *block);
 
 void *__wrap_malloc(size_t size) {
   heap_calls++;
-  if (__int128{bytes_held} + size > memory_limit) return nullptr;
+  if (heap_calls == refused_call || __int128{bytes_held} + size > memory_limit) return nullptr;
   void *block = __real_malloc(size);
   bytes_held += malloc_usable_size(block);
   return block;
@@ -125,6 +125,18 @@ void an_engine_gives_back_its_memory_wherever_that_runs_out(int64_t capacity) {
     EXPECT(is_short ? room < enough : room >= size_t(21 * capacity));
   }
   memory_limit = SIZE_MAX;
+}
+
+// malloc may refuse what it granted a moment ago, so any one of start-up's calls can fail.
+void an_engine_gives_back_its_memory_whichever_call_fails(int64_t capacity) {
+  size_t before = bytes_held;
+  for (long call = 1; refused_call <= heap_calls; call++) {
+    refused_call = heap_calls + call;
+    bool is_short = setup_throws<std::bad_alloc>({.capacity = capacity, .price_scale = 2});
+    EXPECT(bytes_held == before);
+    EXPECT(is_short ? refused_call <= heap_calls : call > 1);
+  }
+  refused_call = 0;
 }
 
 void each_refusal_is_reported() {
@@ -508,6 +520,7 @@ int main() {
   a_bad_setup_throws();
   for (int64_t capacity : {1, 100, 5'000, 200'000}) {
     an_engine_gives_back_its_memory_wherever_that_runs_out(capacity);
+    an_engine_gives_back_its_memory_whichever_call_fails(capacity);
   }
   a_smaller_ring_fits_after_a_larger_one_did_not();
   each_refusal_is_reported();

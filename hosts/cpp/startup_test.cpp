@@ -5,8 +5,11 @@
 #include <sys/wait.h>
 #include <unistd.h>
 
+#include <algorithm>
 #include <cstdio>
 #include <fstream>
+#include <thread>
+#include <vector>
 
 #include "expect.hpp"
 #include "vwap_engine.hpp"
@@ -68,9 +71,40 @@ void a_handler_can_fall_back_to_a_smaller_ring() {
   }
 }
 
+// The second try finds malloc as the first one left it.
+void an_engine_is_made_or_keeps_nothing_at_each_limit(int64_t capacity) {
+  int64_t slots = capacity * 43 / 2, plenty = slots + 1'000'000;
+  for (int64_t room = std::max<int64_t>(slots - 200'000, 0); room <= plenty; room += page) {
+    in_a_new_process([&] {
+      leave_room_for(room);
+      for (int tries = 0; tries < 2; tries++) EXPECT(is_made(capacity) || room + page <= plenty);
+    });
+  }
+}
+
+// On any thread but the first, glibc takes address space 64 MB at a time once its heap is full. So
+// there, two engines of the same capacity can need very different amounts.
+void an_engine_is_made_or_keeps_nothing_on_a_second_thread() {
+  constexpr int64_t plenty = 160'000'000;
+  for (int64_t room = 0; room <= plenty; room += 10'000'000) {
+    in_a_new_process([&] {
+      std::thread([&] {
+        std::vector<std::vector<char>> handlers_data(1'200);
+        for (std::vector<char> &block : handlers_data) block.reserve(100'000);
+        leave_room_for(room);
+        EXPECT(is_made(4'000'000) || room < plenty);
+      }).join();
+    });
+  }
+}
+
 }  // namespace
 
 int main() {
   a_handler_can_fall_back_to_a_smaller_ring();
+  for (int64_t capacity : {1, 10'000, 100'000, 333'333}) {
+    an_engine_is_made_or_keeps_nothing_at_each_limit(capacity);
+  }
+  an_engine_is_made_or_keeps_nothing_on_a_second_thread();
   std::puts("startup_test passed");
 }
