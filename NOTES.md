@@ -42,6 +42,8 @@ There are none.
     time on any line so far that adds one, in any instrument, accepted or not.
 15. **The demo answers only whole lines.** A last line with no newline is reported, and never
     carried out.
+16. **A start-up that fails keeps no memory,** at any limit and capacity. So each call that the
+    constructor makes to the library allocates at most once.
 
 ## Other rules
 - A trade leaves a window at the moment that it's exactly one minute, or five minutes, old.

@@ -232,12 +232,16 @@ They're about the Stet source. These are only tested:
   over a day of 17 million trades and at both ends of the clock. They also check that there's no
   heap call, and almost no page fault, in a burst of a million trades, or in a reset, a cancel or a
   correction that follows one.
-- **The C++ wrapper and the demo.**
+- **The C++ wrapper and the demo.** Each number that a call takes is tried with integer and
+  floating-point types of every width. The demo's answers are compared with a recount on random
+  feeds, and its input is cut at every byte.
 
 These are checked at run time, and tested:
 - A `Window` that's cast from a number which isn't one of its two values aborts the process.
-- If the slots can't be allocated, the constructor throws `std::bad_alloc` and keeps no memory. It
-  finds out by making a trial engine first, so it can still leak if another thread takes the memory
-  just after that. A system that overcommits memory may kill the process instead of refusing.
+- If the slots can't be allocated, the constructor throws `std::bad_alloc` and keeps no memory, so a
+  handler can fall back to a smaller ring. It only throws that if `malloc` refuses, but `malloc`
+  pads what it takes, so it may fail with less than a megabyte to spare. A system that overcommits
+  memory may kill the process instead of refusing. The tests refuse each allocation in turn, and
+  also use real limits on the address space.
 
 The times under Speed were measured by hand, and nothing checks them.

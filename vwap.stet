@@ -12,7 +12,9 @@ import ./engine/recount {
   Fraction, are_priced_within, can_revise, inside, is_in_order, notional_of, revised, volume_of,
 }
 import ./engine/slider as sliders { Ready, Slider }
-import ./engine/tape { Cursor, Tape, is_small_step }
+import ./engine/tape {
+  BlankExtremes, BlankSpills, BlankWords, Cursor, Tape, are_blanks_for, is_small_step,
+}
 import ./engine/trade as trades
 
 pub type Trade = trades.Trade
@@ -178,7 +180,18 @@ spec fn Engine.is_new(self) -> Bool {
   @accepted == [] and @standing == [] and @dropped == [] and @now == Int.min_value()
 }
 
-// This is the only call that allocates.
+// Says whether `Engine.new` would refuse the setup, without allocating.
+export fn Setup.check(self) fails BadSetup {
+  claim succeeds == (@capacity >= 1 and 0 <= @price_scale <= 18)
+  claim if fails :bad_capacity { @capacity < 1 }
+  claim if fails :bad_scale { not 0 <= @price_scale <= 18 }
+
+  if @capacity < 1 { fail :bad_capacity }
+  if Scale.of(@price_scale) is none { fail :bad_scale }
+}
+
+// A call that runs out of memory leaks what it had got, and this one allocates three times. A host
+// that has to survive that makes each blank by itself, and calls `of_blanks`.
 export fn Engine.new(setup: Setup) -> Engine fails BadSetup {
   claim succeeds == (setup.capacity >= 1 and 0 <= setup.price_scale <= 18)
   claim if fails :bad_capacity { setup.capacity < 1 }
@@ -189,11 +202,30 @@ export fn Engine.new(setup: Setup) -> Engine fails BadSetup {
       and result.price_scale == setup.price_scale
   }
 
-  capacity = setup.capacity
-  if capacity < 1 { fail :bad_capacity }
+  setup.check()
+  words = BlankWords.new(setup.capacity)
+  spills = BlankSpills.new(setup.capacity)
+  Engine.of_blanks(setup, words, spills, BlankExtremes.new(setup.capacity))
+}
 
-  price_scale = Scale.of(setup.price_scale) else fail :bad_scale
-  Engine { price_scale, capacity, tape: Tape.new(capacity) }
+// Makes a new engine from a good setup, and blanks that have a slot for each trade of its capacity.
+export fn Engine.of_blanks(
+  setup: Setup,
+  take words: BlankWords,
+  take spills: BlankSpills,
+  take extremes: BlankExtremes,
+) -> Engine {
+  require setup.capacity >= 1, 0 <= setup.price_scale <= 18
+  require are_blanks_for(setup.capacity, words, spills, extremes)
+  claim result.is_new()
+  claim result.capacity == setup.capacity and result.price_scale == setup.price_scale
+  claim never allocates
+
+  Engine {
+    price_scale: setup.price_scale,
+    capacity: setup.capacity,
+    tape: Tape.of_blanks(words, spills, extremes),
+  }
 }
 
 // Forgets the trades, the drops and the clock, so that the engine answers as a new one would.

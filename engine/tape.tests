@@ -1,7 +1,11 @@
 type Positive = Int where it >= 1
 
+fn tape_of(slot_count: Size) -> Tape {
+  Tape.of_blanks(BlankWords(slot_count), BlankSpills(slot_count), BlankExtremes(slot_count))
+}
+
 fn expect_read_back(first: Trade, gap: Gap, next_price: Int) {
-  var tape = Tape.new(2)
+  var tape = tape_of(2)
   _ = tape.push(first, follows: false)
   var cursor = tape.newest_cursor()
   _ = tape.push(Trade { time: first.time + gap, price: next_price, size: 1 }, follows: true)
@@ -21,7 +25,7 @@ test "so is a step at the edge of what fits in a word" {
 }
 
 test "a tape goes around its slots" {
-  var tape = Tape.new(3)
+  var tape = tape_of(3)
   _ = tape.push(Trade { time: 0, price: 0, size: 1 }, follows: false)
   var cursor = tape.newest_cursor()
   for time in 1..10 {
@@ -63,7 +67,7 @@ fn Tape.list_from(self, oldest: Cursor?) -> List<Trade> {
 }
 
 test "the last trade that matches in time, price and size is found" {
-  var tape = Tape.new(mixed.size)
+  var tape = tape_of(mixed.size)
   oldest = tape.start_with(mixed)
   wanted = each(mixed)
   expect tape.find_last(oldest, wanted) == mixed.find_last_where(trade => trade == wanted)
@@ -74,7 +78,7 @@ test "the last trade that matches in time, price and size is found" {
 
 test "any trade can be taken out or replaced, wherever a full ring starts" {
   trades = mixed[..each(1..=mixed.size)]
-  var tape = Tape.new(trades.size)
+  var tape = tape_of(trades.size)
   _ = tape.start_with(trades[..each(1..=trades.size)])
   oldest = tape.start_with(trades)
 

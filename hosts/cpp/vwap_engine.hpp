@@ -109,17 +109,13 @@ class Engine {
   // Throws std::invalid_argument for a bad setting, and std::bad_alloc if the slots don't fit.
   explicit Engine(const Setup &setup) {
     vwap_Setup c_setup = {.capacity = setup.capacity, .price_scale = setup.price_scale};
-    vwap_EngineOrBadSetup made;
-    if (!fits_in_memory(c_setup) ||
-        vwap_TRY(nullptr, made = vwap_Engine_new(&c_setup)) != vwap_RETURNED) {
-      throw std::bad_alloc();
-    }
-    if (made.kind == vwap_EngineOrBadSetup_failed) {
-      throw std::invalid_argument(made.failed == vwap_BadSetup_bad_capacity
+    vwap_NothingOrBadSetup checked = vwap_Setup_check(&c_setup);
+    if (checked.kind == vwap_NothingOrBadSetup_failed) {
+      throw std::invalid_argument(checked.failed == vwap_BadSetup_bad_capacity
                                       ? "the capacity has to be at least 1"
                                       : "the price scale has to be from 0 to 18");
     }
-    engine_ = made.ok;
+    if (!try_to_make(c_setup)) throw std::bad_alloc();
   }
 
   ~Engine() { vwap_drop_Engine(&engine_); }
@@ -177,13 +173,23 @@ class Engine {
   }
 
  private:
-  // A call that runs out of memory leaks what it had got, unless it has a heap. An engine in a heap
-  // would need a slow vwap_TRY around each `add`, so the heap only holds a trial one.
-  static bool fits_in_memory(const vwap_Setup &setup) {
-    vwap_Heap heap = {};
-    bool fits = vwap_TRY(&heap, vwap_Engine_new(&setup)) == vwap_RETURNED;
-    vwap_free_heap(&heap);
-    return fits;
+  // A call that runs out of memory leaks what it had got, so each of these allocates at most once.
+  // A heap would free it all, but an engine in one would need a slow vwap_TRY around each `add`.
+  bool try_to_make(const vwap_Setup &setup) {
+    vwap_BlankWords words;
+    vwap_BlankSpills spills;
+    vwap_BlankExtremes extremes;
+    if (vwap_TRY(nullptr, vwap_BlankWords_new(setup.capacity, &words)) == vwap_RETURNED) {
+      if (vwap_TRY(nullptr, vwap_BlankSpills_new(setup.capacity, &spills)) == vwap_RETURNED) {
+        if (vwap_TRY(nullptr, vwap_BlankExtremes_new(setup.capacity, &extremes)) == vwap_RETURNED) {
+          vwap_Engine_of_blanks(&setup, {&words}, {&spills}, {&extremes}, &engine_);
+          return true;
+        }
+        vwap_drop_BlankSpills(&spills);
+      }
+      vwap_drop_BlankWords(&words);
+    }
+    return false;
   }
 
   static vwap_Trade to_c(const Trade &trade) {
