@@ -124,6 +124,11 @@ if (engine.cancel(trade)) std::puts("refused");  // All four averages are now 10
 - `add` still refuses anything that's stamped earlier than a cancelled trade. So cancelling a trade
   with a wild timestamp doesn't recover from it.
 
+**Filter out repeated trades, cancels and corrections before you pass them on.** Trades have no id,
+so the engine can't tell a repeat from a new message, and gives no warning. If two trades are
+identical and the cancel of one arrives twice, both go. A repeated correction can change both in the
+same way, and a repeated trade can count twice.
+
 ## A wild timestamp
 The engine can't tell a wild time from a long quiet spell, so there's no limit on how far its clock
 may jump. One far in the future evicts every trade, and the call that brings it gives no warning.

@@ -398,6 +398,18 @@ test "of the trades that match, the one that was accepted last is changed" {
   expect engine.vwap(window, 2) == 100_50 and engine.twap(window, 2) == 101_00
 }
 
+test "a repeated cancel takes out an identical trade, since trades have no id" {
+  twin = trade_at(0, 100_00, 100)
+  var engine = engine_with([twin, twin, trade_at(0, 110_00, 100)])
+  window = each(Window.all)
+  engine.cancel(twin)
+  expect engine.vwap(window, 2) == 105_00
+
+  engine.cancel(twin)
+  expect engine.vwap(window, 2) == 110_00
+  expect engine.cancel(twin) fails :not_found
+}
+
 test "a corrected trade keeps its place among those of the same time" {
   var engine = engine_with([100_00, 101_00, 102_00].map(price => trade_at(0, price)))
   engine.correct(trade_at(0, 100_00), 102_00, 1)
