@@ -245,7 +245,8 @@ These are checked at run time, and tested:
 - A `Window` that's cast from a number which isn't one of its two values aborts the process.
 - If the slots can't be allocated, the constructor throws `std::bad_alloc` and keeps no memory, so a
   handler can fall back to a smaller ring. It only throws that if `malloc` refuses, but `malloc`
-  pads what it takes, so it may fail with less than a megabyte to spare. A system that overcommits
+  pads what it takes, so it may fail with less than a megabyte to spare. Off the main thread, glibc
+  can reserve address space 64 MB at a time, and so may refuse sooner. A system that overcommits
   memory may kill the process instead of refusing. The tests refuse each allocation in turn, and
   also use real limits on the address space.
 
