@@ -457,6 +457,34 @@ test "a cancel frees its volume at once, at either end of time" {
   expect_all_averages(engine, :average(7))
 }
 
+test "a correction to size 0 leaves its trade in, and a cancel that comes early leaves no mark" {
+  var engine = engine_with([trade_at(0, 100_00, 100), trade_at(0, 10_00, 1000)])
+  expect engine.correct(trade_at(0, 10_00, 1000), 10_00, 0) fails :bad_size
+  expect engine.cancel(trade_at(0, 100_00, 50)) fails :not_found
+  expect engine.add(trade_at(0, 100_00, 50)) succeeds
+  window = each(Window.all)
+  expect engine.sums(window).count == 3 and engine.sums(window).volume == 1150
+  expect engine.vwap(window, 2) == 21_74
+}
+
+test "small and large trades are summed together through a correction and an eviction" {
+  var engine = Engine.new(Setup { capacity: 4, price_scale: 0 })
+  engine.add(trade_at(0, 59_999_999, 1))
+  engine.add(trade_at(10, 60_000_000, 2))
+  engine.add(trade_at(20, 500, 3))
+  engine.add(trade_at(30, 100, 65_536))
+  engine.correct(trade_at(20, 500, 3), -4, 3)
+  engine.advance(70 * second)
+
+  expect engine.sums(:one_minute) == Sums { count: 2, volume: 65_539, notional: 6_553_588 }
+  expect engine.price_range(:one_minute) == PriceRange { lowest: -4, highest: 100 }
+  expect engine.vwap(:one_minute, 0) == 100 and engine.twap(:one_minute, 0) == 79
+
+  expect engine.sums(:five_minutes) == Sums { count: 4, volume: 65_542, notional: 186_553_587 }
+  expect engine.price_range(:five_minutes) == PriceRange { lowest: -4, highest: 60_000_000 }
+  expect engine.vwap(:five_minutes, 0) == 2_846 and engine.twap(:five_minutes, 0) == 17_142_914
+}
+
 fn expect_on_tick(engine: Engine, window: Window, tick: Int, expected: Answer) {
   expect answer(() => engine.vwap_on_tick(window, tick)) == expected
   expect answer(() => engine.twap_on_tick(window, tick)) == expected

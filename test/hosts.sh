@@ -22,6 +22,10 @@ $out/argument_test
 compile startup_test
 $out/startup_test
 
+cc -std=c11 -O2 -Wall -Wextra -Werror -iquote $out hosts/c/plain_c_test.c \
+  $out/vwap_rt.o $out/libvwap.a -pthread -o $out/plain_c_test
+$out/plain_c_test
+
 compile handler
 $out/handler ACME OIL < hosts/cpp/trades.txt > $out/averages.txt
 diff - $out/averages.txt <<END
@@ -88,6 +92,31 @@ ends_with "ACME  vwap1m 101.0000  twap1m 101.5000  vwap5m 101.0000  twap5m 101.5
 ends_with "ACME  vwap1m 101.2500  twap1m 100.5000  vwap5m 101.2500  twap5m 100.5000" \
   "900000000000 OIL 5000 1" "20000000000 ACME 10200 200"
 
+# A full ring drops a trade, and a cancel doesn't make up for that.
+{
+  yes "0 ACME 10000 1" | head -n 100001
+  printf '%s\n' "cancel 0 ACME 10000 1" "60000000000 ACME 10100 1"
+} | $out/handler ACME > $out/all.txt
+tail -n 3 $out/all.txt > $out/averages.txt
+diff - $out/averages.txt <<END
+ACME  refused: the ring is full
+ACME  vwap1m none  twap1m none  vwap5m none  twap5m none
+ACME  vwap1m 101.0000  twap1m 101.0000  vwap5m none  twap5m none
+END
+
+# The largest volume is accepted, and no more.
+printf '%s\n' "0 ACME 10000 9223372036854775807" "0 ACME 10000 1" |
+  $out/handler ACME > $out/averages.txt
+diff - $out/averages.txt <<END
+ACME  vwap1m 100.0000  twap1m 100.0000  vwap5m 100.0000  twap5m 100.0000
+ACME  refused: the volume is too large
+END
+
+# A symbol that's named twice is answered once.
+echo "0 ACME 10000 1" | $out/handler ACME ACME > $out/averages.txt
+echo "ACME  vwap1m 100.0000  twap1m 100.0000  vwap5m 100.0000  twap5m 100.0000" |
+  diff - $out/averages.txt
+
 # Every answer to a random feed agrees with a recount.
 compile random_feed
 for seed in $(seq 20); do
@@ -96,14 +125,33 @@ for seed in $(seq 20); do
   diff $out/expected.txt $out/averages.txt
 done
 
-handler_fails_with() {
-  status=0
-  $out/handler ACME 2> $out/error.txt || status=$?
-  if [ $status != 1 ] || [ "$(cat $out/error.txt)" != "$1" ]; then
-    echo "expected status 1 and \"$1\", but got $status and \"$(cat $out/error.txt)\"" >&2
+# The arguments after the status and the message are the handler's.
+handler_exits_with() {
+  expected=$1 message=$2 status=0
+  shift 2
+  $out/handler "$@" 2> $out/error.txt || status=$?
+  error=$(cat $out/error.txt)
+  if [ $status != "$expected" ] || [ "$error" != "$message" ]; then
+    echo "expected status $expected and \"$message\", but got $status and \"$error\"" >&2
     exit 1
   fi
 }
+
+handler_fails_with() { handler_exits_with 1 "$1" ACME; }
+
+# It needs a symbol.
+handler_exits_with 2 "usage: handler SYMBOL... < trades" < hosts/cpp/trades.txt > $out/averages.txt
+diff /dev/null $out/averages.txt
+
+# An average that passes 64 bits is withheld. A number that does stops the demo, in any instrument.
+printf '%s\n' "0 ACME 92233720368547758 1" "0 OIL 92233720368547759 1" \
+  "0 OTHER 9223372036854775808 1" "0 ACME 1 1" |
+  handler_exits_with 1 "line 3 isn't a trade" ACME OIL > $out/averages.txt
+largest=922337203685477.5800
+diff - $out/averages.txt <<END
+ACME  vwap1m $largest  twap1m $largest  vwap5m $largest  twap5m $largest
+OIL  vwap1m none  twap1m none  vwap5m none  twap5m none
+END
 
 for line in "0 ACME 100.25 7" "0 ACME 100+5" "0.5 10000 7"; do
   echo "$line" | handler_fails_with "line 1 isn't a trade"

@@ -12,6 +12,7 @@
 #include <deque>
 #include <random>
 #include <ranges>
+#include <string>
 
 #include "expect.hpp"
 #include "vwap_engine.hpp"
@@ -105,6 +106,28 @@ void a_bad_setup_throws() {
   EXPECT(setup_throws<std::invalid_argument>({.capacity = 1, .price_scale = 19}));
   EXPECT(setup_throws<std::bad_alloc>({.capacity = int64_t{1} << 47, .price_scale = 2}));
   EXPECT(setup_throws<std::bad_alloc>({.capacity = INT64_MAX, .price_scale = 2}));
+}
+
+// Returns an empty text if the setup is good.
+std::string complaint_about(const vwap::Setup &setup) {
+  try {
+    Engine engine(setup);
+  } catch (const std::invalid_argument &error) {
+    return error.what();
+  }
+  return "";
+}
+
+void a_bad_setup_is_explained() {
+  EXPECT(complaint_about({.capacity = 0, .price_scale = 19}) ==
+         "the capacity has to be at least 1");
+  for (int64_t capacity : {int64_t{1}, INT64_MAX}) {
+    EXPECT(complaint_about({.capacity = capacity, .price_scale = 19}) ==
+           "the price scale has to be from 0 to 18");
+  }
+  for (int64_t scale : {0, 18}) {
+    EXPECT(complaint_about({.capacity = 1, .price_scale = scale}).empty());
+  }
 }
 
 // A million slots take 21.5 MB.
@@ -518,6 +541,7 @@ int main() {
 #endif
   for (int64_t size : {1'000'000, 1}) a_burst_touches_no_new_memory(size);
   a_bad_setup_throws();
+  a_bad_setup_is_explained();
   for (int64_t capacity : {1, 100, 5'000, 200'000}) {
     an_engine_gives_back_its_memory_wherever_that_runs_out(capacity);
     an_engine_gives_back_its_memory_whichever_call_fails(capacity);
