@@ -1,6 +1,6 @@
 // Exact average prices of one instrument, over the last minute and the last five minutes.
 
-part engine/proofs/vwap
+part engine/terms, engine/laws, engine/proofs/vwap
 
 // A panic would end the market-data handler.
 must not panic
@@ -33,22 +33,24 @@ pub type BadSetup = bad_capacity | bad_scale
 // Why a trade, a cancel or a correction was refused:
 // - `bad_size`: its size, or a correction's new one, is zero or negative.
 // - `out_of_order`: it's stamped earlier than the last trade that was accepted.
-// - `too_late`: it's five minutes or more behind the clock, so it's in no window.
-// - `not_found`: no trade in the five minutes has the time, price and size that were named.
 // - `ring_full`: every slot holds a trade that's less than five minutes old.
 // - `volume_overflow`: it would take the volume of five minutes past 2^63 - 1.
-// A trade or a correction that's refused for either of the last two is *dropped*.
+// - `too_late`: it's five minutes or more behind the clock, so it's in no window.
+// - `not_found`: no trade in the five minutes has the time, price and size that were named.
+// A trade or a correction that's refused with `ring_full` or `volume_overflow` is *dropped*. C sees
+// each case as its position here, so a new one goes at the end.
 pub type Refusal = bad_size | out_of_order | ring_full | volume_overflow | too_late | not_found
 
 // Why there's no average:
 // - `bad_scale`: the scale isn't from 0 to 18.
-// - `bad_tick`: the tick is zero or negative.
-// - `incomplete`: the clock isn't yet the window's whole length past the time of a dropped trade.
 // - `empty_window`: the window has no trades.
 // - `too_large`: the average doesn't fit in 64 bits at this scale, or on this tick.
 // - `outside_prices`: at this scale or on this tick, the average rounds to below the window's
 //   lowest price or above its highest.
-// At the prices' own scale, or on a tick of 1, only `incomplete` and `empty_window` can happen.
+// - `incomplete`: the clock isn't yet the window's whole length past the time of a dropped trade.
+// - `bad_tick`: the tick is zero or negative.
+// At the prices' own scale, or on a tick of 1, only `incomplete` and `empty_window` can happen. C
+// sees each case as its position here, so a new one goes at the end.
 pub type NoAverage = bad_scale | empty_window | too_large | outside_prices | incomplete | bad_tick
 
 const nothing_ready = [Ready {}; 2]
@@ -99,86 +101,6 @@ pub type Engine {
   claim every method {
     @price_scale == old @price_scale and @capacity == old @capacity
   }
-
-spec fn Engine.trades_in(self, window: Window) -> [Trade] { inside(@standing, window, @now) }
-
-// A dropped trade belongs in the window, or is stamped later than the clock.
-spec fn Engine.lacks_a_trade(self, window: Window) -> Bool {
-  any trade in @dropped { recount.is_inside(trade.time, window, @now) }
-}
-
-spec fn Engine.has_trades_of(self, before: Engine) -> Bool {
-  @accepted == before.accepted and @standing == before.standing
-}
-
-spec fn Engine.has_added(self, trade: Trade, before: Engine) -> Bool {
-  @accepted == before.accepted + [trade]
-    and @standing == before.standing + [trade]
-    and @now == max(before.now, trade.time)
-}
-
-// This is `before`, except that it has dropped the trade.
-spec fn Engine.has_only_dropped(self, trade: Trade, before: Engine) -> Bool {
-  @dropped == before.dropped + [trade] and identical(self, Engine {
-    ..before,
-    dropped: @dropped,
-    latest_drop: @latest_drop,
-    ready: @ready,
-  })
-}
-
-// Each window has the trades that it had `before`, less any of `lost` and plus any of `gained` that
-// are inside it. Equal trades are counted, so one can't stand in for two.
-spec fn Engine.has_only_swapped(self, lost: [Trade], gained: [Trade], before: Engine) -> Bool {
-  every window: Window {
-    every trade: Trade {
-      @trades_in(window).count_of(trade) + inside(lost, window, @now).count_of(trade)
-        == before.trades_in(window).count_of(trade) + inside(gained, window, @now).count_of(trade)
-    }
-  }
-}
-
-spec fn Engine.rounds_to(self, exact: Fraction, average: Int, scale: Int) -> Bool {
-  decimal.is_half_even(average, exact.total * pow10(scale), exact.weight * pow10(@price_scale))
-}
-
-// The rounded average fits in an Int.
-spec fn Engine.fits(self, exact: Fraction, scale: Int) -> Bool {
-  any average: Int { @rounds_to(exact, average, scale) }
-}
-
-// The window has a price that's no higher than `average`, and one that's no lower.
-spec fn Engine.is_among_prices(self, window: Window, average: Int, scale: Int) -> Bool {
-  recent = @trades_in(window)
-  (any trade in recent { trade.price * pow10(scale) <= average * pow10(@price_scale) })
-    and (any trade in recent { trade.price * pow10(scale) >= average * pow10(@price_scale) })
-}
-
-spec fn rounds_to_tick(exact: Fraction, average: Int, tick: Int) -> Bool {
-  decimal.is_nearest_tick(average, exact.total, exact.weight, tick)
-}
-
-// The nearest multiple of the tick fits in an Int.
-spec fn fits_on_tick(exact: Fraction, tick: Int) -> Bool {
-  any average: Int { rounds_to_tick(exact, average, tick) }
-}
-
-// A trade is refused for the first of these reasons that applies, and for no other.
-spec fn Engine.refusal_of(self, trade: Trade) -> Refusal? {
-  staying = inside(@standing, :five_minutes, max(@now, trade.time))
-  if trade.size <= 0 { return :bad_size }
-  if @accepted.last() is some(last) and trade.time < last.time { return :out_of_order }
-  if not recount.is_inside(trade.time, :five_minutes, @now) { return :too_late }
-  if staying.size + 1 > @capacity { return :ring_full }
-  if volume_of(staying) + trade.size > Int.max_value() { return :volume_overflow }
-  none
-}
-
-// Each call's claims fix its answer by the setup and these four, and by nothing else. So two new
-// engines with the same setup answer alike from then on.
-spec fn Engine.is_new(self) -> Bool {
-  @accepted == [] and @standing == [] and @dropped == [] and @now == Int.min_value()
-}
 
 // Says whether `Engine.new` would refuse the setup, without allocating.
 export fn Setup.check(self) fails BadSetup {
@@ -774,22 +696,6 @@ export fn Engine.twap_on_tick(self, window: Window, tick: Int) -> Int fails NoAv
   proof window_has_averages(self, window, @price_scale)
   if tick <= 0 { fail :bad_tick }
   @rounded_twap(window, (total, weight) => @average_on_tick(window, total, weight, tick))
-}
-
-// On a tick of 1, each call gives the average that's given at the prices' own scale, or the same
-// reason for having none.
-pub fn tick_of_one_is_the_prices_scale(engine: Engine, window: Window) -> Bool {
-  claim result
-
-  scale = engine.price_scale
-  outcome(() => engine.vwap_on_tick(window, 1)) == outcome(() => engine.vwap(window, scale))
-    and outcome(() => engine.twap_on_tick(window, 1)) == outcome(() => engine.twap(window, scale))
-}
-
-type Outcome = average(Int) | withheld(NoAverage)
-
-inline fn outcome(average: fn() -> Int fails NoAverage) -> Outcome {
-  :average(average() catch reason { return :withheld(reason) })
 }
 
 // The running sums of a window, which always equal a recount of its trades.
