@@ -174,14 +174,7 @@ export fn Engine.reset(edit self) {
 // trade that's dropped makes the averages `incomplete` for a while. Apart from that, a refusal
 // changes nothing, not even the clock.
 export simd fn Engine.add(edit self, trade: Trade) fails Refusal {
-  spec refusal = (old self).refusal_of(trade)
-  claim if refusal is some(reason) { fails reason }
-  claim if refusal is none { succeeds and @has_added(trade, old self) }
-  claim if refusal is some(:ring_full | :volume_overflow) {
-    @has_only_dropped(trade, old self)
-  } else {
-    @dropped == old @dropped and (succeeds or identical(self, old self))
-  }
+  claim @has_answered(trade, if fails reason { some(reason) } else { none }, old self)
 
   // Whatever that rule says, no trade is lost, let in out of order, or partly added.
   claim if succeeds { @has_added(trade, old self) }
@@ -221,14 +214,7 @@ export simd fn Engine.add(edit self, trade: Trade) fails Refusal {
 }
 
 fn Engine.add_any(edit self, trade: Trade) fails Refusal {
-  spec refusal = (old self).refusal_of(trade)
-  claim if refusal is some(reason) { fails reason }
-  claim if refusal is none { succeeds and @has_added(trade, old self) }
-  claim if refusal is some(:ring_full | :volume_overflow) {
-    @has_only_dropped(trade, old self)
-  } else {
-    @dropped == old @dropped and (succeeds or identical(self, old self))
-  }
+  claim @has_answered(trade, if fails reason { some(reason) } else { none }, old self)
 
   if trade.size <= 0 { fail :bad_size }
   if trade.time < max(@tape.newest.time, @latest_cancel) { fail :out_of_order }
@@ -473,33 +459,9 @@ inline fn Engine.move_clock(edit self, now: Int) {
 
 // The volume-weighted average price, rounded half to even at `scale` decimal places.
 export fn Engine.vwap(self, window: Window, scale: Int) -> Int fails NoAverage {
-  spec recent = @trades_in(window)
-  spec exact = recount.volume_weighted(recent)
-  claim if not 0 <= scale <= 18 {
-    fails :bad_scale
-  } else if @lacks_a_trade(window) {
-    fails :incomplete
-  } else if recent.size == 0 {
-    fails :empty_window
-  } else {
-    every average: Int {
-      (succeeds and result == average)
-        == (@rounds_to(exact, average, scale) and @is_among_prices(window, average, scale))
-    }
-  }
-
-  claim if 0 <= scale <= 18 and not @lacks_a_trade(window) and recent.size > 0 and fails {
-    if @fits(exact, scale) { fails :outside_prices } else { fails :too_large }
-  }
-
-  // Nobody is quoted a price beyond the window's, or left without one at the prices' own scale.
-  claim if succeeds { @is_among_prices(window, result, scale) }
-  claim if recent.size > 0 and scale == @price_scale { succeeds or fails :incomplete }
-  claim if fails :outside_prices { scale < @price_scale }
-
-  // No price leaves out a dropped trade, and none is withheld for one that has aged out.
-  claim if succeeds { inside(@dropped, window, @now) == [] }
-  claim if fails :incomplete { inside(@dropped, window, @now) != [] }
+  spec exact = recount.volume_weighted(@trades_in(window))
+  claim if succeeds { @answers_at_scale(:average(result), exact, window, scale) }
+  claim if fails reason { @answers_at_scale(:withheld(reason), exact, window, scale) }
 
   claim never panics
   claim never allocates
@@ -537,33 +499,9 @@ inline fn Engine.rounded_vwap(
 // The time-weighted average price, rounded half to even at `scale` decimal places. Each price in
 // the window counts from its trade until the next one, and the newest until the engine's clock.
 export fn Engine.twap(self, window: Window, scale: Int) -> Int fails NoAverage {
-  spec recent = @trades_in(window)
-  spec exact = recount.time_weighted(recent, @now)
-  claim if not 0 <= scale <= 18 {
-    fails :bad_scale
-  } else if @lacks_a_trade(window) {
-    fails :incomplete
-  } else if recent.size == 0 {
-    fails :empty_window
-  } else {
-    every average: Int {
-      (succeeds and result == average)
-        == (@rounds_to(exact, average, scale) and @is_among_prices(window, average, scale))
-    }
-  }
-
-  claim if 0 <= scale <= 18 and not @lacks_a_trade(window) and recent.size > 0 and fails {
-    if @fits(exact, scale) { fails :outside_prices } else { fails :too_large }
-  }
-
-  // Nobody is quoted a price beyond the window's, or left without one at the prices' own scale.
-  claim if succeeds { @is_among_prices(window, result, scale) }
-  claim if recent.size > 0 and scale == @price_scale { succeeds or fails :incomplete }
-  claim if fails :outside_prices { scale < @price_scale }
-
-  // No price leaves out a dropped trade, and none is withheld for one that has aged out.
-  claim if succeeds { inside(@dropped, window, @now) == [] }
-  claim if fails :incomplete { inside(@dropped, window, @now) != [] }
+  spec exact = recount.time_weighted(@trades_in(window), @now)
+  claim if succeeds { @answers_at_scale(:average(result), exact, window, scale) }
+  claim if fails reason { @answers_at_scale(:withheld(reason), exact, window, scale) }
 
   claim never panics
   claim never allocates
@@ -622,33 +560,9 @@ inline fn Engine.time_sums(self, slider: Slider, window: Window) -> (i128, Int) 
 // The multiple of `tick` that's nearest to the exact volume-weighted average, or the even number of
 // ticks in a tie. The tick and the answer are in the prices' own units.
 export fn Engine.vwap_on_tick(self, window: Window, tick: Int) -> Int fails NoAverage {
-  spec recent = @trades_in(window)
-  spec exact = recount.volume_weighted(recent)
-  claim if tick <= 0 {
-    fails :bad_tick
-  } else if @lacks_a_trade(window) {
-    fails :incomplete
-  } else if recent.size == 0 {
-    fails :empty_window
-  } else {
-    every average: Int {
-      (succeeds and result == average)
-        == (rounds_to_tick(exact, average, tick)
-          and @is_among_prices(window, average, @price_scale))
-    }
-  }
-
-  claim if tick > 0 and not @lacks_a_trade(window) and recent.size > 0 and fails {
-    if fits_on_tick(exact, tick) { fails :outside_prices } else { fails :too_large }
-  }
-
-  // No order is priced off the tick, beyond the window's prices, or without a dropped trade.
-  claim if succeeds { result % tick == 0 and inside(@dropped, window, @now) == [] }
-  claim if succeeds {
-    (any trade in recent { trade.price <= result })
-      and (any trade in recent { trade.price >= result })
-  }
-
+  spec exact = recount.volume_weighted(@trades_in(window))
+  claim if succeeds { @answers_on_tick(:average(result), exact, window, tick) }
+  claim if fails reason { @answers_on_tick(:withheld(reason), exact, window, tick) }
   claim never panics
   claim never allocates
   claim never frees
@@ -661,33 +575,9 @@ export fn Engine.vwap_on_tick(self, window: Window, tick: Int) -> Int fails NoAv
 
 // The time-weighted average price, rounded to a multiple of `tick` as in `vwap_on_tick`.
 export fn Engine.twap_on_tick(self, window: Window, tick: Int) -> Int fails NoAverage {
-  spec recent = @trades_in(window)
-  spec exact = recount.time_weighted(recent, @now)
-  claim if tick <= 0 {
-    fails :bad_tick
-  } else if @lacks_a_trade(window) {
-    fails :incomplete
-  } else if recent.size == 0 {
-    fails :empty_window
-  } else {
-    every average: Int {
-      (succeeds and result == average)
-        == (rounds_to_tick(exact, average, tick)
-          and @is_among_prices(window, average, @price_scale))
-    }
-  }
-
-  claim if tick > 0 and not @lacks_a_trade(window) and recent.size > 0 and fails {
-    if fits_on_tick(exact, tick) { fails :outside_prices } else { fails :too_large }
-  }
-
-  // No order is priced off the tick, beyond the window's prices, or without a dropped trade.
-  claim if succeeds { result % tick == 0 and inside(@dropped, window, @now) == [] }
-  claim if succeeds {
-    (any trade in recent { trade.price <= result })
-      and (any trade in recent { trade.price >= result })
-  }
-
+  spec exact = recount.time_weighted(@trades_in(window), @now)
+  claim if succeeds { @answers_on_tick(:average(result), exact, window, tick) }
+  claim if fails reason { @answers_on_tick(:withheld(reason), exact, window, tick) }
   claim never panics
   claim never allocates
   claim never frees

@@ -12,8 +12,6 @@ pub fn tick_of_one_is_the_prices_scale(engine: Engine, window: Window) -> Bool {
     and outcome(() => engine.twap_on_tick(window, 1)) == outcome(() => engine.twap(window, scale))
 }
 
-type Outcome = average(Int) | withheld(NoAverage)
-
 inline fn outcome(average: fn() -> Int fails NoAverage) -> Outcome {
   :average(average() catch reason { return :withheld(reason) })
 }

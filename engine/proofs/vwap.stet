@@ -111,11 +111,13 @@ proof fn range_is_of_window(engine: Engine, window: Window) {
 }
 
 // Both averages lie among the window's prices, and still do once they're rounded at a finer scale.
+// The window lacks a trade just if a recount finds a dropped one inside it.
 proof fn window_has_averages(engine: Engine, window: Window, scale: Int) {
   spec recent = engine.trades_in(window)
   spec by_volume = recount.volume_weighted(recent)
   spec by_time = recount.time_weighted(recent, engine.now)
   claim engine.ready[Int(window)].is_for(recent, engine.now)
+  claim engine.lacks_a_trade(window) == (inside(engine.dropped, window, engine.now) != [])
   claim if recent.size > 0 {
     by_volume.is_average_of(recent) and by_time.is_average_of(recent)
   }
