@@ -1,5 +1,9 @@
 // Exact average prices of one instrument, over the last minute and the last five minutes.
+//
+// This file has the engine and its calls, each with its claims. The words of those claims are
+// defined in engine/terms.stet, and the calls' inner steps are in engine/steps/.
 
+part engine/steps/adding, engine/steps/revising, engine/steps/averaging, engine/steps/windows
 part engine/terms, engine/laws, engine/proofs/vwap
 
 // A panic would end the market-data handler.
@@ -213,93 +217,6 @@ export simd fn Engine.add(edit self, trade: Trade) fails Refusal {
   }
 }
 
-fn Engine.add_any(edit self, trade: Trade) fails Refusal {
-  claim @has_answered(trade, if fails reason { some(reason) } else { none }, old self)
-
-  if trade.size <= 0 { fail :bad_size }
-  if trade.time < max(@tape.newest.time, @latest_cancel) { fail :out_of_order }
-  if not Window.five_minutes.covers(trade.time, @now) { fail :too_late }
-  now = max(@now, trade.time)
-  held = @check_room(trade, now) catch reason {
-    @drop(trade)
-    fail reason
-  }
-
-  @move_clock(now)
-  spec before = self
-  proof long_window_is_held(self)
-  @tape.release(proof_only(@oldest_needed()))
-  spec released = @tape
-  previous = @tape.newest
-  mark = @tape.push(trade, follows: not @long.is_empty)
-  proof sliders_follow_push(before, released, @tape)
-
-  // After an `advance`, a trade can be in order and yet arrive too late for the minute.
-  @short.take_in(@tape, previous, mark, :one_minute, now)
-  @long.take_in(@tape, previous, mark, :five_minutes, now)
-  @tape.allow_quick(@capacity - held.count - 1, Int.max_value() - held.volume - trade.size)
-  @accepted = proof_only(@accepted + [trade])
-  @standing = proof_only(@standing + [trade])
-  if trade.time == now {
-    @ready[Int(Window.one_minute)] = @short.slide_to_newest(@tape, :one_minute)
-    @ready[Int(Window.five_minutes)] = @long.slide_to_newest(@tape, :five_minutes)
-    withhold_incomplete(edit @ready, @latest_drop, @now)
-    proof windows_are_the_ends(@tape, @now)
-  } else {
-    @ready = nothing_ready
-  }
-}
-
-// Returns a count and a volume that leave room for the trade, and that the long window won't exceed
-// at `now`.
-inline fn Engine.check_room(self, trade: Trade, now: Int) -> Sums fails Refusal {
-  proved require now >= @now, trade.size >= 1
-  spec recent = inside(@standing, :five_minutes, now)
-  claim if recent.size >= @capacity {
-    fails :ring_full
-  } else if volume_of(recent) + trade.size > Int.max_value() {
-    fails :volume_overflow
-  } else {
-    succeeds
-      and recent.size <= result.count < @capacity
-      and volume_of(recent) <= result.volume <= Int.max_value() - trade.size
-  }
-
-  held = @sums_at(@long, :five_minutes, @now)
-  proof recount.windows_only_shrink(@standing, :five_minutes, @now, now)
-  if @lack_of_room(trade, held) is none { return held }
-
-  // The trades that this one ages out make room for it. They only leave if it's accepted.
-  var long = copy @long
-  proof sliders.follows_later(long, @tape, edge(:five_minutes, @now), edge(:five_minutes, now))
-  long.slide(@tape, Window.five_minutes.cutoff(now))
-  staying = @sums_at(long, :five_minutes, now)
-  if @lack_of_room(trade, staying) is some(refusal) { fail refusal }
-  staying
-}
-
-inline fn Engine.lack_of_room(self, trade: Trade, held: Sums) -> Refusal? {
-  if held.count >= @capacity { return :ring_full }
-  if trade.size > Int.max_value() - held.volume { return :volume_overflow }
-  none
-}
-
-inline fn Engine.drop(edit self, trade: Trade) {
-  @latest_drop = max(@latest_drop else trade.time, trade.time)
-  @dropped = proof_only(@dropped + [trade])
-  @ready = nothing_ready
-}
-
-inline fn is_incomplete(window: Window, latest_drop: Int?, now: Int) -> Bool {
-  latest_drop is some(time) and window.covers(time, now)
-}
-
-inline fn withhold_incomplete(edit ready: [Ready; 2], latest_drop: Int?, now: Int) {
-  if not is_incomplete(:five_minutes, latest_drop, now) { return }
-  ready[Int(Window.five_minutes)] = Ready {}
-  if is_incomplete(:one_minute, latest_drop, now) { ready[Int(Window.one_minute)] = Ready {} }
-}
-
 // Takes a trade out of each window that holds it. Of those in the five minutes with this time,
 // price and size, it's the one that was accepted last. This takes time in proportion to the trades
 // in the five minutes.
@@ -388,46 +305,6 @@ export fn Engine.correct(edit self, trade: Trade, new_price: Int, new_size: Int)
   @revise(found, corrected)
 }
 
-// A trade that's `at` after the five minutes' oldest.
-data Found { oldest: Cursor, at: Size }
-
-fn Engine.find(self, trade: Trade) -> Found fails Refusal {
-  spec recent = @trades_in(:five_minutes)
-  claim if not recount.is_inside(trade.time, :five_minutes, @now) {
-    fails :too_late
-  } else if recent.find_last_where(each => each == trade) is some(at) {
-    succeeds and result.at == at and @is_oldest(result.oldest)
-  } else {
-    fails :not_found
-  }
-
-  proof windows_are_the_ends(@tape, @now)
-  if not Window.five_minutes.covers(trade.time, @now) { fail :too_late }
-  if @long.is_empty { fail :not_found }
-  oldest = @long.oldest(@tape, Window.five_minutes.cutoff(@now))
-  at = @tape.find_last(oldest, trade) else fail :not_found
-  Found { oldest, at }
-}
-
-// Puts `replacement` or nothing in a trade's place, and counts both windows afresh.
-fn Engine.revise(edit self, found: Found, replacement: Trade?) {
-  spec recent = (old self).trades_in(:five_minutes)
-  proved require @is_oldest(found.oldest), can_revise(recent, found.at, replacement)
-  proved require replacement is not none or recent[found.at].time <= @latest_cancel
-  claim @standing == revised(recent, found.at, replacement)
-  claim @now == old @now and @accepted == old @accepted and @dropped == old @dropped
-
-  proof windows_are_the_ends(@tape, @now)
-  first = @tape.rewrite(found.oldest, found.at, replacement)
-  @long = if first is some(cursor) { Slider.over(@tape, cursor) } else { Slider.empty() }
-  proof sliders.stays_slid(@long, @tape, sliders.edge_of(none), edge(:five_minutes, @now))
-  proof sliders.follows_later(@long, @tape, edge(:five_minutes, @now), edge(:one_minute, @now))
-  @short = @long
-  @short.slide(@tape, Window.one_minute.cutoff(@now))
-  @ready = nothing_ready
-  @standing = proof_only(@tape.history.trades)
-}
-
 // Moves the clock up to `now`, and evicts the trades that have aged out. An earlier time does
 // nothing, since only `reset` takes the clock back.
 export fn Engine.advance(edit self, now: Int) {
@@ -438,23 +315,6 @@ export fn Engine.advance(edit self, now: Int) {
   claim terminates
 
   @move_clock(now)
-}
-
-inline fn Engine.move_clock(edit self, now: Int) {
-  claim @now == max(old @now, now) and @has_trades_of(old self) and @dropped == old @dropped
-
-  if now <= @now { return }
-
-  // Each slider's marks are still right at a later time.
-  proof {
-    sliders.follows_later(@short, @tape, edge(:one_minute, @now), edge(:one_minute, now))
-    sliders.follows_later(@long, @tape, edge(:five_minutes, @now), edge(:five_minutes, now))
-  }
-
-  @now = now
-  @ready = nothing_ready
-  @short.slide(@tape, Window.one_minute.cutoff(now))
-  @long.slide(@tape, Window.five_minutes.cutoff(now))
 }
 
 // The volume-weighted average price, rounded half to even at `scale` decimal places.
@@ -474,28 +334,6 @@ export fn Engine.vwap(self, window: Window, scale: Int) -> Int fails NoAverage {
   @any_vwap(window, scale)
 }
 
-fn Engine.any_vwap(self, window: Window, scale: Int) -> Int fails NoAverage {
-  proof window_has_averages(self, window, scale)
-  places = Scale.of(scale) else fail :bad_scale
-  @rounded_vwap(window, (total, weight) => @average(window, total, weight, places))
-}
-
-// Gives the window's exact total and weight to `round`. Returning them instead is slower, since
-// each branch's rounding is compiled for what that branch knows.
-inline fn Engine.rounded_vwap(
-  self,
-  window: Window,
-  round: fn(i128, Int) -> Int fails NoAverage,
-) -> Int fails NoAverage {
-  if is_incomplete(window, @latest_drop, @now) { fail :incomplete }
-  ready = @ready[Int(window)]
-  if ready.volume > 0 { return round(ready.notional, Int(ready.volume)) }
-
-  sums = @sums_at(@slider(window), window, @now)
-  if sums.count == 0 { fail :empty_window }
-  round(sums.notional, sums.volume)
-}
-
 // The time-weighted average price, rounded half to even at `scale` decimal places. Each price in
 // the window counts from its trade until the next one, and the newest until the engine's clock.
 export fn Engine.twap(self, window: Window, scale: Int) -> Int fails NoAverage {
@@ -512,49 +350,6 @@ export fn Engine.twap(self, window: Window, scale: Int) -> Int fails NoAverage {
   ready = @ready[Int(window)]
   if @quick_average(ready.price_time, ready.elapsed, scale) is some(average) { return average }
   @any_twap(window, scale)
-}
-
-fn Engine.any_twap(self, window: Window, scale: Int) -> Int fails NoAverage {
-  proof window_has_averages(self, window, scale)
-  places = Scale.of(scale) else fail :bad_scale
-  @rounded_twap(window, (total, weight) => @average(window, total, weight, places))
-}
-
-// This is `rounded_vwap` for the time-weighted average.
-inline fn Engine.rounded_twap(
-  self,
-  window: Window,
-  round: fn(i128, Int) -> Int fails NoAverage,
-) -> Int fails NoAverage {
-  if is_incomplete(window, @latest_drop, @now) { fail :incomplete }
-  ready = @ready[Int(window)]
-  if ready.elapsed > 0 { return round(ready.price_time, Int(ready.elapsed)) }
-
-  slider = @slider(window)
-  if slider.is_empty { fail :empty_window }
-  (until_newest, elapsed) = @time_sums(slider, window)
-  newest = @tape.newest
-
-  // If no time has passed, the newest price is what the average will be a moment later.
-  if elapsed == 0 { return round(newest.price, 1) }
-  round(until_newest + i128(newest.price) * (@now - newest.time), elapsed)
-}
-
-// The sum of price times time up to the newest trade, and the time from the oldest to the clock.
-inline fn Engine.time_sums(self, slider: Slider, window: Window) -> (i128, Int) {
-  proved require slider.has_slid(@tape, edge(window, @now)), not slider.is_empty
-  spec recent = @trades_in(window)
-  spec newest = @tape.newest
-  claim recent.last() == newest and 0 <= @now - newest.time < Window.five_minutes.span
-  claim result.0 == recount.price_time_of(recent, newest.time) and result.1 == @now - recent[0].time
-  claim -(1 << 103) <= result.0 <= 1 << 103
-  claim -(1 << 102) <= newest.price * (@now - newest.time) <= 1 << 102
-
-  start = slider.start(window.cutoff(@now))
-  proof windows_are_the_ends(@tape, @now)
-  proof sliders.sums_are_exact(slider, @tape, edge(window, @now), start)
-  until_newest = slider.large.price_time + slider.sums(@tape, start).price_time
-  (until_newest, @now - slider.oldest_time(start))
 }
 
 // The multiple of `tick` that's nearest to the exact volume-weighted average, or the even number of
@@ -601,24 +396,6 @@ export fn Engine.sums(self, window: Window) -> Sums {
   @sums_at(@slider(window), window, @now)
 }
 
-inline fn Engine.sums_at(self, slider: Slider, window: Window, now: Int) -> Sums {
-  proved require slider.has_slid(@tape, edge(window, now)), now >= @now
-  spec recent = inside(@standing, window, now)
-  claim result.count == recent.size <= result.volume
-  claim result.volume == volume_of(recent) and result.notional == notional_of(recent)
-
-  proof windows_are_the_ends(@tape, now)
-  if slider.is_empty { return Sums { count: 0, volume: 0, notional: 0 } }
-  start = slider.start(window.cutoff(now))
-  proof sliders.sums_are_exact(slider, @tape, edge(window, now), start)
-  small = slider.sums(@tape, start)
-  Sums {
-    count: slider.count(@tape, start),
-    volume: Int(small.volume),
-    notional: slider.large.notional + small.notional,
-  }
-}
-
 // The lowest and the highest price in a window, or none if it's empty.
 export fn Engine.price_range(self, window: Window) -> PriceRange? {
   spec recent = @trades_in(window)
@@ -637,89 +414,4 @@ export fn Engine.price_range(self, window: Window) -> PriceRange? {
   proof range_is_of_window(self, window)
   if @slider(window).is_empty { return none }
   @slider(window).price_range(@tape, window.cutoff(@now), _ => false)
-}
-
-inline fn Engine.quick_average(self, total: u64, weight: u64, scale: Int) -> Int? {
-  claim if result is some(average) {
-    weight > 0 and @price_scale <= scale <= 18 and every other: Int {
-      @rounds_to(Fraction { total, weight }, other, scale) == (other == average)
-    }
-  }
-
-  average = try decimal.quick_quotient(total, weight, @price_scale, try Scale.of(scale))
-
-  // No other number rounds from the same quotient.
-  proof decimal.rounding_is_unique(average, total * pow10(scale), weight * pow10(@price_scale))
-  average
-}
-
-// Rounds a weighted average of the window's prices.
-inline fn Engine.average(self, window: Window, total: i128, weight: Int, scale: Scale) -> Int
-    fails NoAverage {
-  spec exact = Fraction { total, weight }
-  proved require @trades_in(window).size > 0, exact.is_average_of(@trades_in(window))
-  claim every average: Int {
-    (succeeds and result == average)
-      == (@rounds_to(exact, average, scale) and @is_among_prices(window, average, scale))
-  }
-
-  claim if fails {
-    if @fits(exact, scale) {
-      fails :outside_prices and scale < @price_scale
-    } else {
-      fails :too_large
-    }
-  }
-
-  claim if scale == @price_scale { succeeds }
-
-  prove Int.min_value() * weight <= total <= Int.max_value() * weight by {
-    prove are_priced_within(@trades_in(window), Int.min_value(), Int.max_value())
-  }
-
-  average = decimal.quotient(total, weight, @price_scale, scale) else fail :too_large
-
-  // Rounding can't pass a price that the scale can express, so only a coarser one needs a test.
-  proof if scale >= @price_scale { finer_average_is_among_prices(self, window, exact, scale) }
-  if scale >= @price_scale { return average }
-  if not @has_prices_around(window, average, scale) { fail :outside_prices }
-  average
-}
-
-// Rounds a weighted average of the window's prices to a multiple of `tick`.
-fn Engine.average_on_tick(self, window: Window, total: i128, weight: Int, tick: Int) -> Int
-    fails NoAverage {
-  spec exact = Fraction { total, weight }
-  proved require @trades_in(window).size > 0, exact.is_average_of(@trades_in(window)), tick >= 1
-  claim every average: Int {
-    (succeeds and result == average)
-      == (rounds_to_tick(exact, average, tick) and @is_among_prices(window, average, @price_scale))
-  }
-
-  claim if fails {
-    if fits_on_tick(exact, tick) { fails :outside_prices } else { fails :too_large }
-  }
-
-  prove are_priced_within(@trades_in(window), Int.min_value(), Int.max_value())
-  average = decimal.quotient_on_tick(total, weight, tick) else fail :too_large
-  prove rounds_to_tick(exact, average, tick)
-  if not @has_prices_around(window, average, @price_scale) { fail :outside_prices }
-  average
-}
-
-fn Engine.has_prices_around(self, window: Window, average: Int, scale: Scale) -> Bool {
-  proved require @trades_in(window).size > 0, scale <= @price_scale
-  claim result == @is_among_prices(window, average, scale)
-
-  proof range_is_of_window(self, window)
-  proof range_decides(self, window, average, scale)
-  price = decimal.rescale(average, scale, @price_scale)
-  @slider(window).price_range(@tape, window.cutoff(@now), range => range.has(price)).has(price)
-}
-
-fn Engine.slider(self, window: Window) -> read Slider {
-  match window {
-    :one_minute => @short
-    :five_minutes => @long
-  }
 }
