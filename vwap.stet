@@ -202,18 +202,16 @@ export simd fn Engine.add(edit self, trade: Trade) fails Refusal {
 
   simd512.enable()
 
-  // A small step is shorter than a minute, so neither window is empty.
+  // This is the quick path. A small step is shorter than a minute, so neither window is empty.
   if trade.time >= @now and @tape.push_quickly(trade) {
     proof quick_trade_is_good(old self, @tape)
     @now = trade.time
     @accepted = proof_only(@accepted + [trade])
     @standing = proof_only(@standing + [trade])
-    @ready[Int(Window.one_minute)] = @short.slide_to_newest(@tape, :one_minute)
-    @ready[Int(Window.five_minutes)] = @long.slide_to_newest(@tape, :five_minutes)
-    withhold_incomplete(edit @ready, @latest_drop, @now)
+    slide_and_refill(edit @ready, edit @short, edit @long, @tape, @latest_drop, @now)
     proof windows_are_the_ends(@tape, @now)
   } else {
-    @add_any(trade)
+    @general_add(trade)
   }
 }
 
@@ -331,7 +329,7 @@ export fn Engine.vwap(self, window: Window, scale: Int) -> Int fails NoAverage {
   proof window_has_averages(self, window, scale)
   ready = @ready[Int(window)]
   if @quick_average(ready.notional, ready.volume, scale) is some(average) { return average }
-  @any_vwap(window, scale)
+  @general_vwap(window, scale)
 }
 
 // The time-weighted average price, rounded half to even at `scale` decimal places. Each price in
@@ -349,7 +347,7 @@ export fn Engine.twap(self, window: Window, scale: Int) -> Int fails NoAverage {
   proof window_has_averages(self, window, scale)
   ready = @ready[Int(window)]
   if @quick_average(ready.price_time, ready.elapsed, scale) is some(average) { return average }
-  @any_twap(window, scale)
+  @general_twap(window, scale)
 }
 
 // The multiple of `tick` that's nearest to the exact volume-weighted average, or the even number of

@@ -2,7 +2,9 @@
 
 part of vwap
 
-fn Engine.add_any(edit self, trade: Trade) fails Refusal {
+// The general path of `add`, which is right for any trade. It gets those that the quick path
+// leaves.
+fn Engine.general_add(edit self, trade: Trade) fails Refusal {
   claim @has_answered(trade, if fails reason { some(reason) } else { none }, old self)
 
   if trade.size <= 0 { fail :bad_size }
@@ -30,9 +32,7 @@ fn Engine.add_any(edit self, trade: Trade) fails Refusal {
   @accepted = proof_only(@accepted + [trade])
   @standing = proof_only(@standing + [trade])
   if trade.time == now {
-    @ready[Int(Window.one_minute)] = @short.slide_to_newest(@tape, :one_minute)
-    @ready[Int(Window.five_minutes)] = @long.slide_to_newest(@tape, :five_minutes)
-    withhold_incomplete(edit @ready, @latest_drop, @now)
+    slide_and_refill(edit @ready, edit @short, edit @long, @tape, @latest_drop, @now)
     proof windows_are_the_ends(@tape, @now)
   } else {
     @ready = nothing_ready
@@ -73,7 +73,19 @@ inline fn Engine.lack_of_room(self, trade: Trade, held: Sums) -> Refusal? {
   none
 }
 
-inline fn withhold_incomplete(edit ready: [Ready; 2], latest_drop: Int?, now: Int) {
+// Slides both windows up to the newest trade, which is stamped `now`, and makes their averages
+// ready unless they lack a trade. It takes the engine's fields because the engine's claims don't
+// hold again until it's done.
+inline fn slide_and_refill(
+  edit ready: [Ready; 2],
+  edit short: Slider,
+  edit long: Slider,
+  tape: Tape,
+  latest_drop: Int?,
+  now: Int,
+) {
+  ready[Int(Window.one_minute)] = short.slide_to_newest(tape, :one_minute)
+  ready[Int(Window.five_minutes)] = long.slide_to_newest(tape, :five_minutes)
   if not is_incomplete(:five_minutes, latest_drop, now) { return }
   ready[Int(Window.five_minutes)] = Ready {}
   if is_incomplete(:one_minute, latest_drop, now) { ready[Int(Window.one_minute)] = Ready {} }

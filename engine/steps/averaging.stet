@@ -3,6 +3,8 @@
 
 part of vwap
 
+// The quick path of `vwap` and `twap`, for a total and a weight that `add` left ready. Returns none
+// if the general path has to answer.
 inline fn Engine.quick_average(self, total: u64, weight: u64, scale: Int) -> Int? {
   claim if result is some(average) {
     weight > 0 and @price_scale <= scale <= 18 and every other: Int {
@@ -17,7 +19,8 @@ inline fn Engine.quick_average(self, total: u64, weight: u64, scale: Int) -> Int
   average
 }
 
-fn Engine.any_vwap(self, window: Window, scale: Int) -> Int fails NoAverage {
+// The general path of `vwap`, which is right for any window and scale.
+fn Engine.general_vwap(self, window: Window, scale: Int) -> Int fails NoAverage {
   proof window_has_averages(self, window, scale)
   places = Scale.of(scale) else fail :bad_scale
   @rounded_vwap(window, (total, weight) => @average(window, total, weight, places))
@@ -39,7 +42,8 @@ inline fn Engine.rounded_vwap(
   round(sums.notional, sums.volume)
 }
 
-fn Engine.any_twap(self, window: Window, scale: Int) -> Int fails NoAverage {
+// The general path of `twap`.
+fn Engine.general_twap(self, window: Window, scale: Int) -> Int fails NoAverage {
   proof window_has_averages(self, window, scale)
   places = Scale.of(scale) else fail :bad_scale
   @rounded_twap(window, (total, weight) => @average(window, total, weight, places))
