@@ -1,8 +1,10 @@
 // Exact average prices of one instrument, over the last minute and the last five minutes.
 //
-// This file has the engine and its calls, each with its claims. The words of those claims are
-// defined in engine/terms.stet, and the calls' inner steps are in engine/steps/.
+// This file has the engine and its calls, each with its claims, apart from those that make one,
+// which are in engine/startup.stet. The words of the claims are defined in engine/terms.stet, and
+// the calls' inner steps are in engine/steps/.
 
+part engine/startup
 part engine/steps/adding, engine/steps/revising, engine/steps/averaging, engine/steps/windows
 part engine/terms, engine/laws, engine/proofs/vwap
 
@@ -11,14 +13,13 @@ must not panic
 
 import cpu/simd512
 import ./engine/decimal { Scale }
+import ./engine/extremes { Extremes }
 import ./engine/history { Position, passed }
 import ./engine/recount {
   Fraction, are_priced_within, can_revise, inside, is_in_order, notional_of, revised, volume_of,
 }
 import ./engine/slider as sliders { Ready, Slider }
-import ./engine/tape {
-  BlankExtremes, BlankSpills, BlankWords, Cursor, Tape, are_blanks_for, is_small_step,
-}
+import ./engine/tape { Cursor, Spill, Tape, is_small_step }
 import ./engine/trade as trades
 
 pub type Trade = trades.Trade
@@ -27,12 +28,6 @@ pub type PriceRange = trades.PriceRange
 
 // A window's exact sums. `notional` is the sum of price times size.
 pub data Sums { count: Int, volume: Int, notional: i128 }
-
-// `capacity` is the most trades that any five minutes may have, from 1 up. `price_scale` is how
-// many decimal places a price has, from 0 to 18. The scale of sizes cancels out of an average.
-pub data Setup { capacity: Int, price_scale: Int }
-
-pub type BadSetup = bad_capacity | bad_scale
 
 // Why a trade, a cancel or a correction was refused:
 // - `bad_size`: its size, or a correction's new one, is zero or negative.
@@ -105,54 +100,6 @@ pub type Engine {
   claim every method {
     @price_scale == old @price_scale and @capacity == old @capacity
   }
-
-// Says whether `Engine.new` would refuse the setup, without allocating.
-export fn Setup.check(self) fails BadSetup {
-  claim succeeds == (@capacity >= 1 and 0 <= @price_scale <= 18)
-  claim if fails :bad_capacity { @capacity < 1 }
-  claim if fails :bad_scale { not 0 <= @price_scale <= 18 }
-
-  if @capacity < 1 { fail :bad_capacity }
-  if Scale.of(@price_scale) is none { fail :bad_scale }
-}
-
-// A call that runs out of memory leaks what it had got, and this one allocates three times. A host
-// that has to survive that makes each blank by itself, and calls `of_blanks`.
-export fn Engine.new(setup: Setup) -> Engine fails BadSetup {
-  claim succeeds == (setup.capacity >= 1 and 0 <= setup.price_scale <= 18)
-  claim if fails :bad_capacity { setup.capacity < 1 }
-  claim if fails :bad_scale { not 0 <= setup.price_scale <= 18 }
-  claim if succeeds {
-    result.is_new()
-      and result.capacity == setup.capacity
-      and result.price_scale == setup.price_scale
-  }
-
-  setup.check()
-  words = BlankWords.new(setup.capacity)
-  spills = BlankSpills.new(setup.capacity)
-  Engine.of_blanks(setup, words, spills, BlankExtremes.new(setup.capacity))
-}
-
-// Makes a new engine from a good setup, and blanks that have a slot for each trade of its capacity.
-export fn Engine.of_blanks(
-  setup: Setup,
-  take words: BlankWords,
-  take spills: BlankSpills,
-  take extremes: BlankExtremes,
-) -> Engine {
-  require setup.capacity >= 1, 0 <= setup.price_scale <= 18
-  require are_blanks_for(setup.capacity, words, spills, extremes)
-  claim result.is_new()
-  claim result.capacity == setup.capacity and result.price_scale == setup.price_scale
-  claim never allocates
-
-  Engine {
-    price_scale: setup.price_scale,
-    capacity: setup.capacity,
-    tape: Tape.of_blanks(words, spills, extremes),
-  }
-}
 
 // Forgets the trades, the drops and the clock, so that the engine answers as a new one would.
 export fn Engine.reset(edit self) {

@@ -59,7 +59,7 @@ pub inline fn SmallStep.move(self) -> Int { (@word & 0x1fff) - move_bias }
 
 // Any other step has the sign bit set, and then 39 bits of gap and the size's low 24. The slot's
 // spill has the rest of the size in five bytes, and the next price in eight.
-type Spill = [u8; 13]
+pub type Spill = [u8; 13]
 
 // Fills the spill, and returns the word.
 inline fn Step.pack(self, edit spill: Spill) -> Int {
@@ -173,62 +173,14 @@ pub spec fn Tape.keeps_slots_of(self, before: Tape, follows: Bool) -> Bool {
     }
 }
 
-// A tape is made of three blanks, which each take one allocation. The fillers aren't zero, so that
-// the slots' pages are touched now and not on the hot thread.
-pub type BlankWords { words: List<Int> }
-pub type BlankSpills { spills: List<Spill> }
+// The lists' contents don't matter, since no slot is read until it has been written.
+pub fn Tape.new(take words: List<Int>, take spills: List<Spill>, take extremes: Extremes) -> Tape {
+  require words.size >= 1, spills.size == words.size, extremes.slot_count == words.size
+  proved require extremes.next == 0, extremes.is_ready()
+  claim result.slot_count() == words.size and result.history.trades == []
 
-pub type BlankExtremes { extremes: Extremes }
-  claim @extremes.next == 0 and @extremes.is_ready()
-
-export fn BlankWords.new(slot_count: Int) -> BlankWords {
-  require slot_count >= 1
-  claim result.words.size == slot_count
-
-  BlankWords { words: List.filled(slot_count, -1) }
-}
-
-export fn BlankSpills.new(slot_count: Int) -> BlankSpills {
-  require slot_count >= 1
-  claim result.spills.size == slot_count
-
-  BlankSpills { spills: List.filled(slot_count, [u8(0xff); 13]) }
-}
-
-export fn BlankExtremes.new(slot_count: Size) -> BlankExtremes {
-  require slot_count >= 1
-  claim result.extremes.slot_count == slot_count
-
-  BlankExtremes { extremes: Extremes.new(slot_count) }
-}
-
-pub fn are_blanks_for(
-  slot_count: Int,
-  words: BlankWords,
-  spills: BlankSpills,
-  extremes: BlankExtremes,
-) -> Bool {
-  words.words.size == slot_count
-    and spills.spills.size == slot_count
-    and extremes.extremes.slot_count == slot_count
-}
-
-pub fn Tape.of_blanks(
-  take words: BlankWords,
-  take spills: BlankSpills,
-  take extremes: BlankExtremes,
-) -> Tape {
-  require words.words.size >= 1, are_blanks_for(words.words.size, words, spills, extremes)
-  claim result.slot_count() == words.words.size and result.history.trades == []
-
-  small = Small.new(words.words.size)
-  Tape {
-    small,
-    words: take words.words,
-    spills: take spills.spills,
-    extremes: take extremes.extremes,
-    history: proof_only(History { small }),
-  }
+  small = Small.new(words.size)
+  Tape { small, words, spills, extremes, history: proof_only(History { small }) }
 }
 
 // Forgets every trade. No slot is read until it has been written again, so the slots stay as they

@@ -1,7 +1,7 @@
 type Positive = Int where it >= 1
 
 fn tape_of(slot_count: Size) -> Tape {
-  Tape.of_blanks(BlankWords(slot_count), BlankSpills(slot_count), BlankExtremes(slot_count))
+  Tape(List.filled(slot_count, -1), List.filled(slot_count, [u8(0xff); 13]), Extremes(slot_count))
 }
 
 fn expect_read_back(first: Trade, gap: Gap, next_price: Int) {

@@ -16,6 +16,10 @@ spec fn Engine.is_new(self) -> Bool {
   @accepted == [] and @standing == [] and @dropped == [] and @now == Int.min_value()
 }
 
+spec fn Engine.is_new_for(self, setup: Setup) -> Bool {
+  @is_new() and @capacity == setup.capacity and @price_scale == setup.price_scale
+}
+
 spec fn Engine.has_trades_of(self, before: Engine) -> Bool {
   @accepted == before.accepted and @standing == before.standing
 }

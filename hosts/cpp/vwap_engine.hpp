@@ -173,23 +173,27 @@ class Engine {
   }
 
  private:
-  // A call that runs out of memory leaks what it had got, so each of these allocates at most once.
-  // A heap would free it all, but an engine in one would need a slow vwap_TRY around each `add`.
+  // This stands in for vwap_Engine_new, whose comment says why.
   bool try_to_make(const vwap_Setup &setup) {
     vwap_BlankWords words;
     vwap_BlankSpills spills;
     vwap_BlankExtremes extremes;
-    if (vwap_TRY(nullptr, vwap_BlankWords_new(setup.capacity, &words)) == vwap_RETURNED) {
-      if (vwap_TRY(nullptr, vwap_BlankSpills_new(setup.capacity, &spills)) == vwap_RETURNED) {
-        if (vwap_TRY(nullptr, vwap_BlankExtremes_new(setup.capacity, &extremes)) == vwap_RETURNED) {
-          vwap_Engine_of_blanks(&setup, {&words}, {&spills}, {&extremes}, &engine_);
-          return true;
-        }
-        vwap_drop_BlankSpills(&spills);
-      }
-      vwap_drop_BlankWords(&words);
+    bool has_words = try_to_make_blank(vwap_BlankWords_new, setup, &words);
+    bool has_spills = has_words && try_to_make_blank(vwap_BlankSpills_new, setup, &spills);
+    if (has_spills && try_to_make_blank(vwap_BlankExtremes_new, setup, &extremes)) {
+      vwap_Engine_of_blanks(&setup, {&words}, {&spills}, {&extremes}, &engine_);
+      return true;
     }
+
+    if (has_spills) vwap_drop_BlankSpills(&spills);
+    if (has_words) vwap_drop_BlankWords(&words);
     return false;
+  }
+
+  template <class Blank>
+  static bool try_to_make_blank(void (*make)(int64_t, Blank *), const vwap_Setup &setup,
+                                Blank *blank) {
+    return vwap_TRY(nullptr, make(setup.capacity, blank)) == vwap_RETURNED;
   }
 
   static vwap_Trade to_c(const Trade &trade) {
