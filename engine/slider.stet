@@ -11,7 +11,7 @@ import ./ranges { is_part_of }
 import ./recount { notional_of, price_time_of, volume_of }
 import ./tape { Cursor, SmallStep, Tape, batch_size, is_small_step, is_word_of }
 import ./totals { LargeSums, Totals, weight_limit }
-import ./trade { PriceRange, Trade, Window }
+import ./trade { PriceRange, Trade, Window, no_prices }
 
 const last = batch_size - 1
 
@@ -95,17 +95,13 @@ pub fn Slider.over(tape: Tape, first: Cursor) -> Slider {
     proof history.steps_are_bounded(past, 0, count)
     proof history.since_is_bounded(past, count)
     if tape.small.has(price, step.size) { continue }
-    large.count += 1
-    large.notional += i128(price) * step.size
-    large.price_time += i128(price) * step.gap
+    large.add_trade(price, step.size)
+    large.add_standing(price, step.gap)
   }
 
   proof history.since_is_bounded(past, 0)
   newest = tape.newest
-  if not tape.small.has(newest.price, newest.size) {
-    large.count += 1
-    large.notional += i128(newest.price) * newest.size
-  }
+  if not tape.small.has(newest.price, newest.size) { large.add_trade(newest.price, newest.size) }
 
   var slider = Slider { large, is_empty: false }
   slider.move_to(first, Totals {})
@@ -141,12 +137,10 @@ pub inline fn Slider.take_in(
     @move_to(tape.newest_cursor(), mark)
     proof spent_marks_lead_up(@times, @marks, @slot, tape.history, newest, edge)
   } else if not tape.small.has(previous.price, previous.size) {
-    @large.price_time += i128(previous.price) * (trade.time - previous.time)
+    @large.add_standing(previous.price, trade.time - previous.time)
   }
 
-  if tape.small.has(trade.price, trade.size) { return }
-  @large.count += 1
-  @large.notional += i128(trade.price) * trade.size
+  if not tape.small.has(trade.price, trade.size) { @large.add_trade(trade.price, trade.size) }
 }
 
 // Evicts the trades that are stamped at `cutoff` or before. The tape is left as it is.
@@ -278,9 +272,7 @@ fn Slider.evict_singly(edit self, tape: Tape, cutoff: Int) {
       mark.add_notional(price, step.size)
       mark.add_price_time(price, step.gap)
     } else {
-      @large.count -= 1
-      @large.notional -= i128(price) * step.size
-      @large.price_time -= i128(price) * step.gap
+      @large.remove_trade(price, step.size, step.gap)
     }
   }
 
@@ -339,18 +331,7 @@ pub fn Slider.oldest(self, tape: Tape, cutoff: Int?) -> Cursor {
   proved require @has_slid(tape, edge), not @is_empty
   claim tape.has_cursor(result) and tape.index_at(result.slot) == passed(tape.history.trades, edge)
 
-  spec at = tape.index_at(@slot)
-  start = @start(cutoff)
-  proof start_is_oldest(self, tape, edge, start)
-  var price = @price
-  for back in 1..batch_size - start {
-    invariant price == tape.history.trades[at - back + 1].price and @slot >= back - 1
-
-    proof mark_is_there(@times, @marks, @slot, tape.history, at, edge, last - back)
-    price -= tape.small_step(@slot - back).move()
-  }
-
-  Cursor { slot: @slot - (last - start), time: @oldest_time(start), price }
+  @walk_back(tape, cutoff, no_prices).oldest
 }
 
 // The range of the window's prices, or of some of them if that `is_enough`.
@@ -369,22 +350,35 @@ pub inline fn Slider.price_range(
   spec at = tape.index_at(@slot)
   proof history.passed_come_first(trades, edge)
   proof history.range_splits(trades, passed(trades, edge), at, trades.size)
-  var range = tape.price_range(@slot, @price, is_enough)
-  if is_enough(range) { return range }
+  range = tape.price_range(@slot, @price, is_enough)
+  if is_enough(range) { range } else { @walk_back(tape, cutoff, range).range }
+}
 
-  var price = @price
+data Walk { oldest: Cursor, range: PriceRange }
+
+// The marks don't keep their trades' prices. So this undoes the small steps from the last mark back
+// to the window's oldest trade, and widens `known` by each price that it finds on the way.
+inline fn Slider.walk_back(self, tape: Tape, cutoff: Int?, known: PriceRange) -> Walk {
+  spec trades = tape.history.trades
+  spec edge = edge_of(cutoff)
+  spec at = tape.index_at(@slot)
+  proved require @has_slid(tape, edge), not @is_empty
+  claim tape.has_cursor(result.oldest) and tape.index_at(result.oldest.slot) == passed(trades, edge)
+  claim result.range == known.join(range_of(trades, passed(trades, edge), at))
+
   start = @start(cutoff)
   proof start_is_oldest(self, tape, edge, start)
+  var price = @price, range = known
   for back in 1..batch_size - start {
-    invariant price == trades[at - back + 1].price
-    invariant range == range_of(trades, at - back + 1, trades.size)
+    invariant price == trades[at - back + 1].price and @slot >= back - 1
+    invariant range == known.join(range_of(trades, at - back + 1, at))
 
     proof mark_is_there(@times, @marks, @slot, tape.history, at, edge, last - back)
     proof history.range_of_one(trades, at - back)
-    proof history.range_splits(trades, at - back, at - back + 1, trades.size)
+    proof history.range_splits(trades, at - back, at - back + 1, at)
     price -= tape.small_step(@slot - back).move()
     range = range.with_price(price)
   }
 
-  range
+  Walk { oldest: Cursor { slot: @slot - (last - start), time: @oldest_time(start), price }, range }
 }

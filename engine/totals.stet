@@ -59,7 +59,25 @@ pub inline fn Totals.since(self, earlier: Totals) -> Totals {
 // prices can take the notional past 2^126.
 pub data LargeSums { count: Int = 0, notional: i128 = 0, price_time: i128 = 0 }
 
-// The same sums as both of those, with no limit on their size. Only proofs keep these.
+pub inline fn LargeSums.add_trade(edit self, price: Int, size: Int) {
+  @count += 1
+  @notional += i128(price) * size
+}
+
+// A trade's price stood for `gap` nanoseconds.
+pub inline fn LargeSums.add_standing(edit self, price: Int, gap: Int) {
+  @price_time += i128(price) * gap
+}
+
+// Undoes both of those.
+pub inline fn LargeSums.remove_trade(edit self, price: Int, size: Int, gap: Int) {
+  @count -= 1
+  @notional -= i128(price) * size
+  @price_time -= i128(price) * gap
+}
+
+// The same sums as both `Totals` and `LargeSums`, with no limit on their size. Only proofs keep
+// these.
 pub spec data Tally {
   volume: Int = 0,
   notional: Int = 0,
