@@ -3,6 +3,7 @@
 
 import big { Integer }
 import sim
+import ./answers { answer }
 import ./vwap { Engine, NoAverage, PriceRange, Refusal, Setup, Sums, Trade, Window }
 
 const second = 1_000_000_000
@@ -166,27 +167,29 @@ fn Model.pick(self, source: Source, back: Size) -> Trade {
   }
 }
 
-// The gaps are chosen so that trades often tie, and often land on a window's very edge.
-table Gap      | nanoseconds: Int {
-  tie          | 0
-  tick         | 1
-  tick_back    | -1
-  some_seconds | 20 * second
-  seconds_back | -20 * second
-  minute       | 60 * second
-  minute_back  | -60 * second
-  four_minutes | 240 * second
-  far_back     | -300 * second
+// How far a call's time is from the last one's. These are chosen so that trades often tie, and
+// often land on a window's very edge.
+table TimeShift   | nanoseconds: Int {
+  tie             | 0
+  nanosecond      | 1
+  nanosecond_back | -1
+  some_seconds    | 20 * second
+  seconds_back    | -20 * second
+  minute          | 60 * second
+  minute_back     | -60 * second
+  four_minutes    | 240 * second
+  far_back        | -300 * second
 }
 
-type Small = Int where 1 <= it <= 30
+// A price or a size. There are few, so that trades often match.
+type Usual = Int where 1 <= it <= 30
 
-type Step =
-  | usual(Gap, Small, Small)
-  | unusual(Gap, Int, Int)
-  | advance(Gap)
+type Call =
+  | usual_trade(TimeShift, Usual, Usual)
+  | unusual_trade(TimeShift, Int, Int)
+  | advance(TimeShift)
   | cancel(Source, u8)
-  | usual_correction(Source, u8, Small, Small)
+  | usual_correction(Source, u8, Usual, Usual)
   | unusual_correction(Source, u8, Int, Int)
 
 type Places = Int where 0 <= it <= 18
@@ -253,12 +256,6 @@ fn Trial.check(self, window: Window, scale: Int, tick: Int) {
   expect_same_answers(@spared, Model { ..@model, dropped: [] }, window, scale, tick)
 }
 
-type Answer = average(Int) | withheld(NoAverage)
-
-fn answer(average: fn() -> Int fails NoAverage) -> Answer {
-  :average(average() catch reason { return :withheld(reason) })
-}
-
 fn expect_same_answers(engine: Engine, model: Model, window: Window, scale: Int, tick: Int) {
   expect engine.sums(window) == model.sums(window)
   expect engine.price_range(window) == model.price_range(window)
@@ -272,20 +269,20 @@ fn expect_same_answers(engine: Engine, model: Model, window: Window, scale: Int,
     == answer(() => model.average_on_tick(window, model.by_time(window), tick))
 }
 
-// Each step is checked at the scales around the prices' own and on some small ticks, and also at
+// Each call is checked at the scales around the prices' own and on some small ticks, and also at
 // `scale` and on `tick`.
-fn Trial.follow(edit self, start: Int, steps: [Step], scale: Places, tick: Int) {
+fn Trial.follow(edit self, start: Int, calls: [Call], scale: Places, tick: Int) {
   price_scale = @model.price_scale
   roundings = [(price_scale - 1, 2), (price_scale, 1), (price_scale + 1, 5), (scale, tick)]
   var time = start
-  for step in steps {
-    if step is (:usual(gap, _, _) | :unusual(gap, _, _) | :advance(gap)) {
-      time = time.saturating_add(gap.nanoseconds)
+  for call in calls {
+    if call is (:usual_trade(shift, _, _) | :unusual_trade(shift, _, _) | :advance(shift)) {
+      time = time.saturating_add(shift.nanoseconds)
     }
 
-    match step {
-      :usual(_, price, size) => @add(Trade { time, price, size })
-      :unusual(_, price, size) => @add(Trade { time, price, size })
+    match call {
+      :usual_trade(_, price, size) => @add(Trade { time, price, size })
+      :unusual_trade(_, price, size) => @add(Trade { time, price, size })
       :advance(_) => @advance(time)
       :cancel(source, back) => @cancel(@model.pick(source, back))
       :usual_correction(source, back, price, size) =>
@@ -306,12 +303,12 @@ type Case {
   scale: Places,
   tick: Int,
   start: Int,
-  steps: List<Step>,
+  calls: List<Call>,
 }
 
-test "the engine agrees with the model, before a reset and after" (case: Case, later: List<Step>) {
+test "the engine agrees with the model, before a reset and after" (case: Case, later: List<Call>) {
   var trial = Trial(case.capacity, case.price_scale)
-  trial.follow(case.start, case.steps, case.scale, case.tick)
+  trial.follow(case.start, case.calls, case.scale, case.tick)
   trial.reset()
   for window in Window.all { trial.check(window, case.scale, case.tick) }
   trial.follow(case.start, later, case.scale, case.tick)
@@ -420,14 +417,16 @@ test "the engine agrees with the model over hundreds of trades" (price_scale: Pl
   trial.trade_at_random(500)
 }
 
-test "so does one whose trades are cancelled and corrected, often or seldom" (price_scale: Places) {
+test "the engine agrees with the model as trades are cancelled and corrected" (
+  price_scale: Places,
+) {
   set_time_limit(120s)
   var trial = Trial(sim.one_of(capacities), price_scale)
   trial.trade_at_random(500, odds_of_a_revision: sim.one_of([2, 5, 50]))
 }
 
 // A reset leaves the old trades in the slots, at other times and prices than the new ones.
-test "so does one that's reset anywhere in its ring" (price_scale: Places) {
+test "the engine agrees with the model after a reset anywhere in its ring" (price_scale: Places) {
   set_time_limit(120s)
   var trial = Trial(sim.one_of(capacities), price_scale)
   for _ in 0..3 {

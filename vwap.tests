@@ -1,3 +1,5 @@
+import ./answers { Answer, answer }
+
 const second = 1_000_000_000
 const int_max = Int.max_value()
 const int_min = Int.min_value()
@@ -11,12 +13,6 @@ fn engine_with(accepted: [Trade], capacity: Int = 8) -> Engine {
   var engine = Engine.new(Setup { capacity, price_scale: 2 })
   for trade in accepted { engine.add(trade) }
   engine
-}
-
-type Answer = average(Int) | withheld(NoAverage)
-
-fn answer(average: fn() -> Int fails NoAverage) -> Answer {
-  :average(average() catch reason { return :withheld(reason) })
 }
 
 // Both of a window's averages are this, in cents.

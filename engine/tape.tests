@@ -17,7 +17,7 @@ test "any step is read back as it was written" (price: Int, size: Positive, gap:
   expect_read_back(Trade { time: -7, price, size }, gap, next)
 }
 
-test "so is a step at the edge of what fits in a word" {
+test "a step at the edge of what fits in a word is read back as it was written" {
   size = each(1, (1 << 16) - 1, 1 << 16, 1 << 24, Int.max_value())
   gap = each(0, (1 << 34) - 1, 1 << 34, (1 << 39) - 1)
   move = each(-4097, -4096, 0, 4095, 4096)
