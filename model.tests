@@ -66,8 +66,12 @@ fn Model.is_incomplete(self, window: Window) -> Bool {
   not @dropped.all(trade => @now >= i128(trade.time) + length_of(window))
 }
 
-fn Model.average(self, window: Window, prices: [Weighted], scale: Int) -> Int fails NoAverage {
+// The average at `scale`, as a multiple of `tick`. A call names one of those, and the other is the
+// prices' own scale or a tick of 1.
+fn Model.average(self, window: Window, prices: [Weighted], scale: Int, tick: Int) -> Int
+    fails NoAverage {
   if not 0 <= scale <= 18 { fail :bad_scale }
+  if tick < 1 { fail :bad_tick }
   if @is_incomplete(window) { fail :incomplete }
   if prices.is_empty() { fail :empty_window }
 
@@ -77,28 +81,10 @@ fn Model.average(self, window: Window, prices: [Weighted], scale: Int) -> Int fa
     weight = weight.add(shifted(each.weight, @price_scale))
   }
 
-  average = total.div_rounded(weight, :half_even)?.to_int() else fail :too_large
-  orders = prices.map(each => shifted(average, @price_scale).compare(shifted(each.price, scale)))
-  if orders.all(order => order < 0) or orders.all(order => order > 0) { fail :outside_prices }
-  average
-}
-
-fn Model.average_on_tick(self, window: Window, prices: [Weighted], tick: Int) -> Int
-    fails NoAverage {
-  if tick < 1 { fail :bad_tick }
-  if @is_incomplete(window) { fail :incomplete }
-  if prices.is_empty() { fail :empty_window }
-
-  var total = Integer.from_int(0), weight = Integer.from_int(0)
-  for each in prices {
-    total = total.add(Integer.from_int(each.price).mul_int(each.weight))
-    weight = weight.add(Integer.from_int(each.weight))
-  }
-
   ticks = total.div_rounded(weight.mul_int(tick), :half_even) else panic("there's no weight")
   average = ticks.mul_int(tick).to_int() else fail :too_large
-  if prices.all(each => each.price < average) { fail :outside_prices }
-  if prices.all(each => each.price > average) { fail :outside_prices }
+  orders = prices.map(each => shifted(average, @price_scale).compare(shifted(each.price, scale)))
+  if orders.all(order => order < 0) or orders.all(order => order > 0) { fail :outside_prices }
   average
 }
 
@@ -204,37 +190,36 @@ fn Trial.new(capacity: Int, price_scale: Places) -> Trial {
   Trial { model: Model { capacity, price_scale }, engine: Engine(setup), spared: Engine(setup) }
 }
 
-fn Trial.add(edit self, trade: Trade) {
-  @model.add(trade) catch refusal {
-    expect @engine.add(trade) fails refusal
-    if refusal is not (:ring_full | :volume_overflow) { expect @spared.add(trade) fails refusal }
-    return
-  }
+// A call that may be refused. A correction has the new price and size.
+type Message = add(Trade) | cancel(Trade) | correct(Trade, Int, Int)
 
-  expect @engine.add(trade) succeeds
-  expect @spared.add(trade) succeeds
+fn Message.give_to_model(self, edit model: Model) fails Refusal {
+  match self {
+    :add(trade) => model.add(trade)
+    :cancel(trade) => model.cancel(trade)
+    :correct(trade, price, size) => model.correct(trade, price, size)
+  }
 }
 
-fn Trial.cancel(edit self, trade: Trade) {
-  @model.cancel(trade) catch refusal {
-    expect @engine.cancel(trade) fails refusal
-    expect @spared.cancel(trade) fails refusal
-    return
+fn Message.give_to(self, edit engine: Engine) fails Refusal {
+  match self {
+    :add(trade) => engine.add(trade)
+    :cancel(trade) => engine.cancel(trade)
+    :correct(trade, price, size) => engine.correct(trade, price, size)
   }
-
-  expect @engine.cancel(trade) succeeds
-  expect @spared.cancel(trade) succeeds
 }
 
-fn Trial.correct(edit self, trade: Trade, price: Int, size: Int) {
-  @model.correct(trade, price, size) catch refusal {
-    expect @engine.correct(trade, price, size) fails refusal
-    if refusal != :volume_overflow { expect @spared.correct(trade, price, size) fails refusal }
+// Both engines have to accept the message if the model does, or else give the model's refusal.
+fn Trial.send(edit self, message: Message) {
+  message.give_to_model(edit @model) catch refusal {
+    expect message.give_to(edit @engine) fails refusal
+    is_dropped = refusal is (:ring_full | :volume_overflow)
+    if not is_dropped { expect message.give_to(edit @spared) fails refusal }
     return
   }
 
-  expect @engine.correct(trade, price, size) succeeds
-  expect @spared.correct(trade, price, size) succeeds
+  expect message.give_to(edit @engine) succeeds
+  expect message.give_to(edit @spared) succeeds
 }
 
 fn Trial.advance(edit self, now: Int) {
@@ -259,14 +244,16 @@ fn Trial.check(self, window: Window, scale: Int, tick: Int) {
 fn expect_same_answers(engine: Engine, model: Model, window: Window, scale: Int, tick: Int) {
   expect engine.sums(window) == model.sums(window)
   expect engine.price_range(window) == model.price_range(window)
+
+  (by_volume, by_time) = (model.by_volume(window), model.by_time(window))
   expect answer(() => engine.vwap(window, scale))
-    == answer(() => model.average(window, model.by_volume(window), scale))
+    == answer(() => model.average(window, by_volume, scale, tick: 1))
   expect answer(() => engine.twap(window, scale))
-    == answer(() => model.average(window, model.by_time(window), scale))
+    == answer(() => model.average(window, by_time, scale, tick: 1))
   expect answer(() => engine.vwap_on_tick(window, tick))
-    == answer(() => model.average_on_tick(window, model.by_volume(window), tick))
+    == answer(() => model.average(window, by_volume, model.price_scale, tick))
   expect answer(() => engine.twap_on_tick(window, tick))
-    == answer(() => model.average_on_tick(window, model.by_time(window), tick))
+    == answer(() => model.average(window, by_time, model.price_scale, tick))
 }
 
 // Each call is checked at the scales around the prices' own and on some small ticks, and also at
@@ -281,14 +268,14 @@ fn Trial.follow(edit self, start: Int, calls: [Call], scale: Places, tick: Int) 
     }
 
     match call {
-      :usual_trade(_, price, size) => @add(Trade { time, price, size })
-      :unusual_trade(_, price, size) => @add(Trade { time, price, size })
+      :usual_trade(_, price, size) => @send(:add(Trade { time, price, size }))
+      :unusual_trade(_, price, size) => @send(:add(Trade { time, price, size }))
       :advance(_) => @advance(time)
-      :cancel(source, back) => @cancel(@model.pick(source, back))
+      :cancel(source, back) => @send(:cancel(@model.pick(source, back)))
       :usual_correction(source, back, price, size) =>
-        @correct(@model.pick(source, back), price, size)
+        @send(:correct(@model.pick(source, back), price, size))
       :unusual_correction(source, back, price, size) =>
-        @correct(@model.pick(source, back), price, size)
+        @send(:correct(@model.pick(source, back), price, size))
     }
 
     for window in Window.all {
@@ -367,7 +354,7 @@ fn Model.any_trade(self) -> Trade {
 
 fn Trial.revise_at_random(edit self) {
   trade = @model.any_trade()
-  if Sim.below(2) == 0 { return @cancel(trade) }
+  if Sim.below(2) == 0 { return @send(:cancel(trade)) }
   manner = any_manner()
   price = trade.price.saturating_add(any_sign() * any_up_to(manner.move_bits))
 
@@ -379,7 +366,7 @@ fn Trial.revise_at_random(edit self) {
     any_up_to(manner.size_bits)
   }
 
-  @correct(trade, price, size)
+  @send(:correct(trade, price, size))
 }
 
 // About one step in `odds_of_a_revision` also cancels or corrects a trade.
@@ -394,7 +381,7 @@ fn Trial.trade_at_random(edit self, steps: Int, odds_of_a_revision: Int? = none)
     } else {
       price = price.saturating_add(any_sign() * any_up_to(manner.move_bits))
       size = any_up_to(manner.size_bits) + 1
-      @add(Trade { time, price, size })
+      @send(:add(Trade { time, price, size }))
     }
 
     if odds_of_a_revision is some(odds) {
@@ -417,9 +404,7 @@ test "the engine agrees with the model over hundreds of trades" (price_scale: Pl
   trial.trade_at_random(500)
 }
 
-test "the engine agrees with the model as trades are cancelled and corrected" (
-  price_scale: Places,
-) {
+test "the engine agrees with the model through cancels and corrections" (price_scale: Places) {
   set_time_limit(120s)
   var trial = Trial(sim.one_of(capacities), price_scale)
   trial.trade_at_random(500, odds_of_a_revision: sim.one_of([2, 5, 50]))
