@@ -1,14 +1,17 @@
 #!/bin/sh
-# A program that hands a call a floating-point number mustn't compile. It runs in the package's
-# folder.
+# A program that hands a call a floating-point number mustn't compile.
+#
+# argument_test.cpp checks this rule for many more types, but only by asking the compiler whether a
+# call is valid. gcc calls some code invalid and yet compiles it with a warning, such as a narrowing
+# in braces. So this compiles real programs, one for each mistake.
 set -eu
+. test/common.sh
 
-out=dist/test-fractions
-stet build --lib c vwap.stet -o $out
+build_library
 
 # Warnings are off, so that only an error counts.
 compiles() {
-  c++ -std=c++20 -w -fsyntax-only -iquote $out -iquote hosts/cpp -x c++ - 2> $out/errors.txt <<END
+  compile_cpp -w -fsyntax-only -x c++ - 2> $out/errors.txt <<END
 #include "vwap_engine.hpp"
 int main() {
   vwap::Engine engine({.capacity = 1, .price_scale = 2});

@@ -1,0 +1,34 @@
+# How the scripts build the library and its callers. Each runs in the package's folder, and reads
+# this file with `.`. They run side by side, so each has a folder of its own.
+
+out=dist/test-$(basename "$0" .sh)
+
+# Any arguments are options for `stet build`.
+build_library() {
+  stet build --lib c vwap.stet "$@" -o "$out"
+  cc -O2 -c "$out/vwap_rt.c" -o "$out/vwap_rt.o"
+}
+
+compile_cpp() { c++ -std=c++20 -iquote "$out" -iquote hosts/cpp "$@"; }
+
+# Builds a C or a C++ file as a program of the same name in $out. Any other arguments are passed to
+# the compiler.
+build_caller() {
+  program=$out/$(basename "${1%.*}")
+  case $1 in
+    *.c) set -- cc -std=c11 -iquote "$out" "$@" ;;
+    *) set -- compile_cpp "$@" ;;
+  esac
+  "$@" -O2 -Wall -Wextra -Werror "$out/vwap_rt.o" "$out/libvwap.a" -pthread -o "$program"
+}
+
+# The same, and then it runs the program.
+run_test() {
+  build_caller "$@"
+  "$program"
+}
+
+# These are the tests of the library's machine code.
+run_engine_tests() {
+  run_test hosts/cpp/engine_test.cpp "$@" -Wl,--wrap=malloc,--wrap=calloc,--wrap=realloc,--wrap=free
+}
