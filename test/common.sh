@@ -28,7 +28,16 @@ run_test() {
   "$program"
 }
 
-# These are the tests of the library's machine code.
+# These test the library's machine code, so they're run on each processor's version of it.
+engine_tests="startup_test engine_test"
+
+build_engine_tests() {
+  for name in $engine_tests; do
+    build_caller "hosts/cpp/tests/$name.cpp" hosts/cpp/tests/main.cpp \
+      hosts/cpp/tests/stand_in_heap.cpp -Wl,--wrap=malloc,--wrap=calloc,--wrap=realloc,--wrap=free
+  done
+}
+
 run_engine_tests() {
-  run_test hosts/cpp/engine_test.cpp "$@" -Wl,--wrap=malloc,--wrap=calloc,--wrap=realloc,--wrap=free
+  for name in $engine_tests; do "$out/$name" "$@" || return; done
 }

@@ -98,7 +98,7 @@ echo "ACME  vwap1m 100.0000  twap1m 100.0000  vwap5m 100.0000  twap5m 100.0000" 
   diff - $out/averages.txt
 
 # Every answer to a random feed agrees with a recount.
-build_caller hosts/cpp/random_feed.cpp
+build_caller hosts/cpp/tests/random_feed.cpp
 for seed in $(seq 20); do
   $out/random_feed $seed $out/expected.txt > $out/feed.txt
   $out/handler ACME OIL < $out/feed.txt > $out/averages.txt

@@ -4,9 +4,9 @@ set -eu
 . test/common.sh
 
 build_library
+build_engine_tests
 run_engine_tests
-run_test hosts/cpp/argument_test.cpp
-run_test hosts/cpp/startup_test.cpp
+run_test hosts/cpp/tests/argument_test.cpp
 run_test hosts/c/plain_c_test.c
 
 # These take too long to run here, but they have to keep building.

@@ -10,8 +10,14 @@ if [ "$(uname -m)" != x86_64 ]; then
 fi
 
 build_library --no-avx512
-run_engine_tests
-run_engine_tests -DOLDEST_PROCESSOR
+build_engine_tests
+
+# The two run side by side, and each is left to finish.
+status=0
+run_engine_tests oldest &
+run_engine_tests || status=$?
+wait $!
+[ $status = 0 ]
 
 # A pass mustn't hide that this machine couldn't run a version.
 for feature in avx2 avx512f; do

@@ -1,20 +1,17 @@
 // Tests the built library from C++, at the sizes that a desk would use.
-#include <malloc.h>
 #include <sys/resource.h>
 #include <sys/wait.h>
 #include <unistd.h>
 
 #include <algorithm>
 #include <csignal>
-#include <cstdio>
-#include <cstdlib>
-#include <cstring>
 #include <deque>
 #include <random>
 #include <ranges>
-#include <string>
 
 #include "expect.hpp"
+#include "new_process.hpp"
+#include "stand_in_heap.hpp"
 #include "vwap_engine.hpp"
 
 using vwap::Average;
@@ -23,46 +20,6 @@ using vwap::NoAverage;
 using vwap::Refusal;
 using vwap::Trade;
 using vwap::Window;
-
-// The linker's --wrap sends the library's heap calls through these. A test sets `memory_limit` to
-// stand for a machine that's short of memory, or `refused_call` to have just that call fail.
-static long heap_calls = 0, refused_call = 0;
-static size_t bytes_held = 0, memory_limit = SIZE_MAX;
-
-extern "C" {
-void *__real_malloc(size_t size);
-void __real_free(void *block);
-
-void *__wrap_malloc(size_t size) {
-  heap_calls++;
-  if (heap_calls == refused_call || __int128{bytes_held} + size > memory_limit) return nullptr;
-  void *block = __real_malloc(size);
-  bytes_held += malloc_usable_size(block);
-  return block;
-}
-
-void __wrap_free(void *block) {
-  heap_calls++;
-  bytes_held -= malloc_usable_size(block);
-  __real_free(block);
-}
-
-void *__wrap_calloc(size_t count, size_t size) {
-  void *block = __wrap_malloc(count * size);
-  return block ? std::memset(block, 0, count * size) : nullptr;
-}
-
-void *__wrap_realloc(void *old, size_t size) {
-  void *block = __wrap_malloc(size);
-  if (!block || !old) return block;
-  std::memcpy(block, old, std::min(size, malloc_usable_size(old)));
-  __wrap_free(old);
-  return block;
-}
-}
-
-// The library's runtime calls this as it loads, to choose among the versions of the vector code.
-extern "C" void vwap_stet_set_processor_level(uint64_t level);
 
 // A handler's own classes can hold these with no warning. gcc only checks that for a class that
 // other files could see.
@@ -89,77 +46,6 @@ long page_faults() {
   rusage usage;
   getrusage(RUSAGE_SELF, &usage);
   return usage.ru_minflt;
-}
-
-template <class Error>
-bool setup_throws(const vwap::Setup &setup) {
-  try {
-    Engine engine(setup);
-  } catch (const Error &) {
-    return true;
-  }
-  return false;
-}
-
-void a_bad_setup_throws() {
-  EXPECT(setup_throws<std::invalid_argument>({.capacity = 0, .price_scale = 2}));
-  EXPECT(setup_throws<std::invalid_argument>({.capacity = 1, .price_scale = 19}));
-  EXPECT(setup_throws<std::bad_alloc>({.capacity = int64_t{1} << 47, .price_scale = 2}));
-  EXPECT(setup_throws<std::bad_alloc>({.capacity = INT64_MAX, .price_scale = 2}));
-}
-
-// Returns an empty text if the setup is good.
-std::string complaint_about(const vwap::Setup &setup) {
-  try {
-    Engine engine(setup);
-  } catch (const std::invalid_argument &error) {
-    return error.what();
-  }
-  return "";
-}
-
-void a_bad_setup_is_explained() {
-  EXPECT(complaint_about({.capacity = 0, .price_scale = 19}) ==
-         "the capacity has to be at least 1");
-  for (int64_t capacity : {int64_t{1}, INT64_MAX}) {
-    EXPECT(complaint_about({.capacity = capacity, .price_scale = 19}) ==
-           "the price scale has to be from 0 to 18");
-  }
-  for (int64_t scale : {0, 18}) {
-    EXPECT(complaint_about({.capacity = 1, .price_scale = scale}).empty());
-  }
-}
-
-// A million slots take 21.5 MB.
-void a_smaller_ring_fits_after_a_larger_one_did_not() {
-  memory_limit = bytes_held + 25'000'000;
-  EXPECT(setup_throws<std::bad_alloc>({.capacity = 2'000'000, .price_scale = 2}));
-  EXPECT(!setup_throws<std::bad_alloc>({.capacity = 1'000'000, .price_scale = 2}));
-  memory_limit = SIZE_MAX;
-}
-
-// The limit rises in steps that are small enough for each allocation to be the one that fails.
-void an_engine_gives_back_its_memory_wherever_that_runs_out(int64_t capacity) {
-  size_t before = bytes_held, enough = 22 * capacity + 20'000;
-  for (size_t room = 0; room < 2 * enough; room += 1 + capacity / 4) {
-    memory_limit = before + room;
-    bool is_short = setup_throws<std::bad_alloc>({.capacity = capacity, .price_scale = 2});
-    EXPECT(bytes_held == before);
-    EXPECT(is_short ? room < enough : room >= size_t(21 * capacity));
-  }
-  memory_limit = SIZE_MAX;
-}
-
-// malloc may refuse what it granted a moment ago, so any one of start-up's calls can fail.
-void an_engine_gives_back_its_memory_whichever_call_fails(int64_t capacity) {
-  size_t before = bytes_held;
-  for (long call = 1; refused_call <= heap_calls; call++) {
-    refused_call = heap_calls + call;
-    bool is_short = setup_throws<std::bad_alloc>({.capacity = capacity, .price_scale = 2});
-    EXPECT(bytes_held == before);
-    EXPECT(is_short ? refused_call <= heap_calls : call > 1);
-  }
-  refused_call = 0;
 }
 
 void each_refusal_is_reported() {
@@ -231,17 +117,12 @@ void a_huge_tick_works_with_a_huge_volume() {
 
 template <class Call>
 bool aborts(Call call) {
-  pid_t child = fork();
-  if (child == 0) {
+  int status = in_a_new_process([&] {
     rlimit no_core_file = {};
     setrlimit(RLIMIT_CORE, &no_core_file);
     close(STDERR_FILENO);
     call();
-    _exit(0);
-  }
-
-  int status = 0;
-  EXPECT(waitpid(child, &status, 0) == child);
+  });
   return WIFSIGNALED(status) && WTERMSIG(status) == SIGABRT;
 }
 
@@ -438,14 +319,14 @@ void one_bad_print_in_a_million_is_taken_back(bool is_corrected_first) {
     EXPECT(!engine.add(time == bad.time ? bad : Trade{.time = time, .price = price, .size = 1}));
   }
 
-  long calls = heap_calls, faults = page_faults();
+  long calls = heap::calls, faults = page_faults();
   if (is_corrected_first) {
     EXPECT(!engine.correct(bad, INT64_MAX, INT64_MAX - (capacity - 1)));
     bad = {.time = bad.time, .price = INT64_MAX, .size = INT64_MAX - (capacity - 1)};
     EXPECT(engine.sums(Window::five_minutes).volume == INT64_MAX);
   }
   EXPECT(!engine.cancel(bad));
-  EXPECT(heap_calls == calls);
+  EXPECT(heap::calls == calls);
   EXPECT(page_faults() - faults < 100);
 
   EXPECT(engine.sums(Window::five_minutes).count == capacity - 1);
@@ -510,11 +391,11 @@ void a_huge_ring_of_small_trades_is_summed_exactly(int64_t size) {
 // A large size goes in a part of the slot that a small one leaves alone.
 void a_burst_touches_no_new_memory(int64_t size) {
   constexpr int64_t capacity = 1'000'000;
-  long calls_before_setup = heap_calls;
+  long calls_before_setup = heap::calls;
   Engine engine({.capacity = capacity, .price_scale = 2});
-  EXPECT(heap_calls > calls_before_setup);  // This shows that the calls are being counted.
+  EXPECT(heap::calls > calls_before_setup);  // This shows that the calls are being counted.
 
-  long calls = heap_calls, faults = page_faults();
+  long calls = heap::calls, faults = page_faults();
   for (int64_t time = 0; time < capacity; time++) {
     EXPECT(!engine.add({.time = time, .price = time, .size = size}));
     EXPECT(is_rounded(engine.vwap(Window::one_minute, 0), time, 200));
@@ -527,7 +408,7 @@ void a_burst_touches_no_new_memory(int64_t size) {
   EXPECT(engine.sums(Window::five_minutes).count == 1);
   engine.reset();
   EXPECT(engine.sums(Window::five_minutes).count == 0);
-  EXPECT(heap_calls == calls);
+  EXPECT(heap::calls == calls);
 
   // Slots that start-up had only reserved would fault thousands of times here.
   EXPECT(page_faults() - faults < 100);
@@ -535,18 +416,8 @@ void a_burst_touches_no_new_memory(int64_t size) {
 
 }  // namespace
 
-int main() {
-#ifdef OLDEST_PROCESSOR
-  vwap_stet_set_processor_level(0);
-#endif
+void run_tests() {
   for (int64_t size : {1'000'000, 1}) a_burst_touches_no_new_memory(size);
-  a_bad_setup_throws();
-  a_bad_setup_is_explained();
-  for (int64_t capacity : {1, 100, 5'000, 200'000}) {
-    an_engine_gives_back_its_memory_wherever_that_runs_out(capacity);
-    an_engine_gives_back_its_memory_whichever_call_fails(capacity);
-  }
-  a_smaller_ring_fits_after_a_larger_one_did_not();
   each_refusal_is_reported();
   each_refusal_of_a_cancel_or_a_correction_is_reported();
   each_missing_average_is_explained();
@@ -575,5 +446,4 @@ int main() {
   for (bool is_corrected : {false, true}) one_bad_print_in_a_million_is_taken_back(is_corrected);
   for (bool is_in_a_trade : {false, true}) a_reset_recovers_from_a_wild_time(is_in_a_trade);
   for (int64_t size : {60'000, 65'535}) a_huge_ring_of_small_trades_is_summed_exactly(size);
-  std::puts("engine_test passed");
 }

@@ -1,13 +1,0 @@
-// The check that the C++ tests share.
-#pragma once
-
-#include <cstdio>
-#include <cstdlib>
-
-#define EXPECT(condition)                                                   \
-  do {                                                                      \
-    if (!(condition)) {                                                     \
-      std::fprintf(stderr, "line %d: expected %s\n", __LINE__, #condition); \
-      std::exit(1);                                                         \
-    }                                                                       \
-  } while (false)
