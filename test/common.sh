@@ -29,7 +29,7 @@ run_test() {
 }
 
 # These test the library's machine code, so they're run on each processor's version of it.
-engine_tests="startup_test engine_test"
+engine_tests="startup_test refusal_test recount_test hot_thread_test"
 
 build_engine_tests() {
   for name in $engine_tests; do

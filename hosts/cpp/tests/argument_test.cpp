@@ -17,6 +17,23 @@ using vwap::Engine;
 using vwap::Trade;
 using vwap::Window;
 
+// A handler's own classes can hold the wrapper's types with no warning. gcc only checks that for a
+// class that other files could see.
+struct Instrument {
+  Engine engine;
+};
+struct Request {
+  vwap::Setup setup;
+  Trade trade;
+  Window window;
+};
+struct Reply {
+  vwap::Refusal refusal;
+  Average average;
+  vwap::Sums sums;
+  vwap::PriceRange range;
+};
+
 namespace {
 
 // A handler's own type, such as a price, that converts to the number that it holds.

@@ -1,17 +1,11 @@
-// Tests the built library from C++, at the sizes that a desk would use.
-#include <sys/resource.h>
-#include <sys/wait.h>
-#include <unistd.h>
-
+// Compares the engine's answers with a recount, at the sizes that a desk would use.
 #include <algorithm>
-#include <csignal>
 #include <deque>
 #include <random>
 #include <ranges>
 
 #include "expect.hpp"
-#include "new_process.hpp"
-#include "stand_in_heap.hpp"
+#include "rounding.hpp"
 #include "vwap_engine.hpp"
 
 using vwap::Average;
@@ -21,138 +15,9 @@ using vwap::Refusal;
 using vwap::Trade;
 using vwap::Window;
 
-// A handler's own classes can hold these with no warning. gcc only checks that for a class that
-// other files could see.
-struct Instrument {
-  Engine engine;
-};
-struct Request {
-  vwap::Setup setup;
-  Trade trade;
-  Window window;
-};
-struct Reply {
-  Refusal refusal;
-  Average average;
-  vwap::Sums sums;
-  vwap::PriceRange range;
-};
-
 namespace {
 
 constexpr int64_t second = 1'000'000'000;
-
-long page_faults() {
-  rusage usage;
-  getrusage(RUSAGE_SELF, &usage);
-  return usage.ru_minflt;
-}
-
-void each_refusal_is_reported() {
-  Engine engine({.capacity = 2, .price_scale = 2});
-  EXPECT(!engine.add({.time = 5, .price = INT64_MIN, .size = INT64_MAX - 1}));
-  EXPECT(engine.add({.time = 5, .price = 1, .size = 0}) == Refusal::bad_size);
-  EXPECT(engine.add({.time = 4, .price = 1, .size = 1}) == Refusal::out_of_order);
-  EXPECT(engine.add({.time = 5, .price = 1, .size = 2}) == Refusal::volume_overflow);
-  EXPECT(!engine.add({.time = 5, .price = INT64_MIN, .size = 1}));
-  EXPECT(engine.add({.time = 5, .price = 1, .size = 1}) == Refusal::ring_full);
-  EXPECT(engine.sums(Window::one_minute).notional == __int128{INT64_MIN} * INT64_MAX);
-  engine.advance(5 + 300 * second);
-  EXPECT(engine.add({.time = 5, .price = 1, .size = 1}) == Refusal::too_late);
-}
-
-void each_refusal_of_a_cancel_or_a_correction_is_reported() {
-  Engine engine({.capacity = 2, .price_scale = 2});
-  Trade trade = {.time = 5, .price = 7, .size = 1}, unknown = {.time = 5, .price = 1, .size = 7};
-  EXPECT(!engine.add(trade) && !engine.add(trade));
-  EXPECT(engine.cancel(unknown) == Refusal::not_found);
-  EXPECT(engine.correct(unknown, 1, 1) == Refusal::not_found);
-  EXPECT(engine.correct(trade, 1, 0) == Refusal::bad_size);
-  EXPECT(engine.correct(trade, 1, INT64_MAX) == Refusal::volume_overflow);
-  engine.advance(5 + 300 * second);
-  EXPECT(engine.cancel(trade) == Refusal::too_late);
-  EXPECT(engine.correct(trade, 1, 1) == Refusal::too_late);
-}
-
-void each_missing_average_is_explained() {
-  Engine engine({.capacity = 1, .price_scale = 2});
-  EXPECT(engine.vwap(Window::one_minute, 2) == Average{NoAverage::empty_window});
-  EXPECT(!engine.add({.time = 0, .price = -37'63, .size = 1}));
-  EXPECT(engine.vwap(Window::one_minute, 3) == Average{-37'630});
-  EXPECT(engine.vwap(Window::one_minute, 19) == Average{NoAverage::bad_scale});
-  EXPECT(engine.vwap(Window::one_minute, 18) == Average{NoAverage::too_large});
-  EXPECT(engine.vwap(Window::one_minute, 1) == Average{NoAverage::outside_prices});
-  EXPECT(engine.add({.time = 0, .price = 1, .size = 1}) == Refusal::ring_full);
-  EXPECT(engine.vwap(Window::one_minute, 3) == Average{NoAverage::incomplete});
-}
-
-void each_missing_average_on_a_tick_is_explained() {
-  Engine engine({.capacity = 1, .price_scale = 2});
-  auto both_are = [&](int64_t tick, Average expected) {
-    return engine.vwap_on_tick(Window::one_minute, tick) == expected &&
-           engine.twap_on_tick(Window::one_minute, tick) == expected;
-  };
-  EXPECT(both_are(0, NoAverage::bad_tick));
-  EXPECT(both_are(5, NoAverage::empty_window));
-  EXPECT(!engine.add({.time = 0, .price = INT64_MAX, .size = INT64_MAX}));
-  EXPECT(both_are(INT64_MAX, INT64_MAX));
-  EXPECT(both_are(2, NoAverage::too_large));
-  EXPECT(both_are(5, NoAverage::outside_prices));
-  EXPECT(engine.add({.time = 0, .price = 1, .size = 1}) == Refusal::ring_full);
-  EXPECT(both_are(5, NoAverage::incomplete));
-  EXPECT(both_are(INT64_MIN, NoAverage::bad_tick));
-}
-
-// The volume times the tick needs 125 bits.
-void a_huge_tick_works_with_a_huge_volume() {
-  constexpr int64_t tick = 4'500'000'000'000'000'000;
-  Engine engine({.capacity = 3, .price_scale = 0});
-  EXPECT(!engine.add({.time = 0, .price = 0, .size = int64_t{1} << 61}));
-  EXPECT(!engine.add({.time = 0, .price = 2 * tick, .size = int64_t{1} << 62}));
-  for (Window window : {Window::one_minute, Window::five_minutes}) {
-    EXPECT(engine.vwap_on_tick(window, tick) == Average{tick});
-    EXPECT(engine.twap_on_tick(window, tick) == Average{2 * tick});
-  }
-}
-
-template <class Call>
-bool aborts(Call call) {
-  int status = in_a_new_process([&] {
-    rlimit no_core_file = {};
-    setrlimit(RLIMIT_CORE, &no_core_file);
-    close(STDERR_FILENO);
-    call();
-  });
-  return WIFSIGNALED(status) && WTERMSIG(status) == SIGABRT;
-}
-
-// The proofs only cover the two windows, so no other number may get in.
-void a_bad_window_aborts(int64_t number) {
-  Engine engine({.capacity = 1, .price_scale = 2});
-  Window window = static_cast<Window>(number);
-  EXPECT(aborts([&] { engine.vwap(window, 2); }));
-  EXPECT(aborts([&] { engine.twap(window, 2); }));
-  EXPECT(aborts([&] { engine.vwap_on_tick(window, 5); }));
-  EXPECT(aborts([&] { engine.twap_on_tick(window, 5); }));
-  EXPECT(aborts([&] { engine.sums(window); }));
-  EXPECT(aborts([&] { engine.price_range(window); }));
-}
-
-// This multiplies back, so that it shares no division with the library.
-bool is_rounded(Average average, __int128 total, __int128 weight) {
-  if (!std::holds_alternative<int64_t>(average)) return false;
-  int64_t units = std::get<int64_t>(average);
-  __int128 miss = 2 * (units * weight - total);
-  return units % 2 == 0 ? -weight <= miss && miss <= weight : -weight < miss && miss < weight;
-}
-
-// The nearest multiple of the tick is given just if it's among the window's prices.
-Average nearest_tick(__int128 total, __int128 weight, int64_t tick, vwap::PriceRange range) {
-  int64_t ticks = total / weight / tick - 1;
-  while (!is_rounded(ticks, total, weight * tick)) ticks++;
-  if (ticks * tick < range.lowest || ticks * tick > range.highest) return NoAverage::outside_prices;
-  return ticks * tick;
-}
 
 void expect_recount(const Engine &engine, Window window, const std::deque<Trade> &recent,
                     int64_t now, std::optional<int64_t> latest_drop = std::nullopt) {
@@ -310,38 +175,6 @@ void cancels_and_corrections_agree_with_a_recount(int64_t capacity, int64_t now)
   }
 }
 
-void one_bad_print_in_a_million_is_taken_back(bool is_corrected_first) {
-  constexpr int64_t capacity = 1'000'000, price = 100'00;
-  Engine engine({.capacity = capacity, .price_scale = 2});
-  Trade bad = {.time = 50 * second, .price = INT64_MIN, .size = 1};
-  for (int64_t count = 0; count < capacity; count++) {
-    int64_t time = count * 100'000;
-    EXPECT(!engine.add(time == bad.time ? bad : Trade{.time = time, .price = price, .size = 1}));
-  }
-
-  long calls = heap::calls, faults = page_faults();
-  if (is_corrected_first) {
-    EXPECT(!engine.correct(bad, INT64_MAX, INT64_MAX - (capacity - 1)));
-    bad = {.time = bad.time, .price = INT64_MAX, .size = INT64_MAX - (capacity - 1)};
-    EXPECT(engine.sums(Window::five_minutes).volume == INT64_MAX);
-  }
-  EXPECT(!engine.cancel(bad));
-  EXPECT(heap::calls == calls);
-  EXPECT(page_faults() - faults < 100);
-
-  EXPECT(engine.sums(Window::five_minutes).count == capacity - 1);
-  std::optional<vwap::PriceRange> range = engine.price_range(Window::five_minutes);
-  EXPECT(range && range->lowest == price && range->highest == price);
-  for (Window window : {Window::one_minute, Window::five_minutes}) {
-    EXPECT(engine.vwap(window, 2) == Average{price} && engine.twap(window, 2) == Average{price});
-  }
-
-  Trade next = {.time = 100 * second, .price = price, .size = 1};
-  EXPECT(!engine.add(next));
-  engine.reset();
-  EXPECT(engine.cancel(next) == Refusal::not_found);
-}
-
 // This recovers as README.md says, by replaying the recent trades. The wild time comes at a
 // different place in the ring each round.
 void a_reset_recovers_from_a_wild_time(bool is_in_a_trade) {
@@ -388,45 +221,21 @@ void a_huge_ring_of_small_trades_is_summed_exactly(int64_t size) {
   EXPECT(engine.twap(Window::five_minutes, 4) == Average{price});
 }
 
-// A large size goes in a part of the slot that a small one leaves alone.
-void a_burst_touches_no_new_memory(int64_t size) {
-  constexpr int64_t capacity = 1'000'000;
-  long calls_before_setup = heap::calls;
-  Engine engine({.capacity = capacity, .price_scale = 2});
-  EXPECT(heap::calls > calls_before_setup);  // This shows that the calls are being counted.
-
-  long calls = heap::calls, faults = page_faults();
-  for (int64_t time = 0; time < capacity; time++) {
-    EXPECT(!engine.add({.time = time, .price = time, .size = size}));
-    EXPECT(is_rounded(engine.vwap(Window::one_minute, 0), time, 200));
-    EXPECT(std::holds_alternative<int64_t>(engine.twap(Window::five_minutes, 4)));
-    EXPECT(engine.vwap_on_tick(Window::one_minute, 25) == nearest_tick(time, 2, 25, {0, time}));
-    EXPECT(std::holds_alternative<int64_t>(engine.twap_on_tick(Window::five_minutes, 25)));
+// The volume times the tick needs 125 bits.
+void a_huge_tick_works_with_a_huge_volume() {
+  constexpr int64_t tick = 4'500'000'000'000'000'000;
+  Engine engine({.capacity = 3, .price_scale = 0});
+  EXPECT(!engine.add({.time = 0, .price = 0, .size = int64_t{1} << 61}));
+  EXPECT(!engine.add({.time = 0, .price = 2 * tick, .size = int64_t{1} << 62}));
+  for (Window window : {Window::one_minute, Window::five_minutes}) {
+    EXPECT(engine.vwap_on_tick(window, tick) == Average{tick});
+    EXPECT(engine.twap_on_tick(window, tick) == Average{2 * tick});
   }
-  EXPECT(engine.add({.time = capacity, .price = 1, .size = 1}) == Refusal::ring_full);
-  EXPECT(!engine.add({.time = 600 * second, .price = 1, .size = 1}));
-  EXPECT(engine.sums(Window::five_minutes).count == 1);
-  engine.reset();
-  EXPECT(engine.sums(Window::five_minutes).count == 0);
-  EXPECT(heap::calls == calls);
-
-  // Slots that start-up had only reserved would fault thousands of times here.
-  EXPECT(page_faults() - faults < 100);
 }
 
 }  // namespace
 
 void run_tests() {
-  for (int64_t size : {1'000'000, 1}) a_burst_touches_no_new_memory(size);
-  each_refusal_is_reported();
-  each_refusal_of_a_cancel_or_a_correction_is_reported();
-  each_missing_average_is_explained();
-  each_missing_average_on_a_tick_is_explained();
-  a_huge_tick_works_with_a_huge_volume();
-  for (int64_t number : {int64_t{2}, 300 * second}) a_bad_window_aborts(number);
-  for (int bit = 1; bit < 64; bit++) {
-    for (int64_t window : {0, 1}) a_bad_window_aborts(window | int64_t{1} << bit);
-  }
   a_full_day_leaves_the_sums_exact();
   for (int64_t capacity : {7, 56, 100, 1'016, 2'500}) {
     for (int64_t price : {0, 250'0000, 1 << 25, 60'000'000}) {
@@ -443,7 +252,7 @@ void run_tests() {
       cancels_and_corrections_agree_with_a_recount(capacity, start);
     }
   }
-  for (bool is_corrected : {false, true}) one_bad_print_in_a_million_is_taken_back(is_corrected);
   for (bool is_in_a_trade : {false, true}) a_reset_recovers_from_a_wild_time(is_in_a_trade);
   for (int64_t size : {60'000, 65'535}) a_huge_ring_of_small_trades_is_summed_exactly(size);
+  a_huge_tick_works_with_a_huge_volume();
 }
