@@ -19,64 +19,111 @@ namespace {
 
 constexpr int64_t second = 1'000'000'000;
 
-void expect_recount(const Engine &engine, Window window, const std::deque<Trade> &recent,
-                    int64_t now, std::optional<int64_t> latest_drop = std::nullopt) {
-  int64_t span = (window == Window::one_minute ? 60 : 300) * second;
-  vwap::Sums recount = {};
-  int64_t lowest = INT64_MAX, highest = INT64_MIN;
+// What a window holds. `elapsed` runs from its oldest trade to the clock.
+struct Recount {
+  vwap::Sums sums = {};
+  vwap::PriceRange range = {.lowest = INT64_MAX, .highest = INT64_MIN};
   __int128 price_time = 0;
-  int64_t since = now;
+  int64_t elapsed = 0;
+};
+
+int64_t span_of(Window window) { return (window == Window::one_minute ? 60 : 300) * second; }
+
+Recount recount_of(const std::deque<Trade> &recent, Window window, int64_t now) {
+  Recount recount;
   for (const Trade &trade : recent | std::views::reverse) {
-    if (now - trade.time >= span) continue;
-    price_time += __int128{trade.price} * (since - trade.time);
-    since = trade.time;
-    recount.count++;
-    recount.volume += trade.size;
-    recount.notional += __int128{trade.price} * trade.size;
-    lowest = std::min(lowest, trade.price);
-    highest = std::max(highest, trade.price);
+    int64_t age = now - trade.time;
+    if (age >= span_of(window)) continue;
+    recount.price_time += __int128{trade.price} * (age - recount.elapsed);
+    recount.elapsed = age;
+    recount.sums.count++;
+    recount.sums.volume += trade.size;
+    recount.sums.notional += __int128{trade.price} * trade.size;
+    recount.range.lowest = std::min(recount.range.lowest, trade.price);
+    recount.range.highest = std::max(recount.range.highest, trade.price);
   }
+  return recount;
+}
 
+void expect_sums(const Engine &engine, Window window, const Recount &recount) {
   vwap::Sums sums = engine.sums(window);
-  EXPECT(sums.count == recount.count);
-  EXPECT(sums.volume == recount.volume);
-  EXPECT(sums.notional == recount.notional);
+  EXPECT(sums.count == recount.sums.count);
+  EXPECT(sums.volume == recount.sums.volume);
+  EXPECT(sums.notional == recount.sums.notional);
+}
 
+void expect_range(const Engine &engine, Window window, const Recount &recount) {
   std::optional<vwap::PriceRange> range = engine.price_range(window);
-  EXPECT(range.has_value() == (recount.count > 0));
-  if (range) EXPECT(range->lowest == lowest && range->highest == highest);
+  EXPECT(range.has_value() == (recount.sums.count > 0));
+  if (!range) return;
+  EXPECT(range->lowest == recount.range.lowest && range->highest == recount.range.highest);
+}
 
-  bool is_incomplete = latest_drop && now - *latest_drop < span;
-  EXPECT((engine.vwap(window, 8) == Average{NoAverage::incomplete}) == is_incomplete);
-  EXPECT((engine.twap(window, 8) == Average{NoAverage::incomplete}) == is_incomplete);
-  EXPECT(engine.vwap_on_tick(window, 1) == engine.vwap(window, 8));
-  EXPECT(engine.twap_on_tick(window, 1) == engine.twap(window, 8));
-  if (!range || is_incomplete) return;
-  EXPECT(is_rounded(engine.vwap(window, 8), recount.notional, recount.volume));
-  EXPECT(is_rounded(engine.vwap(window, 12), recount.notional * 10'000, recount.volume));
-  if (since < now) EXPECT(is_rounded(engine.twap(window, 8), price_time, now - since));
+// The checks of averages are for an engine whose prices have this many places.
+constexpr int64_t price_scale = 8;
 
+void expect_incomplete_just_if(const Engine &engine, Window window, bool is_incomplete) {
+  EXPECT((engine.vwap(window, price_scale) == Average{NoAverage::incomplete}) == is_incomplete);
+  EXPECT((engine.twap(window, price_scale) == Average{NoAverage::incomplete}) == is_incomplete);
+}
+
+void expect_a_tick_of_one_to_change_nothing(const Engine &engine, Window window) {
+  EXPECT(engine.vwap_on_tick(window, 1) == engine.vwap(window, price_scale));
+  EXPECT(engine.twap_on_tick(window, 1) == engine.twap(window, price_scale));
+}
+
+void expect_averages_at_the_prices_scale(const Engine &engine, Window window,
+                                         const Recount &recount) {
+  EXPECT(is_rounded(engine.vwap(window, price_scale), recount.sums.notional, recount.sums.volume));
+  if (recount.elapsed == 0) return;
+  EXPECT(is_rounded(engine.twap(window, price_scale), recount.price_time, recount.elapsed));
+}
+
+void expect_vwap_at_a_finer_scale(const Engine &engine, Window window, const Recount &recount) {
+  Average average = engine.vwap(window, price_scale + 4);
+  EXPECT(is_rounded(average, recount.sums.notional * 10'000, recount.sums.volume));
+}
+
+// The rounded average is given just if it's among the window's prices.
+void expect_vwap_at_a_coarser_scale(const Engine &engine, Window window, const Recount &recount) {
+  Average average = engine.vwap(window, price_scale - 3);
+  int64_t below = recount.sums.notional / recount.sums.volume / 1'000 - 1;
+  for (int64_t units = below; units <= below + 2; units++) {
+    if (!is_rounded(units, recount.sums.notional, __int128{recount.sums.volume} * 1'000)) continue;
+    bool is_among = recount.range.lowest <= units * 1'000 && units * 1'000 <= recount.range.highest;
+    EXPECT(average == (is_among ? Average{units} : NoAverage::outside_prices));
+  }
+}
+
+void expect_averages_on_a_tick(const Engine &engine, Window window, const Recount &recount) {
   constexpr int64_t tick = 250;
   EXPECT(engine.vwap_on_tick(window, tick) ==
-         nearest_tick(recount.notional, recount.volume, tick, *range));
-  if (since < now) {
-    EXPECT(engine.twap_on_tick(window, tick) ==
-           nearest_tick(price_time, now - since, tick, *range));
-  }
+         nearest_tick(recount.sums.notional, recount.sums.volume, tick, recount.range));
+  if (recount.elapsed == 0) return;
+  EXPECT(engine.twap_on_tick(window, tick) ==
+         nearest_tick(recount.price_time, recount.elapsed, tick, recount.range));
+}
 
-  // At a coarser scale, the rounded average is given just if it's among the window's prices.
-  int64_t below = recount.notional / recount.volume / 1'000 - 1;
-  for (int64_t units = below; units <= below + 2; units++) {
-    if (!is_rounded(units, recount.notional, __int128{recount.volume} * 1'000)) continue;
-    bool is_among = lowest <= units * 1'000 && units * 1'000 <= highest;
-    EXPECT(engine.vwap(window, 5) == (is_among ? Average{units} : NoAverage::outside_prices));
-  }
+void expect_recount(const Engine &engine, Window window, const std::deque<Trade> &recent,
+                    int64_t now, std::optional<int64_t> latest_drop = std::nullopt) {
+  Recount recount = recount_of(recent, window, now);
+  bool is_incomplete = latest_drop && now - *latest_drop < span_of(window);
+  expect_sums(engine, window, recount);
+  expect_range(engine, window, recount);
+  expect_incomplete_just_if(engine, window, is_incomplete);
+  expect_a_tick_of_one_to_change_nothing(engine, window);
+  if (recount.sums.count == 0 || is_incomplete) return;
+
+  expect_averages_at_the_prices_scale(engine, window, recount);
+  expect_vwap_at_a_finer_scale(engine, window, recount);
+  expect_vwap_at_a_coarser_scale(engine, window, recount);
+  expect_averages_on_a_tick(engine, window, recount);
 }
 
 // About 17 million trades, whose products each need more than 64 bits.
 void a_full_day_leaves_the_sums_exact() {
   constexpr int64_t midnight = 1'799'280'000 * second;
-  Engine engine({.capacity = 100'000, .price_scale = 8});
+  Engine engine({.capacity = 100'000, .price_scale = price_scale});
   std::deque<Trade> recent;
   std::mt19937_64 random(1);
   Trade trade = {.time = midnight, .price = 65'000'00000000, .size = 0};
@@ -102,8 +149,8 @@ void a_full_day_leaves_the_sums_exact() {
 // checked against a recount, in a ring that's often full. `spared` isn't offered the trades that
 // are dropped, so that its averages can always be checked.
 void a_stock_agrees_with_a_recount(int64_t capacity, int64_t price, int64_t now) {
-  Engine engine({.capacity = capacity, .price_scale = 8});
-  Engine spared({.capacity = capacity, .price_scale = 8});
+  Engine engine({.capacity = capacity, .price_scale = price_scale});
+  Engine spared({.capacity = capacity, .price_scale = price_scale});
   std::deque<Trade> recent;
   std::optional<int64_t> latest_drop;
   std::mt19937_64 random(capacity);
@@ -141,7 +188,7 @@ void a_stock_agrees_with_a_recount(int64_t capacity, int64_t price, int64_t now)
 // The trades come so often that the ring is often full, and one is then cancelled to make room.
 // Corrections turn small trades into large ones and back. Every call is checked against a recount.
 void cancels_and_corrections_agree_with_a_recount(int64_t capacity, int64_t now) {
-  Engine engine({.capacity = capacity, .price_scale = 8});
+  Engine engine({.capacity = capacity, .price_scale = price_scale});
   std::deque<Trade> recent;
   std::mt19937_64 random(capacity);
   auto any_trade_at = [&](int64_t time) {
@@ -178,7 +225,7 @@ void cancels_and_corrections_agree_with_a_recount(int64_t capacity, int64_t now)
 // This recovers as README.md says, by replaying the recent trades. The wild time comes at a
 // different place in the ring each round.
 void a_reset_recovers_from_a_wild_time(bool is_in_a_trade) {
-  Engine engine({.capacity = 500, .price_scale = 8});
+  Engine engine({.capacity = 500, .price_scale = price_scale});
   std::deque<Trade> recent;
   std::mt19937_64 random(1);
   Trade trade = {.time = 0, .price = 250'0000, .size = 0};
