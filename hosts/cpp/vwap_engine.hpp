@@ -65,6 +65,11 @@ class Integer {
   struct Fits<T, Wide, decltype(std::declval<void(Wide)>()({std::declval<T>()}))>
       : std::true_type {};
 
+  // No one width takes every integer, and none of them takes a floating-point number.
+  // - __int128 takes uint64_t, and every other built-in integer except unsigned __int128.
+  // - unsigned __int128 is there for that one.
+  // - int64_t is for a class that converts to both it and double. For the wider two, C++ can't
+  //   choose between those conversions.
   template <class T>
   static constexpr bool is_integer =
       Fits<T, int64_t>::value || Fits<T, __int128>::value || Fits<T, unsigned __int128>::value;
