@@ -2,8 +2,8 @@
 // Those that hold an integer have to work, and those that hold a floating-point number mustn't
 // compile.
 //
-// A `requires` can try hundreds of such calls in one compilation, but it's stricter than gcc is with
-// real code. So test/fractions.sh also shows that the commonest mistakes really stop a build.
+// A `requires` can try hundreds of such calls in one compilation, but it's stricter than gcc is
+// with real code. So test/fractions.sh also shows that the commonest mistakes really stop a build.
 #include <atomic>
 #include <cstdio>
 #include <functional>

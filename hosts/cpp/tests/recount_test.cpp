@@ -145,8 +145,8 @@ void a_full_day_leaves_the_sums_exact() {
   expect_recount(engine, Window::five_minutes, {}, trade.time);
 }
 
-// Small prices and sizes, as in a stock, with bursts, lulls and a few outsized trades. Every call is
-// checked against a recount, in a ring that's often full. `spared` isn't offered the trades that
+// Small prices and sizes, as in a stock, with bursts, lulls and a few outsized trades. Every call
+// is checked against a recount, in a ring that's often full. `spared` isn't offered the trades that
 // are dropped, so that its averages can always be checked.
 void a_stock_agrees_with_a_recount(int64_t capacity, int64_t price, int64_t now) {
   Engine engine({.capacity = capacity, .price_scale = price_scale});
