@@ -144,7 +144,6 @@ fn Engine.has_prices_around(self, window: Window, average: Int, scale: Scale) ->
   proved require @trades_in(window).size > 0, scale <= @price_scale
   claim result == @is_among_prices(window, average, scale)
 
-  proof range_is_of_window(self, window)
   proof range_decides(self, window, average, scale)
   price = decimal.rescale(average, scale, @price_scale)
   @slider(window).price_range(@tape, window.cutoff(@now), range => range.has(price)).has(price)
